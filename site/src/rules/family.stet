@@ -1,0 +1,174 @@
+// The family and all that it has ever known. No other file can write these fields, so the rules
+// that are claimed here hold whatever the player chooses and whatever the years bring.
+import ./instructions { Instruction }
+import ./links { Ending, Form, Link, Loss, founder, is_founded }
+import ./people { House, Person, Trade }
+
+pub const first_year = 1760
+
+// Nobody and nothing is ever removed, so an id is a position in its list.
+pub type Family {
+  pub readonly year: Int,
+  pub readonly people: List<Person>,
+  pub readonly links: List<Link>,
+}
+  claim @people.size > founder
+  claim every id, person in @people { person.id == id }
+  claim every id, link in @links { link.id == id and 0 <= link.person < @people.size }
+  // Every link is the founder's own, or came from an earlier link for the same instruction.
+  claim every link in @links { is_founded(link, @links) }
+  // The dead know nothing.
+  claim every link in @links {
+    if link.is_known() { @people[link.person].is_alive() }
+  }
+  // Nobody knows one instruction twice over, so nobody has two votes at a gathering.
+  claim every a in @links {
+    every b in @links {
+      if a.is_known() and b.is_known() and a.person == b.person and a.instruction == b.instruction {
+        a.id == b.id
+      }
+    }
+  }
+
+// The founder starts at the farm, and is the only one who knows the instructions.
+pub fn Family.new(woman: Person) -> Family {
+  Family {
+    year: first_year,
+    people: [Person { ..woman, id: founder, whereabouts: :home(:farm) }],
+    links: Instruction.all.map(instruction => Link {
+      id: Int(instruction),
+      instruction,
+      wording: :original,
+      form: :memory,
+      person: founder,
+      source: none,
+      year: first_year,
+      house: :farm,
+    }),
+  }
+}
+
+// The household in which a link can be heard or seen today, if there is one.
+pub fn Family.house_of(self, link: Link) -> House? {
+  if not link.survives() { return none }
+  if link.form.is_keepsake { link.house } else { @people[link.person].house() }
+}
+
+pub fn Family.can_reach(self, person: Int, source: Int) -> Bool {
+  house = @house_of(@links[source]) else return false
+  @people[person].house() == house
+}
+
+// This is the only way that a link is added. `person` learns the source's instruction, or if `form`
+// is a keepsake's, makes that keepsake from it. Returns false if the source is out of their reach.
+pub fn Family.hand_on(
+  edit self,
+  source: Int,
+  person: Int,
+  form: Form,
+  is_misheard: Bool = false,
+) -> ignorable Bool {
+  require 0 <= source < @links.size and 0 <= person < @people.size
+
+  spec from = old @links[source]
+  spec learner = old @people[person].whereabouts
+  spec teller = old @people[from.person].whereabouts
+
+  // It takes a surviving keepsake or a living teller, in the learner's own household.
+  claim result
+    == (from.ending is none and any house: House {
+      learner == :home(house)
+        and if from.form.is_keepsake { from.house == house } else { teller == :home(house) }
+    })
+
+  claim if not result { identical(self, old self) }
+  claim if result { @links.size == old @links.size + 1 }
+  claim if result and @links.last() is some(added) {
+    added.source == source
+      and added.person == person
+      and added.form == form
+      and added.survives()
+      and (added.wording == from.wording) == not is_misheard
+  }
+
+  claim only_ends(old @links, @links[..old @links.size])
+
+  if not @can_reach(person, source) { return false }
+  house = @people[person].house() else return false
+  instruction = @links[source].instruction
+  heard = @links[source].wording
+  wording = if is_misheard { heard.misheard() } else { heard }
+
+  if not form.is_keepsake {
+    for edit link in @links {
+      if link.is_known() and link.person == person and link.instruction == instruction {
+        link.ending = Ending { year: @year, loss: :replaced }
+      }
+    }
+  }
+
+  @links.push(Link {
+    id: @links.size,
+    instruction,
+    wording,
+    form,
+    person,
+    source,
+    year: @year,
+    house,
+  })
+
+  true
+}
+
+// Whether the links are as they were, except that some of those that survived may have ended.
+spec fn only_ends(before: [Link], after: [Link]) -> Bool {
+  before.size == after.size and every id, link in before {
+    after[id] == link
+      or (link.survives() and after[id] == Link { ..link, ending: after[id].ending })
+  }
+}
+
+pub fn Family.lose(edit self, link: Int, loss: Loss) {
+  claim only_ends(old @links, @links) and not @links[link].survives()
+
+  if @links[link].survives() { @links[link].ending = Ending { year: @year, loss } }
+}
+
+pub fn Family.bury(edit self, person: Int) {
+  claim only_ends(old @links, @links) and not @people[person].is_alive()
+
+  for edit link in @links {
+    if link.is_known() and link.person == person {
+      link.ending = Ending { year: @year, loss: :died }
+    }
+  }
+
+  @people[person].whereabouts = :dead(@year)
+}
+
+// Adds a baby or a new spouse, and returns their id.
+pub fn Family.welcome(edit self, person: Person) -> ignorable Int {
+  // Nobody is born knowing an instruction.
+  claim every link in @links { link.person != result }
+
+  @people.push(Person { ..person, id: @people.size })
+  @people.size - 1
+}
+
+// Moves someone to a house, or with none, out of the valley. What they know goes with them.
+pub fn Family.move(edit self, person: Int, to: House?) {
+  require 0 <= person < @people.size and @people[person].is_alive()
+
+  @people[person].whereabouts = if to is some(house) { :home(house) } else { :away }
+}
+
+pub fn Family.train(edit self, person: Int, trade: Trade) { @people[person].trade = trade }
+
+pub fn Family.marry(edit self, person: Int, newcomer: Person) {
+  spouse = @welcome(Person { ..newcomer, spouse: person })
+  @people[person].spouse = spouse
+  @move(person, newcomer.house())
+}
+
+pub fn Family.grow_older(edit self, years: Size) { @year += years }

@@ -1,0 +1,55 @@
+// Questions about a family that the rules and the page both ask.
+import ./family { Family }
+import ./instructions { Instruction }
+import ./links { Link, founder }
+import ./people { House, Person }
+
+pub fn residents(family: Family) -> List<Person> {
+  family.people.filter(person => person.house() is not none)
+}
+
+pub fn household(family: Family, house: House) -> List<Person> {
+  family.people.filter(person => person.house() == house)
+}
+
+pub fn emigrants(family: Family) -> List<Person> {
+  family.people.filter(person => person.whereabouts == :away)
+}
+
+pub fn knowledge(family: Family, person: Int, instruction: Instruction) -> Link? {
+  family.links.first_where(
+    link => link.is_known() and link.person == person and link.instruction == instruction
+  )
+}
+
+pub fn known_by(family: Family, person: Int) -> List<Link> {
+  Instruction.all.filter_map(instruction => knowledge(family, person, instruction))
+}
+
+pub fn keepsakes(family: Family, house: House) -> List<Link> {
+  family.links.filter(link => link.survives() and link.form.is_keepsake and link.house == house)
+}
+
+// Every surviving link that has the founder's own words, in the valley or out of it.
+pub fn true_copies(family: Family, instruction: Instruction) -> List<Link> {
+  family.links.filter(
+    link => link.survives() and link.instruction == instruction and link.wording == :original
+  )
+}
+
+// The links by which an instruction came down from the founder to this one, oldest first.
+pub fn chain(family: Family, link: Int) -> List<Link> {
+  require 0 <= link < family.links.size
+  claim terminates
+  claim result.size > 0 and result[0].person == founder and result[0].source is none
+  claim result[result.size - 1] == family.links[link]
+  claim every i in 1..result.size { result[i].source == result[i - 1].id }
+  claim every step in result { family.links.get(step.id) == step }
+  claim every step in result { step.instruction == family.links[link].instruction }
+  claim every step in result { family.people[step.person].name.size > 0 }
+  decreases link
+
+  last = family.links[link]
+  source = last.source else return [last]
+  chain(family, source) + [last]
+}

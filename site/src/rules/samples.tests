@@ -1,0 +1,25 @@
+// Small families that the tests of several files share.
+import ./family { Family }
+import ./people { House, Name, Person }
+
+pub const ada = 0
+pub const ben = 1
+pub const cora = 2
+pub const dan = 3
+
+// The ids of the founder's own links.
+pub const landmark = 0
+pub const paces = 1
+
+pub fn someone(name: Name, born: Int, house: House) -> Person {
+  Person { name, born, whereabouts: :home(house), parent: ada }
+}
+
+// It's 1760. Ada, 40, lives at the farm with Ben, 20, and Cora, 10. Dan, 19, lives at the inn.
+pub fn small_family() -> Family {
+  var family = Family(Person { name: "Ada", born: 1720, whereabouts: :home(:farm) })
+  family.welcome(Person { ..someone("Ben", 1740, :farm), sex: :male })
+  family.welcome(someone("Cora", 1750, :farm))
+  family.welcome(Person { ..someone("Dan", 1741, :inn), sex: :male })
+  family
+}
