@@ -1,0 +1,138 @@
+// What the player can arrange, and when each is refused.
+import ./family { Family }
+import ./links { Form, Link }
+import ./lookups { household, keepsakes, knowledge }
+import ./newcomers { suitor }
+import ./people { House, Person, Trade }
+
+pub const beds = 6
+pub const shelf_size = 3
+pub const listening_age = 5
+pub const telling_age = 10
+pub const apprentice_age = 8
+pub const last_wedding_age = 40
+
+// A `source` is the id of a link.
+pub type Choice =
+  | learn(source: Int, person: Int)
+  | make(source: Int)
+  | apprentice(person: Int, house: House)
+  | marry(person: Int, house: House)
+
+pub table Refusal | reason: Str {
+  gone            | "not in the valley"
+  apart           | "lives in another house"
+  too_young       | "too young"
+  too_old         | "too old"
+  knows_it        | "knows it already"
+  no_craft        | "has no craft"
+  made_already    | "made already"
+  shelf_full      | "the shelf is full"
+  has_trade       | "has a trade"
+  married         | "has married"
+  no_bed          | "not enough beds"
+}
+
+pub table craft(trade: Trade) -> Form? {
+  :farmer  => none
+  :weaver  => :sampler
+  :fiddler => :song
+  :smith   => :brass
+}
+
+// Why a choice can't be made today, or none if it can.
+pub fn refusal(family: Family, choice: Choice) -> Refusal? {
+  match choice {
+    :learn(source, person) => check_lesson(family, source, person)
+    :make(source) => check_craft(family, source)
+    :apprentice(person, house) => check_apprenticeship(family, person, house)
+    :marry(person, house) => check_wedding(family, person, house)
+  } catch why {
+    return why
+  }
+
+  none
+}
+
+pub fn carry_out(edit family: Family, seed: Int, choice: Choice) {
+  if refusal(family, choice) is some(why) { fail why }
+
+  match choice {
+    :learn(source, person) => family.hand_on(source, person, :memory)
+    :make(source) => {
+      maker = family.people[family.links[source].person]
+      family.hand_on(source, maker.id, craft_of(maker) else fail Refusal.no_craft)
+    }
+    :apprentice(person, house) => {
+      family.move(person, house)
+      family.train(person, house.trade)
+    }
+    :marry(person, house) =>
+      family.marry(person, suitor(family, seed, family.people[person], house))
+  }
+}
+
+pub fn craft_of(person: Person) -> Form? { craft(try person.trade) }
+
+pub fn free_beds(family: Family, house: House) -> Int { beds - household(family, house).size }
+
+fn check_lesson(family: Family, source: Int, person: Int) {
+  link = link_in_valley(family, source)
+  learner = resident(family, person)
+  if not family.can_reach(person, source) { fail Refusal.apart }
+  if knowledge(family, person, link.instruction)?.wording == link.wording { fail Refusal.knows_it }
+  if learner.age(family.year) < listening_age { fail Refusal.too_young }
+  if link.is_known() and family.people[link.person].age(family.year) < telling_age {
+    fail Refusal.too_young
+  }
+}
+
+fn check_craft(family: Family, source: Int) {
+  link = link_in_valley(family, source)
+  if link.form.is_keepsake { fail Refusal.made_already }
+  maker = resident(family, link.person)
+  form = craft_of(maker) else fail Refusal.no_craft
+  if maker.is_child(family.year) { fail Refusal.too_young }
+  if form == link.form { fail Refusal.made_already }
+
+  if form.is_keepsake and maker.house() is some(house) {
+    shelf = keepsakes(family, house)
+    if shelf.any(
+      it => (it.instruction, it.wording, it.form) == (link.instruction, link.wording, form)
+    ) {
+      fail Refusal.made_already
+    }
+
+    if shelf.size >= shelf_size { fail Refusal.shelf_full }
+  }
+}
+
+fn check_apprenticeship(family: Family, person: Int, house: House) {
+  child = resident(family, person)
+  if child.trade is not none { fail Refusal.has_trade }
+  if child.age(family.year) < apprentice_age { fail Refusal.too_young }
+  if not child.is_child(family.year) { fail Refusal.too_old }
+  if child.house() != house and free_beds(family, house) < 1 { fail Refusal.no_bed }
+}
+
+fn check_wedding(family: Family, person: Int, house: House) {
+  single = resident(family, person)
+  if single.spouse is not none { fail Refusal.married }
+  if single.is_child(family.year) { fail Refusal.too_young }
+  if single.age(family.year) > last_wedding_age { fail Refusal.too_old }
+  arrivals = if single.house() == house { 1 } else { 2 }
+  if free_beds(family, house) < arrivals { fail Refusal.no_bed }
+}
+
+// An id may come from a saved game, so it isn't taken on trust.
+fn resident(family: Family, id: Int) -> Person {
+  person = family.people.get(id) else fail Refusal.gone
+  if person.house() is none { fail Refusal.gone }
+  person
+}
+
+fn link_in_valley(family: Family, id: Int) -> Link {
+  link = family.links.get(id) else fail Refusal.gone
+  if family.house_of(link) is none { fail Refusal.gone }
+  link
+}
