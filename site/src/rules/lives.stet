@@ -1,0 +1,118 @@
+// What five years do to people when nobody is arranging things.
+import random { Rng }
+import ./choices { carry_out, free_beds, last_wedding_age, refusal }
+import ./links { founder }
+import ./lookups { emigrants, residents }
+import ./newcomers { baby }
+import ./omens { Omen }
+import ./people { House, Person }
+import ./valley { Valley }
+
+const most_children = 3
+const last_birth_age = 45
+
+// The founder is spared until this year, so that the player has two turns with her.
+const founder_safe_until = 1770
+
+// The chance of dying within five years.
+table frailty(age: Int) -> F64 {
+  0..=49  => 0.015
+  50..=59 => 0.08
+  60..=69 => 0.25
+  70..=79 => 0.5
+  80..=89 => 0.75
+  else    => 1.0
+}
+
+pub fn live_on(edit valley: Valley, omen: Omen, edit rng: Rng) {
+  mourn(edit valley, omen, edit rng)
+  have_children(edit valley, edit rng)
+  for person in residents(valley.family) {
+    if is_footloose(person, valley.family.year) {
+      leave_or_settle(edit valley, person, omen, edit rng)
+    }
+  }
+}
+
+fn mourn(edit valley: Valley, omen: Omen, edit rng: Rng) {
+  year = valley.family.year
+  for person in valley.family.people.filter(it => it.is_alive()) {
+    if person.id == founder and year <= founder_safe_until { continue }
+    age = person.age(year)
+    felt_age = if person.nature == :hardy { max(age - 12, 0) } else { age }
+    has_fever = omen.strikes(:fever, person.house()) and rng.chance(0.22)
+
+    if has_fever or rng.chance(frailty(felt_age)) {
+      how = if has_fever {
+        " of the fever"
+      } else if person.whereabouts == :away {
+        " far from home"
+      } else {
+        ""
+      }
+
+      valley.family.bury(person.id)
+      valley.note(:death, "{person.name} died{how}, aged {age}.")
+    }
+  }
+}
+
+fn have_children(edit valley: Valley, edit rng: Rng) {
+  for parent in residents(valley.family) {
+    partner = valley.family.people[parent.spouse else continue]
+    if is_expecting(valley, parent, partner) and rng.chance(0.6) {
+      child =
+        baby(valley.family, parent, partner.looks, valley.family.year - rng.below(5), edit rng)
+      valley.note(:birth, "{child.name} was born to {parent.name} and {partner.name}.")
+      valley.family.welcome(child)
+    }
+  }
+}
+
+// Each couple is counted once, from the side of the one who descends from the founder.
+fn is_expecting(valley: Valley, parent: Person, partner: Person) -> Bool {
+  house = partner.house() else return false
+  mother = if parent.sex == :female { parent } else { partner }
+  parent.parent is not none
+    and mother.age(valley.family.year) <= last_birth_age
+    and valley.family.people.count(it => it.parent == parent.id) < most_children
+    and free_beds(valley.family, house) > 0
+}
+
+// Nobody drifts off before 28, so the player always gets a turn in which to find them a match.
+fn is_footloose(person: Person, year: Int) -> Bool {
+  person.spouse is none and 28 <= person.age(year) <= last_wedding_age
+}
+
+fn leave_or_settle(edit valley: Valley, person: Person, omen: Omen, edit rng: Rng) {
+  house = person.house() else return
+  if rng.chance(wanderlust(person, omen)) {
+    valley.family.move(person.id, none)
+    valley.note(:journey, "{person.name} left the valley.")
+  } else if rng.chance(0.3) and refusal(valley.family, :marry(person.id, house)) is none {
+    carry_out(edit valley.family, valley.seed, :marry(person.id, house)) catch _ {
+      panic("the wedding was allowed")
+    }
+
+    valley.note(
+      :wedding,
+      "{person.name} married {valley.name(valley.family.people.size - 1)}, for love.",
+    )
+  }
+}
+
+fn wanderlust(person: Person, omen: Omen) -> F64 {
+  if person.trade == :farmer { return 0.0 }
+  if omen.threat == :exodus { 0.6 } else if person.nature == :restless { 0.5 } else { 0.12 }
+}
+
+// The comet draws some of those who left back to the valley, if there's a bed for them.
+pub fn call_home(edit valley: Valley, edit rng: Rng) {
+  for person in emigrants(valley.family) {
+    house = House.all.first_where(it => free_beds(valley.family, it) > 0) else return
+    if rng.chance(0.4) {
+      valley.family.move(person.id, house)
+      valley.note(:journey, "{person.name} saw the comet and came home to the {house.title}.")
+    }
+  }
+}

@@ -1,0 +1,23 @@
+// A family, together with the record of what has happened to it.
+import ./family { Family }
+import ./links { Link }
+
+pub type Topic = birth | wedding | journey | death | learning | mishap
+pub data Entry { year: Int, topic: Topic, text: Text }
+
+pub data Valley { seed: Int, family: Family, chronicle: List<Entry> = [] }
+
+pub fn Valley.note(edit self, topic: Topic, text: Str) {
+  @chronicle.push(Entry { year: @family.year, topic, text })
+}
+
+pub fn Valley.name(self, person: Int) -> Text { @family.people[person].name }
+
+// Whoever or whatever holds a link, as in "Agnes" or "Agnes’s sampler".
+pub fn Valley.carrier(self, link: Link) -> Text {
+  if link.form.is_keepsake { "{@name(link.person)}’s {link.form.name}" } else { @name(link.person) }
+}
+
+pub fn Valley.key_word(self, link: Link) -> Text { link.instruction.key_word(link.wording, @seed) }
+
+pub fn Valley.sentence(self, link: Link) -> Text { link.instruction.sentence(link.wording, @seed) }
