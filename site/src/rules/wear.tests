@@ -1,0 +1,68 @@
+import random
+import ./family { Family }
+import ./instructions { Wording }
+import ./omens { Threat }
+import ./samples { ada, ben, cora, dan, landmark, paces, small_family, someone }
+
+// The links after five years, in each of 200 different futures.
+fn futures(family: Family, omen: Omen) -> List<Link> {
+  var links = List<Link>()
+  for seed in 0..200 {
+    var valley = Valley { seed, family }, rng = random.new(seed)
+    valley.family.grow_older(5)
+    wear_on(edit valley, omen, edit rng)
+    links.extend(valley.family.links)
+  }
+
+  links
+}
+
+fn losses(links: [Link], id: Int) -> List<Loss> {
+  links.filter(link => link.id == id).filter_map(link => link.ending?.loss)
+}
+
+test "a grown listener may forget what a child keeps" {
+  var family = small_family()
+  family.hand_on(paces, ben, :memory)
+  family.hand_on(paces, cora, :memory)
+  links = futures(family, Omen { threat: :calm })
+  expect losses(links, 5).has(:forgotten) and losses(links, 6).is_empty()
+}
+
+test "plain memories never spread by themselves" {
+  expect futures(small_family(), Omen { threat: :calm }).all(link => link.person == ada)
+}
+
+test "a song spreads to the children of its own house, and sometimes drifts" {
+  var family = small_family()
+  family.welcome(someone("Eve", 1752, :inn))
+  family.hand_on(paces, ben, :song)
+  caught = futures(family, Omen { threat: :calm }).filter(link => link.id > 5)
+  expect caught.all(link => link.person == cora and link.form == :song)
+  expect caught.any(link => link.wording == :original)
+    and caught.any(link => link.wording == :slipped)
+}
+
+test "songs are forgotten only when new music comes" {
+  var family = small_family()
+  family.hand_on(paces, ben, :song)
+  expect losses(futures(family, Omen { threat: :calm }), 5).is_empty()
+  expect losses(futures(family, Omen { threat: :new_music }), 5).size > 40
+}
+
+test "fire takes samplers in its own house, and hard times take brass" {
+  var family = small_family()
+  family.hand_on(paces, ada, :sampler)
+  family.hand_on(landmark, ada, :brass)
+  fire = futures(family, Omen { threat: :fire, house: :farm })
+  expect losses(fire, 5).count(loss => loss == :burned) > 100 and losses(fire, 6).size < 10
+  expect not losses(futures(family, Omen { threat: :fire, house: :inn }), 5).has(:burned)
+  expect losses(futures(family, Omen { threat: :hard_times }), 6).size > 60
+}
+
+test "a child who reads a keepsake has its exact words" {
+  var family = small_family()
+  family.hand_on(paces, ada, :sampler)
+  learned = futures(family, Omen { threat: :calm }).filter(link => link.id > 5)
+  expect learned.size > 0 and learned.all(link => link.person == cora and link.wording == :original)
+}
