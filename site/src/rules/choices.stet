@@ -18,6 +18,7 @@ pub type Choice =
   | make(source: Int)
   | apprentice(person: Int, house: House)
   | marry(person: Int, house: House)
+  | move_in(person: Int, house: House)
 
 pub table Refusal | reason: Str {
   gone            | "not in the valley"
@@ -30,6 +31,7 @@ pub table Refusal | reason: Str {
   shelf_full      | "the shelf is full"
   has_trade       | "has a trade"
   married         | "has married"
+  at_home         | "lives here"
   no_bed          | "not enough beds"
 }
 
@@ -47,6 +49,7 @@ pub fn refusal(family: Family, choice: Choice) -> Refusal? {
     :make(source) => check_craft(family, source)
     :apprentice(person, house) => check_apprenticeship(family, person, house)
     :marry(person, house) => check_wedding(family, person, house)
+    :move_in(person, house) => check_move(family, person, house)
   } catch why {
     return why
   }
@@ -66,6 +69,9 @@ pub fn carry_out(edit family: Family, seed: Int, choice: Choice) {
     :apprentice(person, house) => {
       family.move(person, house)
       family.train(person, house.trade)
+    }
+    :move_in(person, house) => {
+      for mover in with_spouse(family, person) { family.move(mover, house) }
     }
     :marry(person, house) =>
       family.marry(person, suitor(family, seed, family.people[person], house))
@@ -122,6 +128,19 @@ fn check_wedding(family: Family, person: Int, house: House) {
   if single.age(family.year) > last_wedding_age { fail Refusal.too_old }
   arrivals = if single.house() == house { 1 } else { 2 }
   if free_beds(family, house) < arrivals { fail Refusal.no_bed }
+}
+
+// The young change houses by apprenticeship or marriage. Their elders can simply move in with kin.
+fn check_move(family: Family, person: Int, house: House) {
+  elder = resident(family, person)
+  if elder.age(family.year) <= last_wedding_age { fail Refusal.too_young }
+  if elder.house() == house { fail Refusal.at_home }
+  if free_beds(family, house) < with_spouse(family, person).size { fail Refusal.no_bed }
+}
+
+fn with_spouse(family: Family, person: Int) -> List<Int> {
+  spouse = family.people[person].spouse else return [person]
+  if family.people[spouse].is_alive() { [person, spouse] } else { [person] }
 }
 
 // An id may come from a saved game, so it isn't taken on trust.

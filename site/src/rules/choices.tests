@@ -56,6 +56,19 @@ test "a couple lives in the suitor's house, if it has beds for them" {
   expect refusal(family, :marry(ben, :inn)) == :married
 }
 
+test "an elder moves in with kin, and brings a living spouse" {
+  var family = small_family()
+  carry_out(edit family, 0, :marry(ben, :farm))
+  expect refusal(family, :move_in(ben, :inn)) == :too_young
+  family.grow_older(21)
+  expect refusal(family, :move_in(ada, :farm)) == :at_home
+  carry_out(edit family, 0, :move_in(ben, :inn))
+  expect household(family, :inn).map(it => it.id) == [ben, dan, 4]
+  family.bury(4)
+  carry_out(edit family, 0, :move_in(ben, :mill))
+  expect household(family, :mill).map(it => it.id) == [ben]
+}
+
 test "a choice that's refused changes nothing" (choices: List<Choice>) {
   var family = small_family()
   for choice in choices {

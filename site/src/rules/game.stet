@@ -10,7 +10,7 @@ import ./omens { Omen, omen_for }
 import ./valley { Entry, Topic, Valley }
 import ./wear { wear_on }
 
-pub const choices_a_decade = 3
+pub const choices_a_decade = 4
 
 // `go_on` leaves the prologue or a gathering, and `wait` ends the decade's choosing.
 pub type Move = choose(Choice) | wait | go_on
@@ -110,6 +110,7 @@ fn recount(valley: Valley, choice: Choice) -> (Topic, Text) {
       (:learning, "{valley.name(newest.person)} made a {newest.form.name} of the {title}.")
     :apprentice(person, house) =>
       (:journey, "{valley.name(person)} was apprenticed at the {house.title}.")
+    :move_in(person, house) => (:journey, "{valley.name(person)} moved to the {house.title}.")
     :marry(person, house) => (
       :wedding,
       "{valley.name(person)} married {valley.name(people.size - 1)} at the {house.title}.",

@@ -16,7 +16,7 @@ const founder_safe_until = 1770
 
 // The chance of dying within five years.
 table frailty(age: Int) -> F64 {
-  0..=49  => 0.015
+  0..=49  => 0.01
   50..=59 => 0.08
   60..=69 => 0.25
   70..=79 => 0.5
@@ -60,7 +60,7 @@ fn mourn(edit valley: Valley, omen: Omen, edit rng: Rng) {
 fn have_children(edit valley: Valley, edit rng: Rng) {
   for parent in residents(valley.family) {
     partner = valley.family.people[parent.spouse else continue]
-    if is_expecting(valley, parent, partner) and rng.chance(0.6) {
+    if is_expecting(valley, parent, partner) and rng.chance(0.7) {
       child =
         baby(valley.family, parent, partner.looks, valley.family.year - rng.below(5), edit rng)
       valley.note(:birth, "{child.name} was born to {parent.name} and {partner.name}.")
@@ -89,7 +89,7 @@ fn leave_or_settle(edit valley: Valley, person: Person, omen: Omen, edit rng: Rn
   if rng.chance(wanderlust(person, omen)) {
     valley.family.move(person.id, none)
     valley.note(:journey, "{person.name} left the valley.")
-  } else if rng.chance(0.3) and refusal(valley.family, :marry(person.id, house)) is none {
+  } else if rng.chance(0.6) and refusal(valley.family, :marry(person.id, house)) is none {
     carry_out(edit valley.family, valley.seed, :marry(person.id, house)) catch _ {
       panic("the wedding was allowed")
     }
@@ -103,7 +103,7 @@ fn leave_or_settle(edit valley: Valley, person: Person, omen: Omen, edit rng: Rn
 
 fn wanderlust(person: Person, omen: Omen) -> F64 {
   if person.trade == :farmer { return 0.0 }
-  if omen.threat == :exodus { 0.6 } else if person.nature == :restless { 0.5 } else { 0.12 }
+  if omen.threat == :exodus { 0.6 } else if person.nature == :restless { 0.5 } else { 0.1 }
 }
 
 // The comet draws some of those who left back to the valley, if there's a bed for them.

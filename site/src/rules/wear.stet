@@ -34,7 +34,7 @@ fn peril(valley: Valley, link: Link, omen: Omen) -> (Loss, F64) {
     :memory => (:forgotten, forgetfulness(person, link, valley.family.year))
     :song => (:forgotten, if omen.threat == :new_music { 0.3 } else { 0.0 })
     :sampler if omen.strikes(:fire, link.house) => (:burned, 0.6)
-    :sampler => (:rotted, if is_neglected { 0.25 } else { 0.06 })
+    :sampler => (:rotted, if is_neglected { 0.25 } else { 0.04 })
     :brass if omen.threat == :hard_times => (:pawned, 0.45)
     :brass => (:pawned, if is_neglected { 0.25 } else { 0.01 })
   }
@@ -42,8 +42,8 @@ fn peril(valley: Valley, link: Link, omen: Omen) -> (Loss, F64) {
 
 // What's learned in childhood is safe until old age, unless the child is a dreamer.
 fn forgetfulness(person: Person, link: Link, year: Int) -> F64 {
-  if person.nature == :dreamy or person.age(year) >= old_age { return 0.14 }
-  if person.is_child(link.year) { 0.0 } else { 0.07 }
+  if person.nature == :dreamy or person.age(year) >= old_age { return 0.1 }
+  if person.is_child(link.year) { 0.0 } else { 0.04 }
 }
 
 fn lament(valley: Valley, link: Link, loss: Loss) -> Text {
@@ -63,17 +63,17 @@ fn can_pick_up(valley: Valley, person: Person, link: Link) -> Bool {
     and knowledge(valley.family, person.id, link.instruction) is none
 }
 
-// Children catch songs easily, though not always rightly. They seldom puzzle out a keepsake
+// Children catch songs easily, though not always rightly. They less often puzzle out a keepsake
 // without being shown it, but when they do they have its exact words.
 fn overhear(edit valley: Valley, child: Person, link: Link, edit rng: Rng) {
-  chance = if link.form == :song { 0.55 } else if child.nature == :curious { 0.6 } else { 0.15 }
+  chance = if link.form == :song { 0.65 } else if child.nature == :curious { 0.7 } else { 0.25 }
   if not rng.chance(chance) { return }
   (carrier, title) = (valley.carrier(link), link.instruction.title)
 
   if link.form.is_keepsake {
     valley.family.hand_on(link.id, child.id, :memory)
     valley.note(:learning, "{child.name} puzzled out the {title} from {carrier}.")
-  } else if rng.chance(0.25) {
+  } else if rng.chance(0.2) {
     valley.family.hand_on(link.id, child.id, :song, is_misheard: true)
     heard = link.instruction.key_word(link.wording.misheard(), valley.seed)
     valley.note(
