@@ -1,4 +1,5 @@
 // What the player can arrange, and when each is refused.
+import json { Json }
 import ./family { Family }
 import ./links { Form, Link }
 import ./lookups { household, keepsakes, knowledge }
@@ -19,6 +20,8 @@ pub type Choice =
   | apprentice(person: Int, house: House)
   | marry(person: Int, house: House)
   | move_in(person: Int, house: House)
+
+pub Choice is Json
 
 pub table Refusal | reason: Str {
   gone            | "not in the valley"

@@ -1,4 +1,5 @@
 // A whole game. It follows from a seed and the player's moves, which is all that has to be saved.
+import json { Json }
 import random
 import ./choices { Choice, carry_out }
 import ./family { first_year }
@@ -14,6 +15,8 @@ pub const choices_a_decade = 4
 
 // `go_on` leaves the prologue or a gathering, and `wait` ends the decade's choosing.
 pub type Move = choose(Choice) | wait | go_on
+pub Move is Json
+
 pub type Stage = prologue | choosing | gathering | finale | deserted
 
 pub type Game {

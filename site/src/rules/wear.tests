@@ -1,6 +1,5 @@
 import random
 import ./family { Family }
-import ./instructions { Wording }
 import ./omens { Threat }
 import ./samples { ada, ben, cora, dan, landmark, paces, small_family, someone }
 

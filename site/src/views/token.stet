@@ -1,0 +1,20 @@
+// The small round badge that stands for an instruction.
+import icons { Icon }
+import ../rules/instructions { Instruction }
+
+pub view Token(instruction: Instruction, is_wrong: Bool = false, is_sung: Bool = false) {
+  <span
+    class="token thread-{instruction.name}"
+    class.wrong={is_wrong}
+    class.sung={is_sung}
+    aria-hidden="true"
+  >
+    match instruction {
+      :landmark => <Icon name={icons.map_pin}/>
+      :paces => <Icon name={icons.footprints}/>
+      :stone => <Icon name={icons.mountain}/>
+      :dial => <Icon name={icons.clock_2}/>
+      :knock => <Icon name={icons.hand}/>
+    }
+  </span>
+}
