@@ -1,4 +1,6 @@
+import widgets/tooltips
 import ./session
+import ./views/board { Board }
 import ./views/prologue { Prologue }
 
 view Page() {
@@ -6,6 +8,8 @@ view Page() {
 
   match game.stage {
     :prologue => <Prologue valley={game.valley}/>
+    :choosing => <Board game={game}/>
     else => <h1>"{game.year()}"</h1>
   }
+  <tooltips.Tooltips/>
 }

@@ -24,3 +24,12 @@ pub fn play(move: Move) {
     if it == seen { it.moves.push(move) }
   })
 }
+
+// Takes back the last choice, or the last ten years together with any gathering in them.
+pub fn undo() {
+  seen = @story.value
+  last = seen.moves.find_last_where(move => move != :go_on) else return
+  @story.change(it => {
+    if it == seen { it.moves.truncate(last) }
+  })
+}

@@ -1,6 +1,7 @@
 // The small round badge that stands for an instruction.
 import icons { Icon }
 import ../rules/instructions { Instruction }
+import ../rules/links { Link }
 
 pub view Token(instruction: Instruction, is_wrong: Bool = false, is_sung: Bool = false) {
   <span
@@ -17,4 +18,12 @@ pub view Token(instruction: Instruction, is_wrong: Bool = false, is_sung: Bool =
       :knock => <Icon name={icons.hand}/>
     }
   </span>
+}
+
+pub view LinkToken(link: Link) {
+  <Token
+    instruction={link.instruction}
+    is_wrong={link.wording != :original}
+    is_sung={link.form == :song}
+  />
 }

@@ -1,0 +1,50 @@
+import test_tabs { css, open_tab, wait }
+import ../fixtures { open_game }
+
+with test_tabs
+
+// Family 8 is Tabitha, 42, with Prudence, Ezra and Gideon at the farm, and Amos at the inn.
+
+test "each house shows its own people, eldest first" {
+  tab = open_game(8)
+  expect tab.texts(css("#house-farm .name")) == ["Tabitha", "Prudence", "Ezra", "Gideon"]
+  expect tab.texts(css("#house-inn .detail")) == ["22 sharp"]
+  expect tab.texts(css(".houses h2 small"))
+    == ["4 of 6 beds", "0 of 6 beds", "1 of 6 beds", "0 of 6 beds"]
+  expect tab.count(css("#person-0 .token")) == 5 and tab.count(css(".houses .token")) == 5
+}
+
+test "the advice does what it says, and Undo takes it back" {
+  tab = open_game(8)
+  expect tab.is_disabled("Turn back time")
+  tab.click("Have Gideon learn the Landmark from Tabitha")
+  expect tab.is_visible("Gideon, 8, restless, knows the Landmark")
+  expect tab.is_visible("Tabitha told Gideon the Landmark.") and tab.is_visible("3 choices left")
+  tab.click("Undo")
+  expect tab.is_visible("Gideon, 8, restless, knows nothing") and tab.is_visible("4 choices left")
+}
+
+test "a double click spends just ten years, and they can be turned back" {
+  tab = open_game(8)
+  tab.double_click("Let ten years pass")
+  wait(1s)
+  expect tab.texts(css(".outlook h2")) == ["1770"]
+    and tab.is_visible("The comet returns in 65 years")
+  expect tab.texts(css("#person-0 .detail")) == ["52 sharp"]
+  expect (tab.attribute(css(".comet"), "transform") else "").starts_with("translate(38 ")
+  tab.click("Turn back time")
+  expect tab.texts(css(".outlook h2")) == ["1760"]
+}
+
+test "two tabs share one game, which outlasts a reload" {
+  first = open_game(8)
+  second = open_tab("/")
+  for _ in 0..2 {
+    first.click(css("#advice"))
+    second.click(css("#advice"))
+  }
+
+  first.reload()
+  expect first.is_visible("0 choices left") and first.count(css("#advice")) == 0
+  expect first.screen() == second.screen()
+}

@@ -1,0 +1,73 @@
+// The parts of the side panel that are about the decade, and not about one person.
+import icons { Icon }
+import ../rules/advice { advise }
+import ../rules/family { first_year }
+import ../rules/game { Game, choices_a_decade }
+import ../rules/gathering { orbit_years }
+import ../session
+import ./chronicle { Entries }
+
+pub view Outlook(game: Game) {
+  omen = game.omen()
+  years_to_go = orbit_years - (game.year() - first_year) % orbit_years
+
+  <header class="outlook" aria-live="polite">
+    <div>
+      <h2>"{game.year()}"</h2>
+      <small>"The comet returns in {years_to_go} years"</small>
+    </div>
+    <p>
+      <i>{omen.headline}</i>
+      if omen.warning() is some(warning) { " " <span class="omen">{warning}</span> }
+    </p>
+  </header>
+}
+
+pub view News(game: Game) {
+  <section class="news">
+    if game.year() == first_year {
+      <h3 class="eyebrow">"Where to start"</h3>
+      <p>
+        "Pick anyone in a house, and choose what they tell and to whom. The badges over their heads are what they know."
+      </p>
+      <p>
+        "An instruction passes only under one roof. Apprenticeships and weddings carry it to the other houses."
+      </p>
+      <p>"Children remember best, and one carrier is never enough."</p>
+    } else {
+      <h3 class="eyebrow">"Since {game.year() - 10}"</h3>
+      if game.news.is_empty() { <p class="muted">"Ten quiet years."</p> }
+      <Entries entries={game.news}/>
+    }
+  </section>
+}
+
+pub view Turn(game: Game, on.wait, on.undo) {
+  left = game.choices_left()
+
+  <footer class="turn">
+    <div class="budget">
+      <span class="candles">
+        for i in 0..choices_a_decade {
+          <Icon name={icons.flame} class={if i < left { "lit" } else { "spent" }}/>
+        }
+      </span>
+      <span id="choices-left">"{left.with_noun("choice", "choices")} left"</span>
+      <button
+        class="ghost small"
+        disabled={game.arranged.is_empty() and game.year() == first_year}
+        on.click={on.undo()}
+      >
+        <Icon name={icons.undo_2}/>
+        if game.arranged.is_empty() { "Turn back time" } else { "Undo" }
+      </button>
+    </div>
+    <p id="latest" role="status">{game.arranged.last() else ""}</p>
+    if left > 0 and advise(game.valley) is some(advice) {
+      <button id="advice" on.click={session.play(:choose(advice.choice))}>
+        <Icon name={icons.lightbulb}/>{advice.text}
+      </button>
+    }
+    <button id="wait" class="primary" on.click={on.wait()}>"Let ten years pass"</button>
+  </footer>
+}

@@ -1,0 +1,99 @@
+// The four houses, cut open to show who lives in each and what they know.
+import icons { Icon }
+import ../art/buildings { Keepsake, Roof }
+import ../art/figure { Figure }
+import ../rules/choices { beds }
+import ../rules/lookups { emigrants, household, keepsakes, known_by }
+import ../rules/omens { Omen }
+import ../rules/people { House, Person }
+import ../rules/valley { Valley }
+import ./token { LinkToken }
+import ./words { holding, in_a_list }
+
+pub view Houses(valley: Valley, omen: Omen, selected: Int?, on.select: Int) {
+  away = emigrants(valley.family)
+
+  <div class="houses">
+    for house in House.all {
+      <Household
+        valley={valley}
+        house={house}
+        omen={omen}
+        selected={selected}
+        on.select={on.select(value)}
+      />
+    }
+  </div>
+  if not away.is_empty() {
+    <p class="away">
+      "Far from home:"
+      for person in away {
+        <span>
+          {person.name}
+          for link in known_by(valley.family, person.id) { <LinkToken link={link}/> }
+        </span>
+      }
+    </p>
+  }
+}
+
+view Household(valley: Valley, house: House, omen: Omen, selected: Int?, on.select: Int) {
+  people = household(valley.family, house).sorted_by(person => person.born)
+
+  <section id="house-{house.name}" aria-label="The {house.title}">
+    <header>
+      <Roof house={house} is_lit={not people.is_empty()}/>
+      <h2>"The {house.title} " <small>"{people.size} of {beds} beds"</small></h2>
+    </header>
+    <div class="room" class.unlit={people.is_empty()}>
+      <div class="shelf">
+        for link in keepsakes(valley.family, house) {
+          label = "{valley.carrier(link)} of {holding(link)}"
+          <span class="hung" role="img" aria-label={label} data-tip={label}>
+            <Keepsake form={link.form}/><LinkToken link={link}/>
+          </span>
+        }
+        if omen.strikes(:fever, house) {
+          <span class="threat"><Icon name={icons.thermometer}/>"Fever"</span>
+        }
+        if omen.strikes(:fire, house) {
+          <span class="threat"><Icon name={icons.flame}/>"Fire risk"</span>
+        }
+      </div>
+      <div class="people">
+        for person in people {
+          <Resident
+            valley={valley}
+            person={person}
+            is_selected={selected == person.id}
+            on.select={on.select(person.id)}
+          />
+        }
+        if people.is_empty() {
+          <p>"None of the family lives here. An apprentice would become a {house.trade.name}."</p>
+        }
+      </div>
+    </div>
+  </section>
+}
+
+view Resident(valley: Valley, person: Person, is_selected: Bool, on.select) {
+  year = valley.family.year
+  known = known_by(valley.family, person.id)
+  knows = if known.is_empty() { "nothing" } else { in_a_list(known.map(holding)) }
+
+  <button
+    class="plain resident"
+    id="person-{person.id}"
+    aria-pressed={is_selected}
+    aria-label="{person.name}, {person.age(year)}, {person.nature.name}, knows {knows}"
+    on.click={on.select()}
+  >
+    <span class="tokens">
+      for link in known { <LinkToken link={link}/> }
+    </span>
+    <svg viewBox="-30 -106 60 106" aria-hidden="true"><Figure person={person} year={year}/></svg>
+    <span class="name">{person.name}</span>
+    <span class="detail">"{person.age(year)} {person.nature.name}"</span>
+  </button>
+}
