@@ -23,7 +23,7 @@ pub table Nature | meaning: Str {
   hardy          | "tends to live long"
   curious        | "is drawn to keepsakes"
   dreamy         | "forgets easily"
-  restless       | "is apt to leave the valley"
+  restless       | "is apt to leave unless married"
 }
 
 pub type Sex = female | male

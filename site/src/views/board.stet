@@ -1,13 +1,23 @@
 // The screen on which the game is played: the valley, and a side panel for the decade's choices.
 import ../art/orbit { Orbit }
 import ../rules/game { Game }
+import ../rules/lookups { residents }
 import ../rules/names { surname }
 import ../session
 import ./decade { News, Outlook, Turn }
 import ./houses { Houses }
+import ./profile { Profile }
 
 pub view Board(game: Game) {
   var selected: Int? = none
+
+  // Undo, or a move in another tab, may take the selected person away.
+  live chosen = residents(game.valley.family).first_where(person => person.id == @selected)
+
+  fn close_profile() {
+    if @selected is some(id) { Window.focus("person-{id}") }
+    @selected = none
+  }
 
   action wait() {
     skip if running
@@ -32,12 +42,18 @@ pub view Board(game: Game) {
         valley={game.valley}
         omen={game.omen()}
         selected={@selected}
-        on.select={@selected = value}
+        on.select={@selected = if @selected == value { none } else { value }}
       />
     </main>
     <aside aria-label="This decade">
       <div class="top"><Outlook game={game}/></div>
-      <div class="middle"><News game={game}/></div>
+      if @chosen is some(person) {
+        <div class="middle sheet" key={person.id}>
+          <Profile game={game} person={person} on.close={close_profile()}/>
+        </div>
+      } else {
+        <div class="middle"><News game={game}/></div>
+      }
       <div class="bottom"><Turn game={game} on.wait={wait()} on.undo={session.undo()}/></div>
     </aside>
   </div>

@@ -38,3 +38,14 @@ pub fn holding(link: Link) -> Text {
   wrong = if link.wording == :original { "" } else { " (wrong)" }
   "the {link.instruction.title}{sung}{wrong}"
 }
+
+// Where a link came from, as in "from Ada, 1770".
+pub fn origin(valley: Valley, link: Link) -> Text {
+  source = valley.family.links[link.source else return "her own words"]
+  if link.form.is_keepsake { return "made in {link.year}" }
+  if source.person == link.person and not source.form.is_keepsake {
+    return "set to music in {link.year}"
+  }
+
+  "from {valley.carrier(source)}, {link.year}"
+}

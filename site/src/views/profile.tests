@@ -1,0 +1,78 @@
+import test_tabs { BrowserTab, css }
+import ../fixtures { open_game }
+
+with test_tabs
+
+const tabitha = "#person-0"
+const amos = "#person-1"
+const prudence = "#person-2"
+const ezra = "#person-3"
+
+fn offers(tab: BrowserTab, instruction: Str) -> List<Text> {
+  tab.texts(css("#lore-{instruction} button"))
+}
+
+fn choose(tab: BrowserTab, instruction: Str, label: Str) {
+  tab.click(css("#lore-{instruction} button", text: label))
+}
+
+test "a teller is offered only their own household, and each listener once" {
+  tab = open_game(8)
+  tab.click(css(tabitha))
+  expect offers(tab, "dial") == ["Tell Gideon", "Tell Ezra", "Tell Prudence", "Make a sampler"]
+  choose(tab, "dial", "Tell Ezra")
+  expect offers(tab, "dial") == ["Tell Gideon", "Tell Prudence", "Make a sampler"]
+  tab.click("Ezra, 13, sharp, knows the Dial")
+  expect tab.texts(css("#lore-dial p")) == ["Dial: “hare” from Tabitha, 1760"]
+  tab.click(css(amos))
+  expect offers(tab, "dial").is_empty()
+}
+
+test "an apprentice carries an instruction to the fiddler, who makes a song of it" {
+  tab = open_game(8)
+  tab.click(css(ezra))
+  choose(tab, "paces", "Ask Tabitha")
+  tab.click(css("#apprentice-inn"))
+  expect tab.texts(css("#house-inn .name")) == ["Amos", "Ezra"]
+  choose(tab, "paces", "Tell Amos")
+  tab.click(css(amos))
+  choose(tab, "paces", "Make a song")
+  expect tab.is_visible("Amos, 22, sharp, knows the Paces as a song")
+
+  // That was the decade's last choice.
+  tab.click(css(tabitha))
+  expect tab.is_disabled(css("#lore-dial button", text: "Tell Gideon"))
+}
+
+test "a sampler stays behind when its maker moves, and can be studied there" {
+  tab = open_game(8)
+  tab.click(css(tabitha))
+  choose(tab, "stone", "Make a sampler")
+  tab.click("To the Inn")
+  expect tab.attribute(css("#house-farm .hung"), "aria-label") == "Tabitha’s sampler of the Stone"
+  tab.click(css(prudence))
+  expect offers(tab, "stone") == ["Study Tabitha’s sampler"] and offers(tab, "dial").is_empty()
+  choose(tab, "stone", "Study Tabitha’s sampler")
+  expect tab.is_visible("Prudence, 19, sharp, knows the Stone")
+}
+
+test "the suitor who's shown is the one who's married, and Undo closes their panel" {
+  tab = open_game(8)
+  tab.click(css(prudence))
+  shown = tab.texts(css("#marry-forge"))[0]
+  tab.click(css("#marry-forge"))
+  expect tab.count(css("#house-forge .name")) == 2 and tab.count(css("#marry-forge")) == 0
+  tab.click(css("#person-5"))
+  expect shown.starts_with(tab.texts(css(".profile h3"))[0])
+    and tab.is_visible("Prudence’s husband")
+  tab.click("Undo")
+  expect tab.count(css(".profile")) == 0 and tab.count(css("#house-forge .name")) == 0
+}
+
+test "Escape closes the panel, and puts the focus back on the person" {
+  tab = open_game(8)
+  tab.click(css(ezra))
+  expect tab.is_focused(css(".profile"))
+  tab.press("escape")
+  expect tab.count(css(".profile")) == 0 and tab.is_focused(css(ezra))
+}
