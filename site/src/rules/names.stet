@@ -1,5 +1,4 @@
 // Names for the family. The first names run from the fashions of 1720 to those of 2060.
-import random { Rng }
 import ./people { Name, Person, Sex }
 
 const women = """
@@ -22,8 +21,8 @@ const surnames =
   "Ashby Thorne Fairweather Holloway Penhale Larkin Marsh Winslow Quill Garland Hartley Rook"
 
 // Picks a name of its time. It avoids those of the living, and prefers one that's new to the
-// family.
-pub fn first_name(people: [Person], sex: Sex, born: Int, edit rng: Rng) -> Name {
+// family. A `rank` of 0 gives the best fit, 1 the next best, and so on.
+pub fn first_name(people: [Person], sex: Sex, born: Int, rank: Int) -> Name {
   names = split(if sex == :female { women } else { men })
   in_fashion = (born - 1720) * names.size / 340
   ranked = List.filled_by(names.size, i => {
@@ -31,7 +30,7 @@ pub fn first_name(people: [Person], sex: Sex, born: Int, edit rng: Rng) -> Name 
     (namesakes.any(person => person.is_alive()), 20 * namesakes.size + (i - in_fashion).abs(), i)
   })
 
-  (_, _, chosen) = ranked.sorted()[rng.below(6)]
+  (_, _, chosen) = ranked.sorted()[rank]
   names[chosen]
 }
 

@@ -43,11 +43,12 @@ pub fn suitor(family: Family, seed: Int, person: Person, house: House) -> Person
   var rng = random.stream(seed, (family.year * 1000 + person.id) * 4 + Int(house))
   born = min(person.born + rng.between(-4, 4), family.year - adult_age)
   sex: Sex = if person.sex == :female { :male } else { :female }
-  Person { ..stranger(family.people, sex, born, house, edit rng), trade: house.trade }
+  name = first_name(family.people, sex, person.born, Int(house))
+  Person { ..stranger(family.people, sex, born, house, edit rng), name, trade: house.trade }
 }
 
 fn stranger(people: [Person], sex: Sex, born: Int, house: House, edit rng: Rng) -> Person {
-  name = first_name(people, sex, born, edit rng)
+  name = first_name(people, sex, born, rng.below(6))
   nature = Nature.all[rng.below(Nature.all.size)]
   Person { name, sex, born, whereabouts: :home(house), nature, looks: any_looks(edit rng) }
 }

@@ -14,3 +14,9 @@ test "a suitor is grown, and follows the trade of their house" (seed: Int, house
   expect newcomer.age(1760) >= 18 and newcomer.trade == house.trade and newcomer.house() == house
   expect not family.people.any(person => person.name == newcomer.name)
 }
+
+test "someone's four suitors have four names" (seed: Int) {
+  family = founding_family(seed)
+  expect Set.of(House.all.map(house => suitor(family, seed, family.people[2], house).name)).size
+    == 4
+}

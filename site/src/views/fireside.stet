@@ -50,7 +50,7 @@ view Known(game: Game, person: Person, link: Link) {
 
 view Unknown(game: Game, person: Person, instruction: Instruction) {
   <span class="faint"><Token instruction={instruction}/></span>
-  <p class="muted">"Doesn’t know the {instruction.title}"</p>
+  <p class="muted unknown">"{instruction.title}: not known"</p>
   <div class="offers" role="group" aria-label="The {instruction.title}">
     <Sources game={game} person={person} instruction={instruction}/>
   </div>

@@ -76,3 +76,10 @@ test "Escape closes the panel, and puts the focus back on the person" {
   tab.press("escape")
   expect tab.count(css(".profile")) == 0 and tab.is_focused(css(ezra))
 }
+
+test "a double click on an offer spends one choice" {
+  tab = open_game(8)
+  tab.click(css(tabitha))
+  tab.double_click(css("#lore-landmark button", text: "Tell Gideon"))
+  expect tab.is_visible("3 choices left")
+}
