@@ -6,6 +6,7 @@ import ../rules/names { surname }
 import ../session
 import ./decade { News, Outlook, Turn }
 import ./houses { Houses }
+import ./ledger { Ledger }
 import ./profile { Profile }
 
 pub view Board(game: Game) {
@@ -38,6 +39,7 @@ pub view Board(game: Game) {
         </hgroup>
         <Orbit year={game.year()}/>
       </header>
+      <Ledger valley={game.valley}/>
       <Houses
         valley={game.valley}
         omen={game.omen()}

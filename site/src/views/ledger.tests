@@ -1,0 +1,28 @@
+import test_tabs { css }
+import ../fixtures { open_game }
+import ../rules/samples { ada, ben, cora, paces, small_family }
+
+test "the ledger counts knowers and keepsakes" with test_tabs {
+  tab = open_game(8, [:go_on, :choose(:learn(1, 3)), :choose(:learn(1, 4)), :choose(:make(2))])
+  alone = "Only Tabitha, 42"
+  expect tab.texts(css(".ledger p")) == [alone, "3 know it", "{alone} · 1 keepsake", alone, alone]
+  expect tab.count(css(".ledger .alarm")) == 4 and tab.count(css(".elegy")) == 0
+}
+
+test "the page says so when the founder dies with everything untold" with test_tabs {
+  tab = open_game(8, [:go_on, :wait, :wait, :wait, :wait, :wait])
+  expect tab.texts(css(".ledger p")).all(text => text == "Lost for good")
+  expect tab.has_text(css(".elegy"), "the Landmark, the Paces, the Stone, the Dial and the Knock")
+}
+
+test "the absent and the mistaken are counted apart, and only the absent keep hope alive" {
+  var family = small_family()
+  family.hand_on(paces, ben, :memory)
+  family.hand_on(paces, cora, :song, is_misheard: true)
+  family.move(ben, none)
+  family.bury(ada)
+  expect summary(Valley { seed: 0, family }, standing_of(family, :paces))
+    == "Nobody here · 1 away · 1 wrong"
+  family.bury(ben)
+  expect standing_of(family, :paces).is_lost()
+}
