@@ -3,14 +3,13 @@ import ../rules/choices { Choice, refusal }
 import ../rules/game { Game }
 import ../session
 
-// If the choice would be refused, the button is disabled and says why. It ignores the second half
-// of a double click, which would land on whichever offer had taken the first one's place.
+// If the choice would be refused, the button is disabled and says why.
 pub view Offer(game: Game, choice: Choice, children: view(), ...button) {
   why_not = refusal(game.valley.family, choice)
 
   <button
     disabled={game.choices_left() == 0 or why_not is not none}
-    on.click={if event.click_count <= 1 { session.play(:choose(choice)) }}
+    on.click={session.play(:choose(choice))}
     ...
   >
     children()
