@@ -33,9 +33,7 @@ pub view Night(label: Str, has_comet: Bool = true, children: view()) {
       <stop offset="1" stop-color="#ffcf7a" stop-opacity="0"/>
     </radialGradient>
     <rect width="1200" height="460" fill="url(#dusk)"/>
-    for i, star in stars key i {
-      <circle class="star" cx={star.x * 1200.0} cy={star.y * 320.0} r={star.radius}/>
-    }
+    <Stars/>
     if has_comet {
       <g transform="translate(500 150) rotate(-14) scale(4.6)"><Comet/></g>
     }
@@ -56,6 +54,12 @@ pub view Night(label: Str, has_comet: Bool = true, children: view()) {
     }
     children()
   </svg>
+}
+
+pub view Stars() {
+  for i, star in stars key i {
+    <circle class="star" cx={star.x * 1200.0} cy={star.y * 320.0} r={star.radius}/>
+  }
 }
 
 // Its head is at the origin, and its tail streams 100 units to the right.
