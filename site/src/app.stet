@@ -1,22 +1,24 @@
+// Chooses the screen for the stage that the game has reached.
 import widgets/tooltips
 import ./session
 import ./views/board { Board }
+import ./views/ending { Deserted, Finale }
 import ./views/prologue { Prologue }
 import ./views/reunion { Reunion }
 
 view Page() {
   game = session.current
 
-  match game.stage {
-    :prologue => <Prologue valley={game.valley}/>
-    :choosing => <Board game={game}/>
-    :gathering => {
-      gathering = game.gatherings.last() else return
+  match (game.stage, game.gatherings.last()) {
+    (:prologue, _) => <Prologue valley={game.valley}/>
+    (:choosing, _) => <Board game={game}/>
+    (:gathering, some(gathering)) => {
       <Reunion valley={game.valley} gathering={gathering}>
         <button class="primary" on.click={session.play(:go_on)}>"Go down the hill"</button>
       </Reunion>
     }
-    else => <h1>"{game.year()}"</h1>
+    (:finale, some(gathering)) => <Finale game={game} gathering={gathering}/>
+    else => <Deserted game={game}/>
   }
   <tooltips.Tooltips/>
 }

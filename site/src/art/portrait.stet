@@ -30,6 +30,8 @@ pub fn pose(guests: [Person]) -> List<List<Person>> {
 pub view Portrait(gathering: Gathering) {
   rows = pose(gathering.guests)
   scale = [2.0, 1.75, 1.5][rows.size - 1]
+  longest = rows[rows.size - 1].size
+  spacing = min(56.0 * scale, 600.0 / (F64(longest) + 0.5))
 
   <figure class="portrait medium-{gathering.number()}">
     <div class="frame">
@@ -46,7 +48,7 @@ pub view Portrait(gathering: Gathering) {
           shift = if is_staggered { F64(depth % 2) * 0.5 - 0.25 } else { 0.0 }
           y = 432.0 - F64(rows.size - 1 - depth) * 44.0 * scale
           for place, person in row {
-            x = 320.0 + (F64(place) - F64(row.size - 1) / 2.0 + shift) * 47.0 * scale
+            x = 320.0 + (F64(place) - F64(row.size - 1) / 2.0 + shift) * spacing
             <g class="sitter" transform="translate({x} {y}) scale({scale})">
               <title>"{person.name}, {person.age(gathering.year)}"</title>
               <Figure person={person} year={gathering.year}/>

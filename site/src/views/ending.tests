@@ -1,0 +1,63 @@
+import test_tabs { css }
+import ../fixtures { moves_until, open_game }
+import ../rules/game { Move, replay }
+import ../rules/gathering { gather }
+import ../rules/samples { ben, cora, dan, landmark, paces, small_family }
+
+test "a family that has all five follows them in order, and opens the box" with test_tabs {
+  tab = open_game(8, moves_until(8, 2060))
+  expect tab.is_visible("The fourth return")
+  tab.click("Take up the spade")
+  steps = [
+    ("“Begin at the old wall.”", 0),
+    ("“Walk thirty paces east.”", 0),
+    ("“Dig by the gray stone.”", 1),
+    ("“Turn the dial to the hare.”", 1),
+  ]
+
+  for (words, boxes) in steps {
+    expect tab.is_visible(words)
+      and tab.count(css(".box")) == boxes
+      and tab.count(css("blockquote")) == 0
+    tab.click("And then?")
+  }
+
+  expect tab.count(css(".clue-wall")) == 1
+    and tab.has_text(css("blockquote"), "Tabitha Quill, 1760")
+  tab.click("Begin another family")
+  expect tab.is_visible("Bury the box")
+}
+
+test "a search stops at the first instruction that nobody has" with test_tabs {
+  moves = moves_until(2, 2060)
+  family = replay(2, moves).valley.family
+  missing = Instruction.all.first_where(
+    it => not family.links.any(link => link.instruction == it and family.house_of(link) is not none)
+  ) else panic("this family loses an instruction")
+
+  tab = open_game(2, moves)
+  tab.click("Take up the spade")
+  for _ in 0..Int(missing) { tab.click("And then?") }
+  expect tab.is_visible("Nobody knows the {missing.title}.")
+  expect not tab.is_visible("And then?") and tab.count(css("blockquote")) == 0
+  tab.click("Turn back time")
+  expect tab.texts(css(".outlook h2")) == ["2050"]
+}
+
+test "a family can die out" with test_tabs {
+  idle = List.filled_by(60, i => if i % 2 == 0 { Move.go_on } else { Move.wait })
+  seed = List.filled_by(50, i => i + 1).first_where(it => replay(it, idle).stage == :deserted)
+  tab = open_game(seed else panic("some idle family dies out"), idle)
+  expect tab.is_visible("The last fire goes out.")
+}
+
+test "the carriers who are counted are those whose words arrived" {
+  var family = small_family()
+  family.move(dan, :farm)
+  family.hand_on(landmark, ben, :memory)
+  family.hand_on(5, cora, :memory)
+  family.hand_on(paces, cora, :memory)
+  family.hand_on(paces, dan, :song, is_misheard: true)
+  family.bury(ben)
+  expect carrier_count(Valley { seed: 0, family }, gather(family)) == 2
+}
