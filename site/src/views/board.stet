@@ -1,4 +1,5 @@
 // The screen on which the game is played: the valley, and a side panel for the decade's choices.
+import widgets/tabs
 import ../art/orbit { Orbit }
 import ../rules/game { Game }
 import ../rules/lookups { residents }
@@ -8,8 +9,15 @@ import ./decade { News, Outlook, Turn }
 import ./houses { Houses }
 import ./ledger { Ledger }
 import ./profile { Profile }
+import ./threads { Threads }
+
+table Leaf | title: Str {
+  valley   | "Valley"
+  threads  | "Threads"
+}
 
 pub view Board(game: Game) {
+  var leaf = Leaf.valley
   var selected: Int? = none
 
   // Undo, or a move in another tab, may take the selected person away.
@@ -40,12 +48,28 @@ pub view Board(game: Game) {
         <Orbit year={game.year()}/>
       </header>
       <Ledger valley={game.valley}/>
-      <Houses
-        valley={game.valley}
-        omen={game.omen()}
-        selected={@selected}
-        on.select={@selected = if @selected == value { none } else { value }}
-      />
+      <tabs.Tabs
+        id="pages"
+        aria-label="Pages"
+        items={Leaf.all}
+        selected={@leaf}
+        on.select={@leaf = value}
+      >
+        view label(leaf) { {leaf.title} }
+      </tabs.Tabs>
+      <tabs.Panel id="pages">
+        match @leaf {
+          :valley => {
+            <Houses
+              valley={game.valley}
+              omen={game.omen()}
+              selected={@selected}
+              on.select={@selected = if @selected == value { none } else { value }}
+            />
+          }
+          :threads => <Threads valley={game.valley}/>
+        }
+      </tabs.Panel>
     </main>
     <aside aria-label="This decade">
       <div class="top"><Outlook game={game}/></div>

@@ -1,0 +1,65 @@
+// Traces an instruction from any of its surviving carriers back to the founder.
+import extra/zoomable { Zoomable }
+import ../art/buildings { Keepsake }
+import ../art/figure { Cameo }
+import ../art/weave { Weave }
+import ../rules/instructions { Instruction }
+import ../rules/lookups { chain }
+import ../rules/valley { Valley }
+import ./token { Token }
+
+pub view Threads(valley: Valley) {
+  var shown = Instruction.landmark
+
+  <div class="threads thread-{@shown.name}">
+    <div class="row" role="group" aria-label="Instruction">
+      for instruction in Instruction.all {
+        <button aria-pressed={instruction == @shown} on.click={@shown = instruction}>
+          <Token instruction={instruction}/>"The {instruction.title}"
+        </button>
+      }
+    </div>
+    <Thread key={@shown} valley={valley} instruction={@shown}/>
+  </div>
+}
+
+view Thread(valley: Valley, instruction: Instruction) {
+  var picked: Int? = none
+
+  links = valley.family.links.filter(link => link.instruction == instruction)
+  survivors = links.filter(link => link.survives())
+  last_lost = links.max_by(link => link.ending?.year else 0) else return
+  end = survivors.first_where(link => link.id == @picked) else survivors.last() else last_lost
+  traced = chain(valley.family, end.id)
+
+  <Zoomable label="The thread of the {instruction.title}">
+    <Weave valley={valley} instruction={instruction} traced={traced}/>
+  </Zoomable>
+  <div class="row survivors">
+    if end.ending is some(ending) {
+      "The thread broke in {ending.year}, with {valley.carrier(end)}."
+    } else {
+      "Trace it to"
+      for link in survivors {
+        <button aria-pressed={link.id == end.id} on.click={@picked = link.id}>
+          {valley.carrier(link)}
+        </button>
+      }
+    }
+  </div>
+  <ol class="chain">
+    for link in traced {
+      <li>
+        if link.form.is_keepsake {
+          <Keepsake form={link.form}/>
+        } else {
+          <Cameo person={valley.family.people[link.person]} year={link.year}/>
+        }
+        <span>
+          "{valley.carrier(link)}{if link.form == :song { " ♪" } else { "" }} "
+          <small>"{link.house.title}, {link.year}"</small>
+        </span>
+      </li>
+    }
+  </ol>
+}

@@ -1,0 +1,41 @@
+import test_tabs { css }
+import ../fixtures { open_game }
+import ../rules/game { Move, replay }
+
+with test_tabs
+
+// Tabitha stitches the Paces (link 5), and Ezra studies that (6) and is apprenticed at the inn. She
+// tells Gideon too (7).
+const opening: List<Move> = [
+  :go_on, :choose(:make(1)), :choose(:learn(5, 3)), :choose(:apprentice(3, :inn)),
+  :choose(:learn(1, 4)),
+]
+
+test "each surviving carrier is traced to the founder by name" {
+  tab = open_game(8, opening + [:wait, :choose(:learn(6, 1))])
+  tab.click("Threads")
+  expect tab.texts(css(".chain li")) == ["Tabitha Farm, 1760"]
+  tab.click("The Paces")
+  expect tab.texts(css(".chain li"))
+    == ["Tabitha Farm, 1760", "Tabitha’s sampler Farm, 1760", "Ezra Farm, 1760", "Amos Inn, 1770"]
+  expect tab.texts(css(".traced text")) == ["Tabitha", "Tabitha’s sampler", "Ezra", "Amos"]
+
+  // The chart starts at 24, and has ten units to a year.
+  expect tab.attribute(css("#strand-6 line"), "x1") == "24"
+    and tab.attribute(css("#strand-6 line"), "x2") == "124"
+  expect tab.attribute(css("#strand-8 path"), "d") == "M118 112Q118 172 124 172"
+
+  // In this family, neither Gideon nor the sampler lasts until 1770.
+  expect tab.texts(css(".survivors button")) == ["Tabitha", "Ezra", "Amos"]
+  tab.click("Ezra")
+  expect tab.texts(css(".traced text")) == ["Tabitha", "Tabitha’s sampler", "Ezra"]
+}
+
+test "a broken thread ends where its last carrier did" {
+  moves: List<Move> = [:go_on, :wait, :wait, :wait, :wait, :wait]
+  :dead(year) = replay(8, moves).valley.family.people[0].whereabouts else panic("she'd be 92")
+  tab = open_game(8, moves)
+  tab.click("Threads")
+  expect tab.texts(css(".survivors")) == ["The thread broke in {year}, with Tabitha."]
+  expect tab.attribute(css("#strand-0 line"), "x2") == "{24 + 10 * (year - 1760)}"
+}
