@@ -2,11 +2,12 @@
 import random { Rng }
 import ./choices { carry_out, free_beds, last_wedding_age, refusal }
 import ./links { founder }
-import ./lookups { emigrants, residents }
+import ./lookups { emigrants, known_by, residents }
 import ./newcomers { baby }
 import ./omens { Omen }
 import ./people { House, Person }
 import ./valley { Valley }
+import ./words { in_a_list }
 
 const most_children = 3
 const last_birth_age = 45
@@ -43,18 +44,20 @@ fn mourn(edit valley: Valley, omen: Omen, edit rng: Rng) {
     has_fever = omen.strikes(:fever, person.house()) and rng.chance(0.22)
 
     if has_fever or rng.chance(frailty(felt_age)) {
-      how = if has_fever {
-        " of the fever"
-      } else if person.whereabouts == :away {
-        " far from home"
-      } else {
-        ""
-      }
-
+      valley.note(:death, obituary(valley, person, has_fever))
       valley.family.bury(person.id)
-      valley.note(:death, "{person.name} died{how}, aged {age}.")
     }
   }
+}
+
+fn obituary(valley: Valley, person: Person, has_fever: Bool) -> Text {
+  var text = "{person.name} died"
+  if has_fever { text.add(" of the fever") }
+  if person.whereabouts == :away { text.add(" far from home") }
+  text.add(", aged {person.age(valley.family.year)}")
+
+  known = known_by(valley.family, person.id).map(link => "the {link.instruction.title}")
+  if known.is_empty() { "{text}." } else { "{text}, knowing {in_a_list(known)}." }
 }
 
 fn have_children(edit valley: Valley, edit rng: Rng) {

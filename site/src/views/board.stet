@@ -1,23 +1,16 @@
 // The screen on which the game is played: the valley, and a side panel for the decade's choices.
-import widgets/tabs
 import ../art/orbit { Orbit }
 import ../rules/game { Game }
 import ../rules/lookups { residents }
 import ../rules/names { surname }
 import ../session
+import ./archive { Archive }
 import ./decade { News, Outlook, Turn }
 import ./houses { Houses }
 import ./ledger { Ledger }
 import ./profile { Profile }
-import ./threads { Threads }
-
-table Leaf | title: Str {
-  valley   | "Valley"
-  threads  | "Threads"
-}
 
 pub view Board(game: Game) {
-  var leaf = Leaf.valley
   var selected: Int? = none
 
   // Undo, or a move in another tab, may take the selected person away.
@@ -48,28 +41,14 @@ pub view Board(game: Game) {
         <Orbit year={game.year()}/>
       </header>
       <Ledger valley={game.valley}/>
-      <tabs.Tabs
-        id="pages"
-        aria-label="Pages"
-        items={Leaf.all}
-        selected={@leaf}
-        on.select={@leaf = value}
-      >
-        view label(leaf) { {leaf.title} }
-      </tabs.Tabs>
-      <tabs.Panel id="pages">
-        match @leaf {
-          :valley => {
-            <Houses
-              valley={game.valley}
-              omen={game.omen()}
-              selected={@selected}
-              on.select={@selected = if @selected == value { none } else { value }}
-            />
-          }
-          :threads => <Threads valley={game.valley}/>
-        }
-      </tabs.Panel>
+      <Archive game={game}>
+        <Houses
+          valley={game.valley}
+          omen={game.omen()}
+          selected={@selected}
+          on.select={@selected = if @selected == value { none } else { value }}
+        />
+      </Archive>
     </main>
     <aside aria-label="This decade">
       <div class="top"><Outlook game={game}/></div>

@@ -19,3 +19,16 @@ pub view Entries(entries: [Entry]) {
     }
   </ul>
 }
+
+// The whole story, with the latest year first.
+pub view Chronicle(entries: [Entry]) {
+  <div class="chronicle">
+    if entries.is_empty() { <p class="muted">"Nothing has been written down yet."</p> }
+    for year in Set.of(entries.reversed().map(entry => entry.year)) {
+      <section>
+        <h3>"{year}"</h3>
+        <Entries entries={entries.filter(entry => entry.year == year)}/>
+      </section>
+    }
+  </div>
+}

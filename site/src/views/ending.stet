@@ -9,6 +9,7 @@ import ../rules/lookups { chain }
 import ../rules/names { surname }
 import ../rules/valley { Valley }
 import ../session
+import ./archive { Archive }
 import ./reunion { Reunion }
 
 table consequence(instruction: Instruction, is_right: Bool) -> Str {
@@ -126,4 +127,5 @@ view Afterword(game: Game) {
     </button>
     <button class="ghost" on.click={session.undo()}>"Turn back time"</button>
   </div>
+  <Archive game={game}/>
 }

@@ -8,7 +8,7 @@ import ../rules/lookups { knowledge, residents }
 import ../rules/people { Person }
 import ./offer { Offer, is_allowed }
 import ./token { LinkToken, Token }
-import ./words { origin }
+import ../rules/words { origin }
 
 pub view Fireside(game: Game, person: Person) {
   <ul>

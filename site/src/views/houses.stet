@@ -8,7 +8,7 @@ import ../rules/omens { Omen }
 import ../rules/people { House, Person }
 import ../rules/valley { Valley }
 import ./token { LinkToken }
-import ./words { holding, in_a_list }
+import ../rules/words { holding, in_a_list }
 
 pub view Houses(valley: Valley, omen: Omen, selected: Int?, on.select: Int) {
   away = emigrants(valley.family)

@@ -3,7 +3,7 @@ import ../rules/instructions { Instruction }
 import ../rules/standing { Standing, standing_of }
 import ../rules/valley { Valley }
 import ./token { Token }
-import ./words { in_a_list }
+import ../rules/words { in_a_list }
 
 pub view Ledger(valley: Valley) {
   lost = Instruction.all.filter(it => standing_of(valley.family, it).is_lost())

@@ -7,7 +7,7 @@ import ../rules/newcomers { suitor }
 import ../rules/people { House, Person, adult_age }
 import ./fireside { Fireside }
 import ./offer { Offer }
-import ./words { kinship }
+import ../rules/words { kinship }
 
 pub view Profile(game: Game, person: Person, on.close) {
   age = person.age(game.year())

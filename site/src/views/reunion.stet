@@ -6,7 +6,7 @@ import ../rules/instructions { Wording }
 import ../rules/links { Link, founder }
 import ../rules/valley { Valley }
 import ./token { Token }
-import ./words { in_a_list }
+import ../rules/words { in_a_list }
 
 const ordinals = ["first", "second", "third", "fourth"]
 
