@@ -1,4 +1,5 @@
 // Chooses the screen for the stage that the game has reached.
+import widgets/dialog
 import widgets/tooltips
 import ./session
 import ./views/board { Board }
@@ -20,5 +21,6 @@ view Page() {
     (:finale, some(gathering)) => <Finale game={game} gathering={gathering}/>
     else => <Deserted game={game}/>
   }
+  <dialog.ConfirmDialog/>
   <tooltips.Tooltips/>
 }

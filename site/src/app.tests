@@ -1,4 +1,5 @@
-import test_tabs { css, open_tab }
+import test_tabs { css, open_tab, wait }
+import ./fixtures { moves_until, open_game }
 
 with test_tabs
 
@@ -13,4 +14,29 @@ test "a family's number brings back its founder's instructions, and outlasts a r
   ]
   tab.click("Meet another family")
   expect tab.value("Family no.") != "5"
+}
+
+test "starting over asks first" {
+  tab = open_game(8)
+  tab.click("Start over")
+  tab.click("Cancel")
+  expect tab.is_visible("The Quill family, no. 8")
+  tab.click("Start over")
+  tab.click("Leave them")
+  expect tab.is_visible("Bury the box")
+}
+
+test "the guide opens and closes" {
+  tab = open_game(8)
+  tab.click("How to play")
+  expect tab.is_visible("Keeping five instructions alive")
+  tab.click("Back to the valley")
+  expect not tab.is_visible("Keeping five instructions alive")
+}
+
+test "each screen fits a phone" {
+  set_time_limit(120s)
+  tab = open_game(8, moves_until(8, each(1760, 1880, 1910)))
+  tab.resize(360, 740)
+  expect not tab.overflows_horizontally(css("html"))
 }

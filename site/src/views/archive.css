@@ -1,4 +1,4 @@
-.archive { width: 100%; text-align: left }
+.archive { justify-self: stretch; text-align: left }
 .archive :global([role="tab"]) { border-block-start: 0; background: none }
 .panel { margin: 0; padding: .2rem 0 0 }
 

@@ -32,4 +32,40 @@ aside {
   background: var(--panel);
 }
 
-.middle { flex: 1; overflow-y: auto; scrollbar-color: var(--line) transparent }
+.middle, .sheet {
+  flex: 1 1 auto;
+  overflow-y: auto;
+  scrollbar-color: var(--line) transparent;
+}
+
+hgroup { margin-right: auto }
+.tools { display: flex }
+.dock { display: flex; flex: none; flex-direction: column }
+
+/* On a wide screen, a person's sheet takes the place of the news. */
+@media (width > 1020px) {
+  aside:has(.sheet) .middle { display: none }
+  .dock:has(.sheet) { flex: 1; min-height: 0 }
+}
+
+/* On a narrow screen the decade goes above the valley, and the turn stays along the bottom edge. */
+@media (max-width: 1020px) {
+  .board { display: flex; flex-direction: column }
+  main, aside { display: contents }
+  main > :global(*) { width: auto; margin: .3rem .6rem }
+  header { order: -2 }
+  header > :global(.orbit) { order: 1 }
+  .top, .middle { order: -1; background: var(--panel) }
+  .middle { flex: none; max-height: 9.2rem }
+
+  .dock {
+    position: sticky;
+    z-index: 2;
+    bottom: 0;
+    background: var(--panel);
+    box-shadow: 0 -6px 24px #000a;
+  }
+
+  .sheet { max-height: 44dvh }
+  main :global(.resident) { scroll-margin-bottom: calc(44dvh + 10rem) }
+}

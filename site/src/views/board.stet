@@ -6,6 +6,7 @@ import ../rules/names { surname }
 import ../session
 import ./archive { Archive }
 import ./decade { News, Outlook, Turn }
+import ./guide { Guide, StartOver }
 import ./houses { Houses }
 import ./ledger { Ledger }
 import ./profile { Profile }
@@ -15,6 +16,11 @@ pub view Board(game: Game) {
 
   // Undo, or a move in another tab, may take the selected person away.
   live chosen = residents(game.valley.family).first_where(person => person.id == @selected)
+
+  fn toggle(person: Int) {
+    @selected = if @selected == person { none } else { person }
+    Window.scroll_into_view("person-{person}")
+  }
 
   fn close_profile() {
     if @selected is some(id) { Window.focus("person-{id}") }
@@ -26,6 +32,7 @@ pub view Board(game: Game) {
 
     @selected = none
     session.play(:wait)
+    Window.scroll_into_view("outlook")
 
     // The pause keeps a double click from spending twenty years.
     await sleep(400ms)
@@ -33,12 +40,13 @@ pub view Board(game: Game) {
 
   <div class="board">
     <main>
-      <header>
+      <header tabindex="-1" autofocus>
         <hgroup>
           <h1>"Until the Comet Returns"</h1>
           <small>"The {surname(game.valley.seed)} family, no. {game.valley.seed}"</small>
         </hgroup>
         <Orbit year={game.year()}/>
+        <div class="tools"><Guide/><StartOver/></div>
       </header>
       <Ledger valley={game.valley}/>
       <Archive game={game}>
@@ -46,20 +54,21 @@ pub view Board(game: Game) {
           valley={game.valley}
           omen={game.omen()}
           selected={@selected}
-          on.select={@selected = if @selected == value { none } else { value }}
+          on.select={toggle(value)}
         />
       </Archive>
     </main>
     <aside aria-label="This decade">
-      <div class="top"><Outlook game={game}/></div>
-      if @chosen is some(person) {
-        <div class="middle sheet" key={person.id}>
-          <Profile game={game} person={person} on.close={close_profile()}/>
-        </div>
-      } else {
-        <div class="middle"><News game={game}/></div>
-      }
-      <div class="bottom"><Turn game={game} on.wait={wait()} on.undo={session.undo()}/></div>
+      <div id="outlook" class="top"><Outlook game={game}/></div>
+      <div class="middle"><News game={game}/></div>
+      <div class="dock">
+        if @chosen is some(person) {
+          <div class="sheet" key={person.id}>
+            <Profile game={game} person={person} on.close={close_profile()}/>
+          </div>
+        }
+        <Turn game={game} on.wait={wait()} on.undo={session.undo()}/>
+      </div>
     </aside>
   </div>
 }

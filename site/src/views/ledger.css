@@ -34,3 +34,19 @@ p { color: var(--dim) }
   background: #3a1620;
   color: var(--cream);
 }
+
+@media (max-width: 720px) {
+  .ledger { grid-template-columns: 1fr; gap: 0 }
+
+  li {
+    display: flex;
+    gap: 1rem;
+    align-items: center;
+    justify-content: space-between;
+    padding: 0 .4rem;
+    border: 0;
+    background: none;
+  }
+
+  li i { display: none }
+}

@@ -1,0 +1,84 @@
+// The buttons that explain the game, and that give it up for another.
+import icons { Icon }
+import widgets/dialog
+import ../rules/choices { apprentice_age, last_wedding_age }
+import ../rules/game { choices_a_decade }
+import ../rules/links { Form }
+import ../rules/people { adult_age }
+import ../session
+import ./fireside { merits }
+import ./token { Token }
+
+pub view Guide() {
+  var is_open = false
+
+  <button
+    class="ghost icon"
+    aria-label="How to play"
+    data-tip="How to play"
+    on.click={@is_open = true}
+  >
+    <Icon name={icons.book_open}/>
+  </button>
+  if @is_open {
+    <dialog.Dialog class="guide" aria-label="The rules" on.close={@is_open = false}>
+      <h2 tabindex="-1" autofocus>"Keeping five instructions alive"</h2>
+      <p>"You have {choices_a_decade} choices in each decade. Pick a person to see theirs."</p>
+      <ul>
+        <li>
+          <b>"Talks. "</b>
+          "One person learns one instruction, from a teller or a keepsake in the same house."
+        </li>
+        <li>
+          <b>"Apprenticeships. "</b>
+          "A child of {apprentice_age} or more goes to live at a house, and takes up its trade."
+        </li>
+        <li>
+          <b>"Weddings. "</b>
+          "From {adult_age} to {last_wedding_age}, a wedding keeps someone in the valley and brings children. Older people can simply move house."
+        </li>
+        <li>
+          <b>"Crafts. "</b>
+          "A grown fiddler, weaver or smith can make something of an instruction that they know."
+        </li>
+      </ul>
+      <h3 class="eyebrow">"How things are kept, and lost"</h3>
+      <ul>
+        for form in Form.all { <li><b>"A {form.name}. "</b>{merits(form)}</li> }
+      </ul>
+      <p>"Keepsakes don’t last long in an empty house."</p>
+      <p class="legend">
+        <Token instruction={:paces}/>
+        "known"
+        <Token instruction={:paces} is_sung={true}/>
+        "sung"
+        <Token instruction={:paces} is_wrong={true}/>
+        "wrong words"
+      </p>
+      <h3 class="eyebrow">"When the comet returns"</h3>
+      <p>
+        "Everyone in the valley says what they know, and the most voices win, right or wrong. Keepsakes don’t speak, so someone has to have studied them. A talk can put wrong words right."
+      </p>
+      <button class="primary" on.click={@is_open = false}>"Back to the valley"</button>
+    </dialog.Dialog>
+  }
+}
+
+pub view StartOver() {
+  action ask() {
+    skip if running
+
+    if await dialog.confirm(
+      "Leave this family?",
+      detail: "Its story so far will be lost.",
+      accept: "Leave them",
+      is_destructive: true,
+    ) {
+      session.start(session.any_seed())
+    }
+  }
+
+  <button class="ghost icon" aria-label="Start over" data-tip="Start over" on.click={ask()}>
+    <Icon name={icons.rotate_ccw}/>
+  </button>
+}
