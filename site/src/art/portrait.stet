@@ -11,6 +11,13 @@ table medium(return_number: Int) -> Str {
   else => "Light field"
 }
 
+table row_name(depth: Int, row_count: Int) -> Str {
+  _ | 1 => "From left"
+  0 | _ => "Back"
+  1 | 3 => "Middle"
+  _ | _ => "Front"
+}
+
 // The eldest stand at the back, in rows that are as even as they can be.
 pub fn pose(guests: [Person]) -> List<List<Person>> {
   by_age = guests.sorted_by(guest => guest.born)
@@ -29,9 +36,9 @@ pub fn pose(guests: [Person]) -> List<List<Person>> {
 
 pub view Portrait(gathering: Gathering) {
   rows = pose(gathering.guests)
-  scale = [2.0, 1.75, 1.5][rows.size - 1]
-  longest = rows[rows.size - 1].size
-  spacing = min(56.0 * scale, 600.0 / (F64(longest) + 0.5))
+  room_each = 590.0 / (F64(rows[rows.size - 1].size) + 0.5)
+  scale = min([2.4, 2.05, 1.72][rows.size - 1], room_each / 47.0)
+  spacing = min(58.0 * scale, room_each)
 
   <figure class="portrait medium-{gathering.number()}">
     <div class="frame">
@@ -60,16 +67,7 @@ pub view Portrait(gathering: Gathering) {
     <figcaption>
       <b>"{medium(gathering.number())}, {gathering.year}."</b>
       for depth, row in rows key depth {
-        position = if rows.size == 1 {
-          "From left"
-        } else if depth == 0 {
-          "Back"
-        } else if depth == rows.size - 1 {
-          "Front"
-        } else {
-          "Middle"
-        }
-        " {position}: {row.map(person => person.name).join(", ")}."
+        " {row_name(depth, rows.size)}: {row.map(person => person.name).join(", ")}."
       }
     </figcaption>
   </figure>

@@ -5,7 +5,8 @@ text {
   font-size: 13.5px;
   paint-order: stroke;
   stroke: var(--panel);
-  stroke-width: 3;
+  stroke-linejoin: round;
+  stroke-width: 5;
 }
 
 .year path { stroke: #232b52 }
@@ -16,7 +17,7 @@ text {
 .wrong { color: #96565c }
 .traced { color: var(--thread) }
 .traced.wrong { color: var(--alarm) }
-.traced text { fill: var(--cream) }
+text.traced { fill: var(--cream) }
 .strand path { fill: none; stroke: currentColor; stroke-width: 1.3 }
 line { stroke: currentColor; stroke-linecap: round; stroke-width: 3.5 }
 .keepsake line { stroke-dasharray: 6 2; stroke-linecap: butt; stroke-width: 6 }

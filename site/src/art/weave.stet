@@ -9,7 +9,7 @@ import ../rules/valley { Valley }
 const left = 24
 const plot_width = 750
 const top = 52
-const lane_height = 30
+const lane_height = 40
 const letter_width = 7
 
 data Strand { key id: Int, link: Link, label: Text, from: Int, to: Int, y: Int }
@@ -62,7 +62,7 @@ pub view Weave(valley: Valley, instruction: Instruction, traced: [Link]) {
         <text x={x} y="17">"{year}"</text>
       </g>
     }
-    // The traced strands are drawn last, so that nothing covers them.
+    // The traced strands are drawn over the others, and the names over them all.
     for strand in strands.sorted_by(it => traced.has(it.link)) {
       link = strand.link
       <g
@@ -77,8 +77,12 @@ pub view Weave(valley: Valley, instruction: Instruction, traced: [Link]) {
         }
         <line x1={strand.from} x2={strand.to} y1={strand.y} y2={strand.y}/>
         if link.survives() { <circle cx={strand.to} cy={strand.y} r="5"/> }
-        <text x={strand.from + 3} y={strand.y - 8}>{strand.label}</text>
       </g>
+    }
+    for strand in strands {
+      <text class.traced={traced.has(strand.link)} x={strand.from + 3} y={strand.y - 8}>
+        {strand.label}
+      </text>
     }
   </svg>
 }

@@ -107,6 +107,20 @@ h2 small { margin-left: .3rem; color: #f4ead2cc; font-size: .8rem }
 }
 
 .tokens > :global(*) { box-shadow: 0 0 0 1px #35240f99; animation: appear .4s }
+
+.trade {
+  display: grid;
+  flex: none;
+  place-items: center;
+  width: 1.2rem;
+  height: 1.2rem;
+  margin: -1.25rem 0 .05rem 2.4rem;
+  border-radius: 4px;
+  background: #4b3024;
+  color: #e3c9a0;
+}
+
+.trade :global(svg) { width: .8rem; height: .8rem }
 .name { color: var(--cream); font-size: .9rem; line-height: 1rem }
 .detail { color: #e3c9a0; font-size: .75rem; line-height: .95rem; white-space: nowrap }
 

@@ -5,7 +5,7 @@ import ../art/figure { Figure }
 import ../rules/choices { beds }
 import ../rules/lookups { emigrants, household, keepsakes, known_by }
 import ../rules/omens { Omen }
-import ../rules/people { House, Person }
+import ../rules/people { House, Person, Trade }
 import ../rules/valley { Valley }
 import ./token { LinkToken }
 import ../rules/words { holding, in_a_list }
@@ -93,7 +93,19 @@ view Resident(valley: Valley, person: Person, is_selected: Bool, on.select) {
       for link in known { <LinkToken link={link}/> }
     </span>
     <svg viewBox="-30 -106 60 106" aria-hidden="true"><Figure person={person} year={year}/></svg>
+    if person.trade is some(trade) { <TradeSign trade={trade}/> }
     <span class="name">{person.name}</span>
     <span class="detail">"{person.age(year)} {person.nature.name}"</span>
   </button>
+}
+
+view TradeSign(trade: Trade) {
+  <span class="trade" data-tip="A {trade.name}">
+    match trade {
+      :farmer => <Icon name={icons.wheat}/>
+      :weaver => <Icon name={icons.scissors}/>
+      :fiddler => <Icon name={icons.music}/>
+      :smith => <Icon name={icons.hammer}/>
+    }
+  </span>
 }

@@ -5,6 +5,7 @@ import ../rules/choices { apprentice_age, last_wedding_age, listening_age, telli
 import ../rules/game { Game }
 import ../rules/newcomers { suitor }
 import ../rules/people { House, Person, adult_age }
+import ../rules/valley { Valley }
 import ./fireside { Fireside }
 import ./offer { Offer }
 import ../rules/words { kinship }
@@ -29,7 +30,7 @@ pub view Profile(game: Game, person: Person, on.close) {
         <Icon name={icons.x}/>
       </button>
     </header>
-    <p class="character">{character(person, game.year())}</p>
+    <p class="character">{character(person, game.year())}{marriage(game.valley, person)}</p>
     <Fireside game={game} person={person}/>
     if person.is_child(game.year()) {
       if age >= apprentice_age and person.trade is none {
@@ -58,6 +59,13 @@ fn character(person: Person, year: Int) -> Text {
   }
 
   text
+}
+
+// Someone who married in has already been introduced by their spouse's name.
+fn marriage(valley: Valley, person: Person) -> Text {
+  if person.parent is none { return "" }
+  spouse = valley.family.people[person.spouse else return ""]
+  if spouse.is_alive() { " Married to {spouse.name}." } else { " Widowed." }
 }
 
 view Apprenticeships(game: Game, person: Person) {

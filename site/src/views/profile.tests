@@ -62,6 +62,8 @@ test "the suitor who's shown is the one who's married, and Undo closes their pan
   shown = tab.texts(css("#marry-forge"))[0]
   tab.click(css("#marry-forge"))
   expect tab.count(css("#house-forge .name")) == 2 and tab.count(css("#marry-forge")) == 0
+  expect tab.has_text(css(".character"), "Married to {shown.cut(',').0}.")
+  expect tab.attribute(css("#person-5 .trade"), "data-tip") == "A smith"
   tab.click(css("#person-5"))
   expect shown.starts_with(tab.texts(css(".profile h3"))[0])
     and tab.is_visible("Prudence’s husband")

@@ -18,17 +18,17 @@ test "each surviving carrier is traced to the founder by name" {
   tab.click("The Paces")
   expect tab.texts(css(".chain li"))
     == ["Tabitha Farm, 1760", "Tabitha’s sampler Farm, 1760", "Ezra Farm, 1760", "Amos Inn, 1770"]
-  expect tab.texts(css(".traced text")) == ["Tabitha", "Tabitha’s sampler", "Ezra", "Amos"]
+  expect tab.texts(css("text.traced")) == ["Tabitha", "Tabitha’s sampler", "Ezra", "Amos"]
 
   // The chart starts at 24, and has ten units to a year.
   expect tab.attribute(css("#strand-6 line"), "x1") == "24"
     and tab.attribute(css("#strand-6 line"), "x2") == "124"
-  expect tab.attribute(css("#strand-8 path"), "d") == "M118 112Q118 172 124 172"
+  expect tab.attribute(css("#strand-8 path"), "d") == "M118 132Q118 212 124 212"
 
   // In this family, neither Gideon nor the sampler lasts until 1770.
   expect tab.texts(css(".survivors button")) == ["Tabitha", "Ezra", "Amos"]
   tab.click("Ezra")
-  expect tab.texts(css(".traced text")) == ["Tabitha", "Tabitha’s sampler", "Ezra"]
+  expect tab.texts(css("text.traced")) == ["Tabitha", "Tabitha’s sampler", "Ezra"]
 }
 
 test "a broken thread ends where its last carrier did" {
