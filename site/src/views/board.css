@@ -56,7 +56,7 @@ hgroup { margin-right: auto }
   header { order: -2 }
   header > :global(.orbit) { order: 1 }
   .top, .middle { order: -1; background: var(--panel) }
-  .middle { flex: none; max-height: 9.2rem }
+  .middle { flex: none }
 
   .dock {
     position: sticky;
