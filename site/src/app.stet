@@ -1,6 +1,7 @@
 // Chooses the screen for the stage that the game has reached.
 import widgets/dialog
 import widgets/tooltips
+import ./rules/gathering { Gathering }
 import ./session
 import ./views/board { Board }
 import ./views/ending { Deserted, Finale }
@@ -9,8 +10,9 @@ import ./views/reunion { Reunion }
 
 view Page() {
   game = session.current
+  latest: read Gathering? = game.gatherings.last()
 
-  match (game.stage, game.gatherings.last()) {
+  match (game.stage, latest) {
     (:prologue, _) => <Prologue valley={game.valley}/>
     (:choosing, _) => <Board game={game}/>
     (:gathering, some(gathering)) => {

@@ -88,6 +88,8 @@ pub fn Family.hand_on(
       and added.person == person
       and added.form == form
       and added.survives()
+      and added.year == @year
+      and learner == :home(added.house)
       and (added.wording == from.wording) == not is_misheard
   }
 
@@ -150,7 +152,7 @@ pub fn Family.bury(edit self, person: Int) {
 // Adds a baby or a new spouse, and returns their id.
 pub fn Family.welcome(edit self, person: Person) -> ignorable Int {
   // Nobody is born knowing an instruction.
-  claim every link in @links { link.person != result }
+  claim @links == old @links and every link in @links { link.person != result }
 
   @people.push(Person { ..person, id: @people.size })
   @people.size - 1
@@ -159,16 +161,27 @@ pub fn Family.welcome(edit self, person: Person) -> ignorable Int {
 // Moves someone to a house, or with none, out of the valley. What they know goes with them.
 pub fn Family.move(edit self, person: Int, to: House?) {
   require 0 <= person < @people.size and @people[person].is_alive()
+  claim @links == old @links
 
   @people[person].whereabouts = if to is some(house) { :home(house) } else { :away }
 }
 
-pub fn Family.train(edit self, person: Int, trade: Trade) { @people[person].trade = trade }
+pub fn Family.train(edit self, person: Int, trade: Trade) {
+  claim @links == old @links
+
+  @people[person].trade = trade
+}
 
 pub fn Family.marry(edit self, person: Int, newcomer: Person) {
+  claim @links == old @links
+
   spouse = @welcome(Person { ..newcomer, spouse: person })
   @people[person].spouse = spouse
   @move(person, newcomer.house())
 }
 
-pub fn Family.grow_older(edit self, years: Size) { @year += years }
+pub fn Family.grow_older(edit self, years: Size) {
+  claim @links == old @links
+
+  @year += years
+}

@@ -52,6 +52,7 @@ fn pool(family: Family, instruction: Instruction) -> Verdict {
 }
 
 pub fn gather(family: Family) -> Gathering {
+  claim result.guests == family.people.filter(person => person.whereabouts is :home(_))
   claim result.verdicts == Instruction.all.map(instruction => pool(family, instruction))
 
   Gathering {
@@ -94,4 +95,6 @@ pub proof fn a_faithful_family_opens_the_box(family: Family) {
   }
 
   claim gather(family).opens_box()
+
+  prove every instruction: Instruction { pool(family, instruction).is_right() }
 }
