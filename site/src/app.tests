@@ -40,3 +40,42 @@ test "each screen fits a phone" {
   tab.resize(360, 740)
   expect not tab.overflows_horizontally(css("html"))
 }
+
+test "a whole game can be played, and won, from the page" {
+  set_time_limit(180s)
+  tab = open_game(8, [])
+  tab.click("Bury the box")
+  var returns = 0
+  for _ in 0..30 {
+    while tab.count(css("#advice")) > 0 { tab.click(css("#advice")) }
+    tab.click("Let ten years pass")
+    wait(1s)
+    if tab.is_visible("Go down the hill") {
+      returns += 1
+      tab.click("Go down the hill")
+    }
+  }
+
+  expect returns == 3 and tab.is_visible("The fourth return")
+  expect tab.is_visible("The family has 5 of the 5 right.")
+}
+
+test "a saved game that's damaged starts afresh, and impossible moves in one are skipped" {
+  tab = open_game(8, [:go_on, :choose(:learn(0, 1)), :choose(:make(-3)), :choose(:marry(99, :inn))])
+  expect tab.is_visible("4 choices left") and tab.is_visible("Amos, 22, sharp, knows nothing")
+  tab.store(:local, "story", "not a story")
+  tab.reload()
+  expect tab.is_visible("Bury the box")
+}
+
+test "a family number that's out of range leaves the family as it was" {
+  tab = open_game(8, [])
+  tab.type("Family no.", each("0", "10000", "", "many"))
+  tab.click("Bury the box")
+  expect tab.is_visible("The Quill family, no. 8")
+}
+
+test "clicking at random never breaks the page" {
+  set_time_limit(180s)
+  open_game(8, moves_until(8, each(1760, 1900, 2050))).run_random_steps(80)
+}

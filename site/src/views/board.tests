@@ -1,5 +1,7 @@
 import test_tabs { css, open_tab, wait }
-import ../fixtures { open_game }
+import ../fixtures { moves_until, open_game }
+import ../rules/game { replay }
+import ../rules/playthrough { playthrough }
 
 with test_tabs
 
@@ -47,4 +49,20 @@ test "two tabs share one game, which outlasts a reload" {
   first.reload()
   expect first.is_visible("0 choices left") and first.count(css("#advice")) == 0
   expect first.screen() == second.screen()
+}
+
+test "an omen marks the house that it names, and no other" {
+  tab = open_game(8, moves_until(8, 1880))
+  expect tab.texts(css(".omen")) == ["Fever threatens everyone at the Forge."]
+  expect tab.texts(css("#house-forge .threat")) == ["Fever"] and tab.count(css(".threat")) == 1
+}
+
+test "the badges show every surviving link, and which are sung or wrong" {
+  moves = playthrough(19, whimsy: 0.3)[..60]
+  links = replay(19, moves).valley.family.links.filter(link => link.ending is none)
+  (sung, wrong) = (links.count(it => it.form == :song), links.count(it => it.wording != :original))
+  tab = open_game(19, moves)
+  expect tab.count(css(".archive .token")) == links.size
+  expect sung > 0 and tab.count(css(".archive .sung")) == sung
+  expect wrong > 0 and tab.count(css(".archive .wrong")) == wrong
 }

@@ -2,6 +2,7 @@ import test_tabs { css }
 import ../fixtures { moves_until, open_game }
 import ../rules/game { Move, replay }
 import ../rules/gathering { gather }
+import ../rules/playthrough { playthrough }
 import ../rules/samples { ben, cora, dan, landmark, paces, small_family }
 
 test "a family that has all five follows them in order, and opens the box" with test_tabs {
@@ -60,4 +61,22 @@ test "the carriers who are counted are those whose words arrived" {
   family.hand_on(paces, dan, :song, is_misheard: true)
   family.bury(ben)
   expect carrier_count(Valley { seed: 0, family }, gather(family)) == 2
+}
+
+test "a family that has agreed on wrong words acts on them" with test_tabs {
+  tab = open_game(33, playthrough(33, whimsy: 0.3))
+  expect tab.has_text(css("#verdict-landmark"), "said “well”.")
+  wrong = tab.count(css(".outcome.alarm"))
+  expect wrong > 0 and tab.is_visible("The family has {5 - wrong} of the 5 right.")
+  tab.click("Take up the spade")
+  expect tab.is_visible("“Begin at the old bell.”") and tab.count(css(".clue-bell")) == 1
+  expect tab.has_text(css(".step"), "the wrong end of the hill") and tab.count(css(".box")) == 0
+}
+
+test "a wrong knock leaves the box found, but shut" with test_tabs {
+  tab = open_game(34, playthrough(34, whimsy: 0.3))
+  tab.click("Take up the spade")
+  for _ in 0..4 { tab.click("And then?") }
+  expect tab.is_visible("“Knock once on the lid.”") and tab.count(css(".box")) == 1
+  expect tab.count(css("blockquote")) == 0 and tab.has_text(css("main"), "The box stays shut.")
 }
