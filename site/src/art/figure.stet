@@ -111,9 +111,9 @@ view Head(person: Person, year: Int) {
 }
 
 table long_hair(style: Int) -> Literal {
-  0    => "M-16 -3A16 16 0 0 1 16 -3Q21 14 16 21H-16Q-21 14 -16 -3Z"
+  0    => "M-16 -3A16 16 0 0 1 16 -3Q21 14 16 22Q9 22 8 11H-8Q-9 22 -16 22Q-21 14 -16 -3Z"
   1    => "M-7 -16A7.5 7.5 0 1 1 7 -16Q18 -11 16 4H-16Q-18 -11 -7 -16Z"
-  else => "M-16 -5A16 14 0 0 1 16 -5Q23 3 18 12Q0 17 -18 12Q-23 3 -16 -5Z"
+  else => "M-16 -5A16 14 0 0 1 16 -5Q23 3 18 12Q13 15 8 11H-8Q-13 15 -18 12Q-23 3 -16 -5Z"
 }
 
 table fringe(style: Int) -> Literal {

@@ -16,7 +16,7 @@ text {
 .strand { color: #59639a }
 .wrong { color: #96565c }
 .traced { color: var(--thread) }
-.traced.wrong { color: var(--alarm) }
+.traced.wrong { color: #f04a38 }
 text.traced { fill: var(--cream) }
 .strand path { fill: none; stroke: currentColor; stroke-width: 1.3 }
 line { stroke: currentColor; stroke-linecap: round; stroke-width: 3.5 }

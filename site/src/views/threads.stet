@@ -4,9 +4,19 @@ import ../art/buildings { Keepsake }
 import ../art/figure { Cameo }
 import ../art/weave { Weave }
 import ../rules/instructions { Instruction }
+import ../rules/links { Loss }
 import ../rules/lookups { chain }
 import ../rules/valley { Valley }
 import ./token { Token }
+
+table fate(loss: Loss) -> Str {
+  :died      => "died"
+  :forgotten => "forgot it"
+  :replaced  => "learned other words"
+  :burned    => "burned"
+  :rotted    => "was eaten by moths"
+  :pawned    => "was pawned"
+}
 
 pub view Threads(valley: Valley) {
   var shown = Instruction.landmark
@@ -37,7 +47,7 @@ view Thread(valley: Valley, instruction: Instruction) {
   </Zoomable>
   <div class="row survivors">
     if end.ending is some(ending) {
-      "The thread broke in {ending.year}, with {valley.carrier(end)}."
+      "The thread broke in {ending.year}, when {valley.carrier(end)} {fate(ending.loss)}."
     } else {
       "Trace it to"
       for link in survivors {

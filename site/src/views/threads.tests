@@ -36,6 +36,6 @@ test "a broken thread ends where its last carrier did" {
   :dead(year) = replay(8, moves).valley.family.people[0].whereabouts else panic("she'd be 92")
   tab = open_game(8, moves)
   tab.click("Threads")
-  expect tab.texts(css(".survivors")) == ["The thread broke in {year}, with Tabitha."]
+  expect tab.texts(css(".survivors")) == ["The thread broke in {year}, when Tabitha died."]
   expect tab.attribute(css("#strand-0 line"), "x2") == "{24 + 10 * (year - 1760)}"
 }
