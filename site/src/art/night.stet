@@ -83,7 +83,7 @@ pub view Comet() {
 // The origin is the middle of its base.
 pub view Box(is_open: Bool = false) {
   if is_open {
-    <ellipse cy="-40" rx="110" ry="90" fill="url(#lamplight)"/>
+    <ellipse class="open" cy="-40" rx="110" ry="90" fill="url(#lamplight)"/>
     <path d="M-32 -28L-28 -58H28L32 -28Z" fill="#ffe6a6" stroke="#6d4423" stroke-width="4"/>
   } else {
     <path d="M-33 -27Q-33 -44 -20 -44H20Q33 -44 33 -27Z" fill="#8a5830"/>

@@ -10,6 +10,7 @@ test "the album gains a portrait at each return, and keeps it as it was" {
   later.click("Portraits")
   [first, second] = later.texts(css("figcaption"))[..] else panic("there have been two returns")
   expect first == painted and second.starts_with("Silver print, 1910.")
+  expect second.words().list().filter(word => word.ends_with(":")) == ["Back:", "Middle:", "Front:"]
 }
 
 test "the album and the chronicle say when they're empty" {
@@ -27,4 +28,6 @@ test "the chronicle has everything by year, and the news has only what happened 
   tab.click("Chronicle")
   expect tab.texts(css(".chronicle h3")) == ["1770", "1765", "1760"]
   expect tab.texts(css(".chronicle li")) == deaths.reversed() + ["Tabitha told Gideon the Dial."]
+  tab.click("Let ten years pass")
+  expect not tab.has_text(css(".news"), "Gideon")
 }

@@ -55,6 +55,11 @@ test "an omen marks the house that it names, and no other" {
   tab = open_game(8, moves_until(8, 1880))
   expect tab.texts(css(".omen")) == ["Fever threatens everyone at the Forge."]
   expect tab.texts(css("#house-forge .threat")) == ["Fever"] and tab.count(css(".threat")) == 1
+
+  dry = open_game(8, moves_until(8, 1800))
+  house = dry.attribute(css(".houses section:has(.threat)"), "aria-label") else ""
+  expect dry.texts(css(".threat")) == ["Fire risk"]
+  expect dry.texts(css(".omen")) == ["Fire threatens any sampler at {house.replace("The", "the")}."]
 }
 
 test "the badges show every surviving link, and which are sung or wrong" {

@@ -25,6 +25,7 @@ test "a family that has all five follows them in order, and opens the box" with 
 
   expect tab.count(css(".clue-wall")) == 1
     and tab.has_text(css("blockquote"), "Tabitha Quill, 1760")
+  expect tab.count(css(".box .open")) == 1
   tab.click("Begin another family")
   expect tab.is_visible("Bury the box")
 }
@@ -79,4 +80,5 @@ test "a wrong knock leaves the box found, but shut" with test_tabs {
   for _ in 0..4 { tab.click("And then?") }
   expect tab.is_visible("“Knock once on the lid.”") and tab.count(css(".box")) == 1
   expect tab.count(css("blockquote")) == 0 and tab.has_text(css("main"), "The box stays shut.")
+  expect tab.count(css(".box .open")) == 0
 }

@@ -1,5 +1,6 @@
 import test_tabs { BrowserTab, css }
 import ../fixtures { open_game }
+import ../rules/playthrough { playthrough }
 
 with test_tabs
 
@@ -84,4 +85,15 @@ test "a double click on an offer spends one choice" {
   tab.click(css(tabitha))
   tab.double_click(css("#lore-landmark button", text: "Tell Gideon"))
   expect tab.is_visible("3 choices left")
+}
+
+test "a talk puts wrong words right, and the ledger stops warning of them" {
+  tab = open_game(19, playthrough(19, whimsy: 0.3)[..58])
+  expect tab.texts(css(".ledger .thread-dial .alarm")) == ["4 know it · 2 keepsakes · 3 wrong"]
+  tab.click(css(".name", text: "Selina"))
+  expect tab.texts(css("#lore-dial b")) == ["wrong"]
+  choose(tab, "dial", "Ask Giles")
+  expect tab.texts(css("#lore-dial p")) == ["Dial: “hare” from Giles, 1870"]
+  expect tab.texts(css(".ledger .thread-dial p")) == ["5 know it · 2 keepsakes · 2 wrong"]
+  expect tab.count(css(".ledger .thread-dial .alarm")) == 0
 }
