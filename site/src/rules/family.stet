@@ -2,7 +2,7 @@
 // that are claimed here hold whatever the player chooses and whatever the years bring.
 import ./instructions { Instruction }
 import ./links { Ending, Form, Link, Loss, founder, is_founded }
-import ./people { House, Person, Trade }
+import ./people { House, Person, Trade, Whereabouts }
 
 pub const first_year = 1760
 
@@ -32,6 +32,11 @@ pub type Family {
 
 // The founder starts at the farm, and is the only one who knows the instructions.
 pub fn Family.new(woman: Person) -> Family {
+  claim result.year == 1760
+  claim result.people == [Person { ..woman, id: founder, whereabouts: :home(:farm) }]
+  claim result.links.map(link => link.instruction) == Instruction.all
+  claim every link in result.links { link.source is none and link.ending is none }
+
   Family {
     year: first_year,
     people: [Person { ..woman, id: founder, whereabouts: :home(:farm) }],
@@ -85,15 +90,26 @@ pub fn Family.hand_on(
   claim if result { @links.size == old @links.size + 1 }
   claim if result and @links.last() is some(added) {
     added.source == source
+      and added.instruction == from.instruction
       and added.person == person
       and added.form == form
-      and added.survives()
+      and added.ending is none
       and added.year == @year
       and learner == :home(added.house)
       and (added.wording == from.wording) == not is_misheard
   }
 
-  claim only_ends(old @links, @links[..old @links.size])
+  // A memory or a song takes the place of the learner's earlier version, and nothing else changes.
+  claim if result {
+    every id, link in old @links {
+      is_replaced = form is :memory | :song
+        and is_in_mind(link, person)
+        and link.instruction == from.instruction
+      @links[id] == if is_replaced { ended(link, @year, :replaced) } else { link }
+    }
+  }
+
+  claim @people == old @people and @year == old @year
 
   if not @can_reach(person, source) { return false }
   house = @people[person].house() else return false
@@ -123,22 +139,31 @@ pub fn Family.hand_on(
   true
 }
 
-// Whether the links are as they were, except that some of those that survived may have ended.
-spec fn only_ends(before: [Link], after: [Link]) -> Bool {
-  before.size == after.size and every id, link in before {
-    after[id] == link
-      or (link.survives() and after[id] == Link { ..link, ending: after[id].ending })
-  }
+// Whether this is a memory or a song that `person` has today.
+pub spec fn is_in_mind(link: Link, person: Int) -> Bool {
+  link.person == person and link.form is :memory | :song and link.ending is none
+}
+
+// A link ends only once, so one that has ended already stays as it is.
+spec fn ended(link: Link, year: Int, loss: Loss) -> Link {
+  Link { ..link, ending: link.ending else Ending { year, loss } }
 }
 
 pub fn Family.lose(edit self, link: Int, loss: Loss) {
-  claim only_ends(old @links, @links) and not @links[link].survives()
+  claim @links == (old @links).with_item_at(link, ended(old @links[link], @year, loss))
+  claim @people == old @people and @year == old @year
 
   if @links[link].survives() { @links[link].ending = Ending { year: @year, loss } }
 }
 
 pub fn Family.bury(edit self, person: Int) {
-  claim only_ends(old @links, @links) and not @people[person].is_alive()
+  // Only their own memories and songs die with them. The keepsakes that they made are left.
+  claim @links.size == old @links.size
+  claim every id, link in old @links {
+    @links[id] == if is_in_mind(link, person) { ended(link, @year, :died) } else { link }
+  }
+
+  claim @people == placed(old @people, person, :dead(@year)) and @year == old @year
 
   for edit link in @links {
     if link.is_known() and link.person == person {
@@ -153,6 +178,8 @@ pub fn Family.bury(edit self, person: Int) {
 pub fn Family.welcome(edit self, person: Person) -> ignorable Int {
   // Nobody is born knowing an instruction.
   claim @links == old @links and every link in @links { link.person != result }
+  claim result == old @people.size and @year == old @year
+  claim @people == old @people + [Person { ..person, id: result }]
 
   @people.push(Person { ..person, id: @people.size })
   @people.size - 1
@@ -161,19 +188,36 @@ pub fn Family.welcome(edit self, person: Person) -> ignorable Int {
 // Moves someone to a house, or with none, out of the valley. What they know goes with them.
 pub fn Family.move(edit self, person: Int, to: House?) {
   require 0 <= person < @people.size and @people[person].is_alive()
-  claim @links == old @links
+  claim if to is some(house) { @people == placed(old @people, person, :home(house)) }
+  claim if to is none { @people == placed(old @people, person, :away) }
+  claim @links == old @links and @year == old @year
 
   @people[person].whereabouts = if to is some(house) { :home(house) } else { :away }
 }
 
+// The same people, with one of them somewhere else.
+spec fn placed(people: [Person], person: Int, whereabouts: Whereabouts) -> [Person] {
+  require 0 <= person < people.size
+
+  people.with_item_at(person, Person { ..people[person], whereabouts })
+}
+
 pub fn Family.train(edit self, person: Int, trade: Trade) {
-  claim @links == old @links
+  claim @people == (old @people).with_item_at(person, Person { ..old @people[person], trade })
+  claim @links == old @links and @year == old @year
 
   @people[person].trade = trade
 }
 
+// The couple live where the newcomer does.
 pub fn Family.marry(edit self, person: Int, newcomer: Person) {
-  claim @links == old @links
+  require 0 <= person < @people.size and newcomer.is_alive()
+
+  spec id = old @people.size
+  spec wedded = Person { ..old @people[person], spouse: id, whereabouts: newcomer.whereabouts }
+  claim @people
+    == (old @people).with_item_at(person, wedded) + [Person { ..newcomer, id, spouse: person }]
+  claim @links == old @links and @year == old @year
 
   spouse = @welcome(Person { ..newcomer, spouse: person })
   @people[person].spouse = spouse
@@ -181,7 +225,8 @@ pub fn Family.marry(edit self, person: Int, newcomer: Person) {
 }
 
 pub fn Family.grow_older(edit self, years: Size) {
-  claim @links == old @links
+  claim @year == old @year + years
+  claim @links == old @links and @people == old @people
 
   @year += years
 }
