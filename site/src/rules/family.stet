@@ -17,6 +17,13 @@ pub type Family {
   claim every id, link in @links { link.id == id and 0 <= link.person < @people.size }
   // Every link is the founder's own, or came from an earlier link for the same instruction.
   claim every link in @links { is_founded(link, @links) }
+  // The links are in the order in which they were made.
+  claim every link in @links { link.year <= @year }
+  claim every later in @links {
+    every earlier in @links {
+      if earlier.id <= later.id { earlier.year <= later.year }
+    }
+  }
   // The dead know nothing.
   claim every link in @links {
     if link.is_known() { @people[link.person].is_alive() }

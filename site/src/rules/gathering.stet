@@ -15,19 +15,68 @@ pub data Verdict { key instruction: Instruction, voices: List<Link>, agreed: Wor
 pub data Gathering { key year: Int, guests: List<Person>, verdicts: List<Verdict> }
 
 fn votes(voices: [Link], wording: Wording) -> Int {
+  claim result == voices.filter(voice => voice.wording == wording).size
+
   voices.count(voice => voice.wording == wording)
 }
 
-// The family can't tell right words from wrong ones, so it goes with the most voices. A tie goes
-// to the first of them, which is whoever has known their version longest.
-fn settle(voices: [Link]) -> Wording? {
+// The link by which someone came by the words that they now have. Setting them to music makes a new
+// link, but isn't learning them afresh. Of two people, the one with the lower id here learned
+// first.
+fn first_learned(family: Family, id: Int) -> Int {
+  require 0 <= id < family.links.size
+
+  spec now = family.links[id]
+  claim terminates
+  claim 0 <= result <= id
+  claim family.links[result].person == now.person and family.links[result].wording == now.wording
+  claim not was_known_already(family, family.links[result])
+  claim if not was_known_already(family, now) { result == id }
+  decreases id
+
+  link = family.links[id]
+  source = family.links[link.source else return id]
+  is_own = source.person == link.person and not source.form.is_keepsake
+  if is_own and source.wording == link.wording { first_learned(family, source.id) } else { id }
+}
+
+// Whether someone had this link from their own head, word for word.
+spec fn was_known_already(family: Family, link: Link) -> Bool {
+  any earlier in family.links {
+    link.source == earlier.id
+      and earlier.form is :memory | :song
+      and (earlier.person, earlier.wording) == (link.person, link.wording)
+  }
+}
+
+pub proof fn making_a_song_costs_no_seniority(family: Family, id: Int) {
+  require 0 <= id < family.links.size and was_known_already(family, family.links[id])
+
+  claim family.links[id].source is some(memory)
+    and first_learned(family, id) == first_learned(family, memory)
+}
+
+// The family can't tell right words from wrong ones, so it goes with the most voices.
+fn settle(family: Family, voices: [Link]) -> Wording? {
+  proved require every voice in voices { 0 <= voice.id < family.links.size }
   claim (result is none) == voices.is_empty()
   claim if result is some(agreed) {
     voices.any(voice => voice.wording == agreed)
       and every voice in voices { votes(voices, voice.wording) <= votes(voices, agreed) }
   }
 
-  voices.max_by(voice => votes(voices, voice.wording))?.wording
+  // A tie goes to whoever has known their version longest.
+  claim if result is some(agreed) {
+    any senior in voices {
+      senior.wording == agreed and every rival in voices {
+        if votes(voices, rival.wording) == votes(voices, agreed) {
+          first_learned(family, senior.id) <= first_learned(family, rival.id)
+        }
+      }
+    }
+  }
+
+  voices.max_by(voice => (votes(voices, voice.wording), -first_learned(family, voice.id)))?.wording
 }
 
 // Whether this link is in the head of someone who is in the valley today.
@@ -41,17 +90,18 @@ fn pool(family: Family, instruction: Instruction) -> Verdict {
   claim result.instruction == instruction
   claim result.voices
     == family.links.filter(link => link.instruction == instruction and is_present(family, link))
-  claim result.agreed == settle(result.voices)
+  claim result.agreed == settle(family, result.voices)
 
   voices = family.links.filter(
     link => link.instruction == instruction
       and link.is_known()
       and family.house_of(link) is not none
   )
-  Verdict { instruction, voices, agreed: settle(voices) }
+  Verdict { instruction, voices, agreed: settle(family, voices) }
 }
 
 pub fn gather(family: Family) -> Gathering {
+  claim result.year == family.year
   claim result.guests == family.people.filter(person => person.whereabouts is :home(_))
   claim result.verdicts == Instruction.all.map(instruction => pool(family, instruction))
 

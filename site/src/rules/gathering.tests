@@ -31,6 +31,25 @@ test "a tie goes to whoever has known it longest, even if they're wrong" {
   expect gather(family).verdicts[0].agreed == :slipped
 }
 
+test "someone who sets their words to music has still known them longest" {
+  var family = small_family()
+  family.hand_on(landmark, ben, :memory)
+  family.grow_older(each(0, 5))
+  family.hand_on(landmark, cora, :song, is_misheard: true)
+  family.bury(ada)
+  family.hand_on(5, ben, :song)
+  expect gather(family).verdicts[0].agreed == :original
+}
+
+test "someone who forgets, and then studies their own keepsake, starts afresh" {
+  var family = small_family()
+  family.hand_on(landmark, ada, :sampler)
+  family.hand_on(landmark, cora, :song, is_misheard: true)
+  family.lose(landmark, :forgotten)
+  family.hand_on(5, ada, :memory)
+  expect gather(family).verdicts[0].agreed == :slipped
+}
+
 test "the box opens only on the fourth return" {
   var family = small_family()
   var opened = List<Bool>()
