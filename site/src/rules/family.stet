@@ -36,6 +36,27 @@ pub type Family {
       }
     }
   }
+  // A house has six beds, and room for three keepsakes. The claims spell out such numbers, so that
+  // a slip in one of the code's constants is caught.
+  claim every house: House { sleepers(@people, house) <= 6 }
+  claim every house: House { shelved(@links, house) <= 3 }
+
+pub spec fn sleepers(people: [Person], house: House) -> Int {
+  people.count(person => person.whereabouts == :home(house))
+}
+
+pub spec fn shelved(links: [Link], house: House) -> Int {
+  links.count(
+    link => link.form is :sampler | :brass and link.ending is none and link.house == house
+  )
+}
+
+// Whether `person` could sleep at `house`, with this many beds to spare.
+pub spec fn has_room(people: [Person], house: House, person: Int, spare: Int) -> Bool {
+  require 0 <= person < people.size
+
+  sleepers(people, house) + Int(people[person].whereabouts != :home(house)) + spare <= 6
+}
 
 // The founder starts at the farm, and is the only one who knows the instructions.
 pub fn Family.new(woman: Person) -> Family {
@@ -81,6 +102,9 @@ pub fn Family.hand_on(
   is_misheard: Bool = false,
 ) -> ignorable Bool {
   require 0 <= source < @links.size and 0 <= person < @people.size
+  proved require if form.is_keepsake and @people[person].whereabouts is :home(house) {
+    shelved(@links, house) < 3
+  }
 
   spec from = old @links[source]
   spec learner = old @people[person].whereabouts
@@ -183,6 +207,8 @@ pub fn Family.bury(edit self, person: Int) {
 
 // Adds a baby or a new spouse, and returns their id.
 pub fn Family.welcome(edit self, person: Person) -> ignorable Int {
+  proved require if person.whereabouts is :home(house) { sleepers(@people, house) < 6 }
+
   // Nobody is born knowing an instruction.
   claim @links == old @links and every link in @links { link.person != result }
   claim result == old @people.size and @year == old @year
@@ -195,6 +221,8 @@ pub fn Family.welcome(edit self, person: Person) -> ignorable Int {
 // Moves someone to a house, or with none, out of the valley. What they know goes with them.
 pub fn Family.move(edit self, person: Int, to: House?) {
   require 0 <= person < @people.size and @people[person].is_alive()
+  proved require if to is some(house) { has_room(@people, house, person, 0) }
+
   claim if to is some(house) { @people == placed(old @people, person, :home(house)) }
   claim if to is none { @people == placed(old @people, person, :away) }
   claim @links == old @links and @year == old @year
@@ -219,6 +247,7 @@ pub fn Family.train(edit self, person: Int, trade: Trade) {
 // The couple live where the newcomer does.
 pub fn Family.marry(edit self, person: Int, newcomer: Person) {
   require 0 <= person < @people.size and newcomer.is_alive()
+  proved require newcomer.whereabouts is :home(house) and has_room(@people, house, person, 1)
 
   spec id = old @people.size
   spec wedded = Person { ..old @people[person], spouse: id, whereabouts: newcomer.whereabouts }

@@ -74,9 +74,10 @@ fn have_children(edit valley: Valley, edit rng: Rng) {
 
 // Each couple is counted once, from the side of the one who descends from the founder.
 fn is_expecting(valley: Valley, parent: Person, partner: Person) -> Bool {
-  house = partner.house() else return false
+  house = parent.house() else return false
   mother = if parent.sex == :female { parent } else { partner }
   parent.parent is not none
+    and partner.house() == house
     and mother.age(valley.family.year) <= last_birth_age
     and valley.family.people.count(it => it.parent == parent.id) < most_children
     and free_beds(valley.family, house) > 0

@@ -1,7 +1,7 @@
 import random
 import ./lookups { household }
 import ./omens { Threat }
-import ./samples { ada, ben, dan, small_family }
+import ./samples { ada, ben, dan, small_family, someone }
 
 fn after(take valley: Valley, years: Int, threat: Threat, seed: Int) -> Valley {
   var rng = random.new(seed)
@@ -44,4 +44,23 @@ test "a couple has children only while there are beds for them" {
   carry_out(edit valley.family, 0, :marry(ben, :farm))
   sizes = List.filled_by(30, seed => household(after(valley, 15, :calm, seed).family, :farm).size)
   expect sizes.max() == 6
+}
+
+test "the comet calls someone home only if there's a bed for them" {
+  var valley = small_valley()
+  valley.family.move(dan, none)
+  for house in House.all {
+    while household(valley.family, house).size < 6 {
+      valley.family.welcome(someone("Eve", 1755, house))
+    }
+  }
+
+  var rng = random.new(0)
+  for _ in 0..30 { call_home(edit valley, edit rng) }
+  expect valley.family.people[dan].whereabouts == :away and valley.chronicle.is_empty()
+
+  valley.family.bury(household(valley.family, :forge)[0].id)
+  for _ in 0..30 { call_home(edit valley, edit rng) }
+  expect valley.family.people[dan].whereabouts == :home(:forge)
+  expect valley.chronicle.map(it => it.text) == ["Dan saw the comet and came home to the Forge."]
 }

@@ -1,5 +1,5 @@
 // Questions about a family that the rules and the page both ask.
-import ./family { Family }
+import ./family { Family, shelved, sleepers }
 import ./instructions { Instruction }
 import ./links { Link, founder }
 import ./people { House, Person }
@@ -9,6 +9,8 @@ pub fn residents(family: Family) -> List<Person> {
 }
 
 pub fn household(family: Family, house: House) -> List<Person> {
+  claim result.size == sleepers(family.people, house)
+
   family.people.filter(person => person.house() == house)
 }
 
@@ -27,6 +29,8 @@ pub fn known_by(family: Family, person: Int) -> List<Link> {
 }
 
 pub fn keepsakes(family: Family, house: House) -> List<Link> {
+  claim result.size == shelved(family.links, house)
+
   family.links.filter(link => link.survives() and link.form.is_keepsake and link.house == house)
 }
 

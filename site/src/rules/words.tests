@@ -8,7 +8,7 @@ test "kinship counts the generations back to the founder" {
   family.marry(ben, Person { ..someone("Eve", 1740, :farm), parent: none })
   var parent = ben
   for _ in 0..4 {
-    parent = family.welcome(Person { ..someone("Fay", 1760, :farm), parent })
+    parent = family.welcome(Person { ..someone("Fay", 1760, :mill), parent })
   }
 
   expect family.people.map(person => kinship(Valley { seed: 0, family }, person)) == [
