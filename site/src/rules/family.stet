@@ -40,6 +40,54 @@ pub type Family {
   // a slip in one of the code's constants is caught.
   claim every house: House { sleepers(@people, house) <= 6 }
   claim every house: House { shelved(@links, house) <= 3 }
+  claim every link in @links {
+    if link.source is some(source) {
+      are_old_enough(@people, @links[source], link.person, link.form, link.year)
+    }
+  }
+  // A marriage is between a woman and a man, each of whom has the other as their only spouse.
+  claim every person in @people {
+    if person.spouse is some(id) {
+      0 <= id < @people.size and @people[id].spouse == person.id and @people[id].sex != person.sex
+    }
+  }
+  claim every method { continues(old self, self) }
+
+// Whether `later` is the same family, with none of its past rewritten. The dead stay dead, a
+// marriage is never replaced by another, and a link that has ended never comes back.
+pub spec fn continues(earlier: Family, later: Family) -> Bool {
+  earlier.year <= later.year
+    and earlier.people.size <= later.people.size
+    and earlier.links.size <= later.links.size
+    and (every id, was in earlier.people { is_same_person(was, later.people[id]) })
+    and (every id, was in earlier.links {
+      later.links[id] == Link { ..was, ending: was.ending else later.links[id].ending }
+    })
+}
+
+spec fn is_same_person(was: Person, now: Person) -> Bool {
+  now == Person {
+    ..was,
+    trade: now.trade,
+    spouse: was.spouse else now.spouse,
+    whereabouts: if was.whereabouts is :dead(_) { was.whereabouts } else { now.whereabouts },
+  }
+}
+
+// A child can listen at 5, and give a talk at 10. A song can be caught from a singer of any age.
+// Only the grown make keepsakes.
+pub spec fn are_old_enough(
+  people: [Person],
+  from: Link,
+  person: Int,
+  form: Form,
+  year: Int,
+) -> Bool {
+  (some(learner), some(teller)) = (people.get(person), people.get(from.person)) else return false
+  is_talk = form == :memory and from.form is :memory | :song
+  year - learner.born >= (if form is :sampler | :brass { 18 } else { 5 })
+    and (not is_talk or year - teller.born >= 10)
+}
 
 pub spec fn sleepers(people: [Person], house: House) -> Int {
   people.count(person => person.whereabouts == :home(house))
@@ -60,6 +108,8 @@ pub spec fn has_room(people: [Person], house: House, person: Int, spare: Int) ->
 
 // The founder starts at the farm, and is the only one who knows the instructions.
 pub fn Family.new(woman: Person) -> Family {
+  proved require woman.spouse is none
+
   claim result.year == 1760
   claim result.people == [Person { ..woman, id: founder, whereabouts: :home(:farm) }]
   claim result.links.map(link => link.instruction) == Instruction.all
@@ -102,6 +152,7 @@ pub fn Family.hand_on(
   is_misheard: Bool = false,
 ) -> ignorable Bool {
   require 0 <= source < @links.size and 0 <= person < @people.size
+  proved require are_old_enough(@people, @links[source], person, form, @year)
   proved require if form.is_keepsake and @people[person].whereabouts is :home(house) {
     shelved(@links, house) < 3
   }
@@ -188,6 +239,8 @@ pub fn Family.lose(edit self, link: Int, loss: Loss) {
 }
 
 pub fn Family.bury(edit self, person: Int) {
+  require 0 <= person < @people.size and @people[person].is_alive()
+
   // Only their own memories and songs die with them. The keepsakes that they made are left.
   claim @links.size == old @links.size
   claim every id, link in old @links {
@@ -205,8 +258,9 @@ pub fn Family.bury(edit self, person: Int) {
   @people[person].whereabouts = :dead(@year)
 }
 
-// Adds a baby or a new spouse, and returns their id.
+// Adds someone who is single, and returns their id.
 pub fn Family.welcome(edit self, person: Person) -> ignorable Int {
+  proved require person.spouse is none
   proved require if person.whereabouts is :home(house) { sleepers(@people, house) < 6 }
 
   // Nobody is born knowing an instruction.
@@ -247,6 +301,7 @@ pub fn Family.train(edit self, person: Int, trade: Trade) {
 // The couple live where the newcomer does.
 pub fn Family.marry(edit self, person: Int, newcomer: Person) {
   require 0 <= person < @people.size and newcomer.is_alive()
+  proved require @people[person].spouse is none and newcomer.sex != @people[person].sex
   proved require newcomer.whereabouts is :home(house) and has_room(@people, house, person, 1)
 
   spec id = old @people.size
@@ -255,9 +310,10 @@ pub fn Family.marry(edit self, person: Int, newcomer: Person) {
     == (old @people).with_item_at(person, wedded) + [Person { ..newcomer, id, spouse: person }]
   claim @links == old @links and @year == old @year
 
-  spouse = @welcome(Person { ..newcomer, spouse: person })
-  @people[person].spouse = spouse
   @move(person, newcomer.house())
+  spouse = @welcome(Person { ..newcomer, spouse: none })
+  @people[person].spouse = spouse
+  @people[spouse].spouse = person
 }
 
 pub fn Family.grow_older(edit self, years: Size) {

@@ -1,5 +1,5 @@
 // Questions about a family that the rules and the page both ask.
-import ./family { Family, shelved, sleepers }
+import ./family { Family, is_in_mind, shelved, sleepers }
 import ./instructions { Instruction }
 import ./links { Link, founder }
 import ./people { House, Person }
@@ -19,6 +19,10 @@ pub fn emigrants(family: Family) -> List<Person> {
 }
 
 pub fn knowledge(family: Family, person: Int, instruction: Instruction) -> Link? {
+  claim result == family.links.first_where(
+    link => is_in_mind(link, person) and link.instruction == instruction
+  )
+
   family.links.first_where(
     link => link.is_known() and link.person == person and link.instruction == instruction
   )

@@ -40,6 +40,10 @@ pub fn baby(
 
 // Each house has one suitor for a person in each decade, and asking again gives the same one.
 pub fn suitor(family: Family, seed: Int, person: Person, house: House) -> Person {
+  claim result.sex != person.sex and family.year - result.born >= 18
+  claim result.whereabouts == :home(house) and result.trade == house.trade
+  claim result.parent is none
+
   var rng = random.stream(seed, (family.year * 1000 + person.id) * 4 + Int(house))
   born = min(person.born + rng.between(-4, 4), family.year - adult_age)
   sex: Sex = if person.sex == :female { :male } else { :female }

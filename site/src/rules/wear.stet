@@ -2,6 +2,7 @@
 // people forget, songs drift, samplers burn or rot, and brass is pawned.
 import random { Rng }
 import ./choices { listening_age }
+import ./family { Family }
 import ./links { Link, Loss }
 import ./lookups { household, knowledge }
 import ./omens { Omen }
@@ -17,11 +18,23 @@ pub fn wear_on(edit valley: Valley, omen: Omen, edit rng: Rng) {
     }
   }
 
+  spec worn = valley.family
   for link in valley.family.links.filter(it => it.form != :memory) {
+    invariant only_adds_links(worn, valley.family)
+
     for person in household(valley.family, valley.family.house_of(link) else continue) {
+      invariant only_adds_links(worn, valley.family)
+
       if can_pick_up(valley, person, link) { overhear(edit valley, person, link, edit rng) }
     }
   }
+}
+
+spec fn only_adds_links(before: Family, after: Family) -> Bool {
+  after.people == before.people
+    and after.year == before.year
+    and before.links.size <= after.links.size
+    and every id, link in before.links { after.links[id] == link }
 }
 
 // How a link might be lost in these five years, and the chance of that.
@@ -66,6 +79,13 @@ fn can_pick_up(valley: Valley, person: Person, link: Link) -> Bool {
 // Children catch songs easily, though not always rightly. They less often puzzle out a keepsake
 // without being shown it, but when they do they have its exact words.
 fn overhear(edit valley: Valley, child: Person, link: Link, edit rng: Rng) {
+  proved require valley.family.people.get(child.id) == child
+  proved require valley.family.links.get(link.id) == link and link.form != :memory
+  proved require 5 <= valley.family.year - child.born <= 17
+  proved require knowledge(valley.family, child.id, link.instruction) is none
+
+  claim only_adds_links(old valley.family, valley.family)
+
   chance = if link.form == :song { 0.65 } else if child.nature == :curious { 0.7 } else { 0.25 }
   if not rng.chance(chance) { return }
   (carrier, title) = (valley.carrier(link), link.instruction.title)
