@@ -5,6 +5,7 @@ import ./links { Form, Link }
 import ./lookups { household, keepsakes, knowledge }
 import ./newcomers { suitor }
 import ./people { House, Person, Trade }
+import ./promises { is_carried_out, is_fair }
 
 pub const beds = 6
 pub const shelf_size = 3
@@ -47,6 +48,8 @@ pub table craft(trade: Trade) -> Form? {
 
 // Why a choice can't be made today, or none if it can.
 pub fn refusal(family: Family, choice: Choice) -> Refusal? {
+  claim (result is none) == is_fair(family, choice)
+
   match choice {
     :learn(source, person) => check_lesson(family, source, person)
     :make(source) => check_craft(family, source)
@@ -61,6 +64,10 @@ pub fn refusal(family: Family, choice: Choice) -> Refusal? {
 }
 
 pub fn carry_out(edit family: Family, seed: Int, choice: Choice) {
+  claim succeeds == is_fair(old family, choice)
+  claim if fails { identical(family, old family) }
+  claim if succeeds { is_carried_out(old family, choice, family) }
+
   if refusal(family, choice) is some(why) { fail why }
 
   match choice {
@@ -74,7 +81,8 @@ pub fn carry_out(edit family: Family, seed: Int, choice: Choice) {
       family.train(person, house.trade)
     }
     :move_in(person, house) => {
-      for mover in with_spouse(family, person) { family.move(mover, house) }
+      family.move(person, house)
+      if living_spouse(family, person) is some(spouse) { family.move(spouse, house) }
     }
     :marry(person, house) =>
       family.marry(person, suitor(family, seed, family.people[person], house))
@@ -138,12 +146,13 @@ fn check_move(family: Family, person: Int, house: House) {
   elder = resident(family, person)
   if elder.age(family.year) <= last_wedding_age { fail Refusal.too_young }
   if elder.house() == house { fail Refusal.at_home }
-  if free_beds(family, house) < with_spouse(family, person).size { fail Refusal.no_bed }
+  arrivals = if living_spouse(family, person) is none { 1 } else { 2 }
+  if free_beds(family, house) < arrivals { fail Refusal.no_bed }
 }
 
-fn with_spouse(family: Family, person: Int) -> List<Int> {
-  spouse = family.people[person].spouse else return [person]
-  if family.people[spouse].is_alive() { [person, spouse] } else { [person] }
+fn living_spouse(family: Family, person: Int) -> Int? {
+  spouse = try family.people[person].spouse
+  if family.people[spouse].is_alive() { spouse } else { none }
 }
 
 // An id may come from a saved game, so it isn't taken on trust.

@@ -69,6 +69,24 @@ test "an elder moves in with kin, and brings a living spouse" {
   expect household(family, :mill).map(it => it.id) == [ben]
 }
 
+// Why someone of this age can't be apprenticed, marry, and move.
+fn refusals_at(age: Int) -> List<Refusal?> {
+  var family = small_family()
+  eve = family.welcome(someone("Eve", 1760 - age, :farm))
+  [Choice.apprentice(eve, :mill), :marry(eve, :mill), :move_in(eve, :mill)].map(
+    it => refusal(family, it)
+  )
+}
+
+test refusals_at {
+  7  => [:too_young, :too_young, :too_young]
+  8  => [none, :too_young, :too_young]
+  17 => [none, :too_young, :too_young]
+  18 => [:too_old, none, :too_young]
+  40 => [:too_old, none, :too_young]
+  41 => [:too_old, :too_old, none]
+}
+
 test "a choice that's refused changes nothing" (choices: List<Choice>) {
   var family = small_family()
   for choice in choices {

@@ -169,29 +169,9 @@ pub fn Family.hand_on(
     })
 
   claim if not result { identical(self, old self) }
-  claim if result { @links.size == old @links.size + 1 }
-  claim if result and @links.last() is some(added) {
-    added.source == source
-      and added.instruction == from.instruction
-      and added.person == person
-      and added.form == form
-      and added.ending is none
-      and added.year == @year
-      and learner == :home(added.house)
-      and (added.wording == from.wording) == not is_misheard
-  }
-
-  // A memory or a song takes the place of the learner's earlier version, and nothing else changes.
   claim if result {
-    every id, link in old @links {
-      is_replaced = form is :memory | :song
-        and is_in_mind(link, person)
-        and link.instruction == from.instruction
-      @links[id] == if is_replaced { ended(link, @year, :replaced) } else { link }
-    }
+    is_handed_on(old self, source, person, form, is_misheard, self)
   }
-
-  claim @people == old @people and @year == old @year
 
   if not @can_reach(person, source) { return false }
   house = @people[person].house() else return false
@@ -219,6 +199,39 @@ pub fn Family.hand_on(
   })
 
   true
+}
+
+// Whether `after` is `before` with one link added. A memory or a song takes the place of the
+// learner's earlier version of that instruction, and nothing else changes.
+pub spec fn is_handed_on(
+  before: Family,
+  source: Int,
+  person: Int,
+  form: Form,
+  is_misheard: Bool,
+  after: Family,
+) -> Bool {
+  from = before.links.get(source) else return false
+  learner = before.people.get(person) else return false
+  if after.links.size != before.links.size + 1 { return false }
+  added = after.links[before.links.size]
+
+  after.people == before.people
+    and after.year == before.year
+    and added.source == source
+    and added.instruction == from.instruction
+    and (added.wording == from.wording) == not is_misheard
+    and added.person == person
+    and added.form == form
+    and added.ending is none
+    and added.year == before.year
+    and learner.whereabouts == :home(added.house)
+    and every id, link in before.links {
+      is_replaced = form is :memory | :song
+        and is_in_mind(link, person)
+        and link.instruction == from.instruction
+      after.links[id] == if is_replaced { ended(link, before.year, :replaced) } else { link }
+    }
 }
 
 // Whether this is a memory or a song that `person` has today.
