@@ -6,7 +6,7 @@ import ./lookups { emigrants, known_by, residents }
 import ./newcomers { baby }
 import ./omens { Omen }
 import ./people { House, Person }
-import ./valley { Valley }
+import ./valley { Valley, goes_on }
 import ./words { in_a_list }
 
 const most_children = 3
@@ -25,7 +25,22 @@ table frailty(age: Int) -> F64 {
   else    => 1.0
 }
 
+// Nobody learns an instruction or a trade just by being born, marrying, leaving or coming home. A
+// link ends only if it was in the head of someone who has died.
+spec fn only_lives(before: Valley, after: Valley) -> Bool {
+  (people, links) = (after.family.people, after.family.links)
+  goes_on(before, after)
+    and links.size == before.family.links.size
+    and (every id, was in before.family.people { people[id].trade == was.trade })
+    and every id, was in before.family.links {
+      links[id] == was
+        or (was.form is :memory | :song and people[was.person].whereabouts is :dead(_))
+    }
+}
+
 pub fn live_on(edit valley: Valley, omen: Omen, edit rng: Rng) {
+  claim only_lives(old valley, valley)
+
   mourn(edit valley, omen, edit rng)
   have_children(edit valley, edit rng)
   for person in residents(valley.family) {
@@ -36,6 +51,8 @@ pub fn live_on(edit valley: Valley, omen: Omen, edit rng: Rng) {
 }
 
 fn mourn(edit valley: Valley, omen: Omen, edit rng: Rng) {
+  claim only_lives(old valley, valley)
+
   year = valley.family.year
   for person in valley.family.people.filter(it => it.is_alive()) {
     if person.id == founder and year <= founder_safe_until { continue }
@@ -61,6 +78,8 @@ fn obituary(valley: Valley, person: Person, has_fever: Bool) -> Text {
 }
 
 fn have_children(edit valley: Valley, edit rng: Rng) {
+  claim only_lives(old valley, valley)
+
   for parent in residents(valley.family) {
     partner = valley.family.people[parent.spouse else continue]
     if is_expecting(valley, parent, partner) and rng.chance(0.7) {
@@ -89,6 +108,8 @@ fn is_footloose(person: Person, year: Int) -> Bool {
 }
 
 fn leave_or_settle(edit valley: Valley, person: Person, omen: Omen, edit rng: Rng) {
+  claim only_lives(old valley, valley)
+
   house = person.house() else return
   if rng.chance(wanderlust(person, omen)) {
     valley.family.move(person.id, none)
@@ -112,6 +133,8 @@ fn wanderlust(person: Person, omen: Omen) -> F64 {
 
 // The comet draws some of those who left back to the valley, if there's a bed for them.
 pub fn call_home(edit valley: Valley, edit rng: Rng) {
+  claim only_lives(old valley, valley)
+
   for person in emigrants(valley.family) {
     house = House.all.first_where(it => free_beds(valley.family, it) > 0) else return
     if rng.chance(0.4) {

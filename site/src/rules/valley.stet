@@ -1,11 +1,18 @@
 // A family, together with the record of what has happened to it.
-import ./family { Family }
+import ./family { Family, continues }
 import ./links { Link }
 
 pub type Topic = birth | wedding | journey | death | learning | mishap
 pub data Entry { year: Int, topic: Topic, text: Text }
 
 pub data Valley { seed: Int, family: Family, chronicle: List<Entry> = [] }
+
+// Whether `after` is the same story in the same year, with nothing taken back.
+pub spec fn goes_on(before: Valley, after: Valley) -> Bool {
+  after.seed == before.seed
+    and after.family.year == before.family.year
+    and continues(before.family, after.family)
+}
 
 pub fn Valley.note(edit self, topic: Topic, text: Str) {
   @chronicle.push(Entry { year: @family.year, topic, text })

@@ -2,14 +2,46 @@
 // people forget, songs drift, samplers burn or rot, and brass is pawned.
 import random { Rng }
 import ./choices { listening_age }
-import ./family { Family }
+import ./family { Family, continues, is_handed_on }
 import ./links { Link, Loss }
 import ./lookups { household, knowledge }
 import ./omens { Omen }
 import ./people { Person, old_age }
-import ./valley { Valley }
+import ./valley { Valley, goes_on }
 
 pub fn wear_on(edit valley: Valley, omen: Omen, edit rng: Rng) {
+  claim goes_on(old valley, valley) and valley.family.people == old valley.family.people
+  claim every id in old valley.family.links.size..valley.family.links.size {
+    is_overheard(valley.family, valley.family.links[id])
+  }
+
+  wear_out(edit valley, omen, edit rng)
+  spread(edit valley, edit rng)
+}
+
+// All that anyone learns unbidden is what a child picks up from a song or a keepsake, which is
+// still there in the child's own house.
+spec fn is_overheard(family: Family, link: Link) -> Bool {
+  source = link.source else return false
+  from = family.links.get(source) else return false
+  child = family.people.get(link.person) else return false
+  is_at_hand = match from.form {
+    :memory => false
+    :song => link.form == :song and family.people[from.person].whereabouts == child.whereabouts
+    :sampler | :brass =>
+      link.form == :memory and from.house == link.house and link.wording == from.wording
+  }
+
+  is_at_hand
+    and from.ending is none
+    and child.whereabouts == :home(link.house)
+    and 5 <= family.year - child.born <= 17
+}
+
+fn wear_out(edit valley: Valley, omen: Omen, edit rng: Rng) {
+  claim goes_on(old valley, valley) and valley.family.people == old valley.family.people
+  claim valley.family.links.size == old valley.family.links.size
+
   for link in valley.family.links.filter(it => it.survives()) {
     (loss, risk) = peril(valley, link, omen)
     if rng.chance(risk) {
@@ -17,28 +49,40 @@ pub fn wear_on(edit valley: Valley, omen: Omen, edit rng: Rng) {
       valley.note(:mishap, lament(valley, link, loss))
     }
   }
+}
 
-  spec worn = valley.family
+fn spread(edit valley: Valley, edit rng: Rng) {
+  claim only_overhears(old valley, valley)
+
   for link in valley.family.links.filter(it => it.form != :memory) {
-    invariant only_adds_links(worn, valley.family)
+    invariant only_overhears(old valley, valley)
 
     for person in household(valley.family, valley.family.house_of(link) else continue) {
-      invariant only_adds_links(worn, valley.family)
+      invariant only_overhears(old valley, valley)
 
       if can_pick_up(valley, person, link) { overhear(edit valley, person, link, edit rng) }
     }
   }
 }
 
-spec fn only_adds_links(before: Family, after: Family) -> Bool {
-  after.people == before.people
-    and after.year == before.year
-    and before.links.size <= after.links.size
-    and every id, link in before.links { after.links[id] == link }
+spec fn only_overhears(before: Valley, after: Valley) -> Bool {
+  goes_on(before, after)
+    and after.family.people == before.family.people
+    and every id, link in after.family.links {
+      if id < before.family.links.size {
+        link == before.family.links[id]
+      } else {
+        is_overheard(after.family, link)
+      }
+    }
 }
 
 // How a link might be lost in these five years, and the chance of that.
 fn peril(valley: Valley, link: Link, omen: Omen) -> (Loss, F64) {
+  claim (link.form, result.0) is (:memory | :song, :forgotten)
+    | (:sampler, :burned | :rotted)
+    | (:brass, :pawned)
+
   person = valley.family.people[link.person]
   is_neglected = household(valley.family, link.house).is_empty()
 
@@ -81,10 +125,26 @@ fn can_pick_up(valley: Valley, person: Person, link: Link) -> Bool {
 fn overhear(edit valley: Valley, child: Person, link: Link, edit rng: Rng) {
   proved require valley.family.people.get(child.id) == child
   proved require valley.family.links.get(link.id) == link and link.form != :memory
+  proved require valley.family.can_reach(child.id, link.id)
   proved require 5 <= valley.family.year - child.born <= 17
   proved require knowledge(valley.family, child.id, link.instruction) is none
 
-  claim only_adds_links(old valley.family, valley.family)
+  claim only_overhears(old valley, valley)
+
+  // Either nothing happens, or the child really learns it and the chronicle says how.
+  claim valley == old valley
+    or (valley.family.links.last() is some(added)
+      and is_handed_on(
+        old valley.family,
+        link.id,
+        child.id,
+        added.form,
+        added.wording != link.wording,
+        valley.family,
+      )
+      and valley.chronicle.size == old valley.chronicle.size + 1
+      and valley.chronicle.last() is some(entry)
+      and tells_of(old valley, link, added, entry.text))
 
   chance = if link.form == :song { 0.65 } else if child.nature == :curious { 0.7 } else { 0.25 }
   if not rng.chance(chance) { return }
@@ -104,4 +164,18 @@ fn overhear(edit valley: Valley, child: Person, link: Link, edit rng: Rng) {
     valley.family.hand_on(link.id, child.id, :song)
     valley.note(:learning, "{child.name} caught the song of the {title} from {carrier}.")
   }
+}
+
+spec fn tells_of(valley: Valley, from: Link, added: Link, text: Str) -> Bool {
+  (child, carrier, title) =
+    (valley.name(added.person), valley.carrier(from), added.instruction.title)
+  if added.form == :memory {
+    return text == "{child} puzzled out the {title} from {carrier}."
+  }
+
+  if added.wording == from.wording {
+    return text == "{child} caught the song of the {title} from {carrier}."
+  }
+
+  text == "{carrier} sang “{valley.key_word(from)}”, but {child} heard “{valley.key_word(added)}”."
 }

@@ -65,3 +65,27 @@ test "a child who reads a keepsake has its exact words" {
   learned = futures(family, Omen { threat: :calm }).filter(link => link.id > 5)
   expect learned.size > 0 and learned.all(link => link.person == cora and link.wording == :original)
 }
+
+test "the chronicle says what a child picked up, even from a singer too young to give a talk" {
+  var family = small_family()
+  family.hand_on(paces, family.welcome(someone("Eve", 1755, :farm)), :song)
+  family.hand_on(landmark, ada, :brass)
+
+  var stories = Set<(Text, Text)>()
+  for seed in 0..50 {
+    var valley = Valley { seed: 0, family }, rng = random.new(seed)
+    spread(edit valley, edit rng)
+    learned = valley.family.links[family.links.size..]
+    expect valley.chronicle.size == learned.size
+    for i, link in learned {
+      stories.add((valley.chronicle[i].text, valley.key_word(link)))
+    }
+  }
+
+  expect stories == Set<(Text, Text)>.of([
+    ("Cora caught the song of the Paces from Eve.", "forty"),
+    ("Eve sang “forty”, but Cora heard “fourteen”.", "fourteen"),
+    ("Cora puzzled out the Landmark from Ada’s brass.", "well"),
+    ("Eve puzzled out the Landmark from Ada’s brass.", "well"),
+  ])
+}
