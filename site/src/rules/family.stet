@@ -51,6 +51,7 @@ pub type Family {
       0 <= id < @people.size and @people[id].spouse == person.id and @people[id].sex != person.sex
     }
   }
+  claim every method except [hand_on] { @links.size == old @links.size }
   claim every method { continues(old self, self) }
 
 // Whether `later` is the same family, with none of its past rewritten. The dead stay dead, a

@@ -2,12 +2,13 @@
 import json { Json }
 import random
 import ./choices { Choice, carry_out }
-import ./family { first_year }
+import ./family { Family, continues, first_year }
 import ./gathering { Gathering, gather, last_year, orbit_years }
 import ./lives { call_home, live_on }
 import ./lookups { residents }
 import ./newcomers { founding_family }
 import ./omens { Omen, omen_for }
+import ./promises { is_carried_out, is_fair, is_reported }
 import ./valley { Entry, Topic, Valley }
 import ./wear { wear_on }
 
@@ -27,8 +28,33 @@ pub type Game {
   pub readonly arranged: List<Text> = [],
   pub readonly news: List<Entry> = [],
 }
+  claim @arranged.size <= 4
+  claim 1760 <= @valley.family.year <= 2060
+  claim match @stage {
+    :prologue => @valley.family.year == 1760
+    :choosing => @valley.family.year % 10 == 0 and @valley.family.year < 2060
+    :gathering => @valley.family.year is 1835 | 1910 | 1985
+    :finale => @valley.family.year == 2060
+    :deserted => true
+  }
+  // The game ends early only if nobody is left in the valley.
+  claim (@stage != :deserted) == is_inhabited(@valley.family)
+  // Each return that anyone was there to see has had one gathering.
+  claim @gatherings.size == (@valley.family.year - Int(@stage == :deserted) - 1760) / 75
+  claim every i, gathering in @gatherings { gathering.year == 1835 + 75 * i }
+  // The gathering that's on show is that of the family as it is now.
+  claim if @stage is :gathering | :finale { @gatherings.last() == gather(@valley.family) }
+  claim every method {
+    @valley.seed == old @valley.seed and continues(old @valley.family, @valley.family)
+  }
+
+spec fn is_inhabited(family: Family) -> Bool {
+  any person in family.people { person.whereabouts is :home(_) }
+}
 
 pub fn Game.new(seed: Int) -> Game {
+  claim result.valley.seed == seed and result.stage == :prologue and result.arranged.is_empty()
+
   Game { valley: Valley { seed, family: founding_family(seed) } }
 }
 
@@ -40,33 +66,83 @@ pub fn replay(seed: Int, moves: [Move]) -> Game {
 
 // Returns false, and changes nothing, if the move can't be made now.
 pub fn Game.play(edit self, move: Move) -> ignorable Bool {
+  claim result == match move {
+    :choose(choice) =>
+      old @stage == :choosing and old @arranged.size < 4 and is_fair(old @valley.family, choice)
+    :wait => old @stage == :choosing
+    :go_on => old @stage is :prologue | :gathering
+  }
+
+  claim if not result { identical(self, old self) }
+  claim if result and move is :choose(choice) { is_arranged(old self, choice, self) }
+
+  // The choices come back only as time passes, and time never runs past the end of a decade.
+  spec began = old @valley.family.year
+  claim if result and move == :wait {
+    @arranged.is_empty() and began < @valley.family.year <= began + 10
+  }
+
+  claim if result and move == :go_on {
+    @arranged == old @arranged
+      and if began % 10 == 0 {
+        @stage == :choosing and @valley == old @valley
+      } else {
+        @valley.family.year == began + 5
+      }
+  }
+
+  // A gathering is recorded as it's held, and is never changed afterward.
+  claim if result and @stage is :gathering | :finale {
+    @gatherings == old @gatherings + [gather(@valley.family)]
+  } else {
+    @gatherings == old @gatherings
+  }
+
   match (@stage, move) {
     (:choosing, :choose(choice)) if @choices_left() > 0 => @choose(choice) catch _ { return false }
     (:choosing, :wait) => {
       @arranged.clear()
       @news.clear()
-      @pass_five_years()
       @finish_decade()
     }
-    (:prologue | :gathering, :go_on) => {
-      @stage = :choosing
-      @finish_decade()
-    }
+    (:gathering, :go_on) if @year() % 10 != 0 => @finish_decade()
+    (:prologue | :gathering, :go_on) => @stage = :choosing
     else => return false
   }
 
   true
 }
 
+// The choice has been carried out and reported, in the turn's list and in the chronicle.
+spec fn is_arranged(before: Game, choice: Choice, after: Game) -> Bool {
+  entry = after.valley.chronicle.last() else return false
+  is_carried_out(before.valley.family, choice, after.valley.family)
+    and is_reported(after.valley.family, choice, entry.text)
+    and entry.year == before.valley.family.year
+    and after.valley.chronicle == before.valley.chronicle + [entry]
+    and after.arranged == before.arranged + [entry.text]
+    and after.news == before.news
+    and after.stage == :choosing
+}
+
 pub fn Game.year(self) -> Int { @valley.family.year }
 
-pub fn Game.choices_left(self) -> Int { choices_a_decade - @arranged.size }
+pub fn Game.choices_left(self) -> Int {
+  claim result == 4 - @arranged.size
+
+  choices_a_decade - @arranged.size
+}
 
 pub fn Game.omen(self) -> Omen {
   omen_for(@valley.seed, min(@year(), last_year - 1) / 10 * 10)
 }
 
 fn Game.choose(edit self, choice: Choice) {
+  proved require @stage == :choosing and @arranged.size < 4
+
+  claim succeeds == is_fair(old @valley.family, choice)
+  claim if fails { identical(self, old self) } else { is_arranged(old self, choice, self) }
+
   carry_out(edit @valley.family, @valley.seed, choice)
   (topic, text) = recount(@valley, choice)
   @valley.note(topic, text)
@@ -74,28 +150,43 @@ fn Game.choose(edit self, choice: Choice) {
 }
 
 // Time moves five years at once, because two of the comet's returns fall in the middle of a decade.
+// It stops short for one of those, or if the valley empties.
 fn Game.finish_decade(edit self) {
-  if @stage == :choosing and @year() % 10 != 0 { @pass_five_years() }
-}
+  proved require @stage is :choosing | :gathering
 
-fn Game.pass_five_years(edit self) {
   omen = @omen()
   recorded = @valley.chronicle.size
-  var rng = random.stream(@valley.seed, @year())
-  @valley.family.grow_older(5)
-  live_on(edit @valley, omen, edit rng)
-  wear_on(edit @valley, omen, edit rng)
-
-  is_comet_year = (@year() - first_year) % orbit_years == 0
-  if is_comet_year { call_home(edit @valley, edit rng) }
-  @news.extend(@valley.chronicle[recorded..])
-
-  if residents(@valley.family).is_empty() {
-    @stage = :deserted
-  } else if is_comet_year {
-    @gatherings.push(gather(@valley.family))
-    @stage = if @year() == last_year { :finale } else { :gathering }
+  pass_five_years(edit @valley, omen)
+  if stage_of(@valley.family) == :choosing and @valley.family.year % 10 != 0 {
+    pass_five_years(edit @valley, omen)
   }
+
+  @news.extend(@valley.chronicle[recorded..])
+  @stage = stage_of(@valley.family)
+  if @stage is :gathering | :finale { @gatherings.push(gather(@valley.family)) }
+}
+
+fn pass_five_years(edit valley: Valley, omen: Omen) {
+  claim valley.family.year == old valley.family.year + 5
+  claim valley.seed == old valley.seed and continues(old valley.family, valley.family)
+  claim every id, was in old valley.family.people { valley.family.people[id].trade == was.trade }
+
+  var rng = random.stream(valley.seed, valley.family.year)
+  valley.family.grow_older(5)
+  live_on(edit valley, omen, edit rng)
+  wear_on(edit valley, omen, edit rng)
+  if is_comet_year(valley.family.year) { call_home(edit valley, edit rng) }
+}
+
+fn is_comet_year(year: Int) -> Bool { (year - first_year) % orbit_years == 0 }
+
+// Where the game stands when some years have just passed.
+fn stage_of(family: Family) -> Stage {
+  claim (result != :deserted) == is_inhabited(family)
+
+  if residents(family).is_empty() { return :deserted }
+  if family.year == last_year { return :finale }
+  if is_comet_year(family.year) { :gathering } else { :choosing }
 }
 
 // Says what came of a choice that has just been carried out.

@@ -7,6 +7,10 @@ import ./people { House, Looks, Nature, Person, Sex, Shade, adult_age }
 
 // A widowed weaver and her four children. The eldest has already gone to fiddle at the inn.
 pub fn founding_family(seed: Int) -> Family {
+  claim result.year == 1760 and result.people[founder].whereabouts == :home(:farm)
+  claim result.links.size == 5
+  claim every link in result.links { link.source is none and link.ending is none }
+
   var rng = random.new(seed)
   woman = stranger([], :female, first_year - 42, :farm, edit rng)
   husband = any_looks(edit rng)

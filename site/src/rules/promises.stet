@@ -118,3 +118,33 @@ spec fn has_moved(before: Family, elder: Int, house: House, after: Family) -> Bo
     after.people[id] == if goes { Person { ..was, whereabouts: :home(house) } } else { was }
   }
 }
+
+// Whether `text` names the right people, instruction and house for a choice that's been carried
+// out.
+pub spec fn is_reported(family: Family, choice: Choice, text: Str) -> Bool {
+  match choice {
+    :learn(source, id) => tells_of_lesson(family, source, id, text)
+    :make(source) => family.links.get(source) is some(from)
+      and family.people.get(from.person) is some(maker)
+      and handiwork(maker) is some(form)
+      and text == "{maker.name} made a {form.name} of the {from.instruction.title}."
+    :apprentice(id, house) => family.people.get(id) is some(child)
+      and text == "{child.name} was apprenticed at the {house.title}."
+    :marry(id, house) => family.people.get(id) is some(person)
+      and person.spouse is some(spouse)
+      and text == "{person.name} married {family.people[spouse].name} at the {house.title}."
+    :move_in(id, house) =>
+      family.people.get(id) is some(elder) and text == "{elder.name} moved to the {house.title}."
+  }
+}
+
+spec fn tells_of_lesson(family: Family, source: Int, id: Int, text: Str) -> Bool {
+  from = family.links.get(source) else return false
+  learner = family.people.get(id) else return false
+  (holder, title) = (family.people[from.person].name, from.instruction.title)
+  match from.form {
+    :memory | :song => text == "{holder} told {learner.name} the {title}."
+    :sampler | :brass =>
+      text == "{learner.name} learned the {title} from {holder}’s {from.form.name}."
+  }
+}
