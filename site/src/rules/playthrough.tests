@@ -1,34 +1,65 @@
-// Plays whole games, and watches every move from outside for a breach of the brief's rules.
-import random
+// A player for the tests that need whole games.
+import random { Rng }
 import ./advice { advise }
-import ./choices { Choice, beds, refusal }
+import ./choices { Choice, refusal }
 import ./family { Family }
 import ./game { Game, Move, replay }
-import ./lookups { chain, household, residents }
+import ./lookups { residents }
 import ./people { House }
 
-fn allowed_choices(family: Family) -> List<Choice> {
+fn allowed_choices(family: Family, tries_anything: Bool) -> List<Choice> {
   var choices = List<Choice>()
   for person in residents(family) {
     for house in House.all {
       choices.extend([:apprentice(person.id, house), :marry(person.id, house)])
+      if tries_anything { choices.push(:move_in(person.id, house)) }
     }
   }
 
   for link in family.links {
-    if link.survives() { choices.push(:make(link.id)) }
+    if not link.survives() { continue }
+    choices.push(:make(link.id))
+    if tries_anything {
+      choices.extend(residents(family).map(it => Choice.learn(link.id, it.id)))
+    }
   }
 
   choices.filter(choice => refusal(family, choice) is none)
 }
 
+pub table kind_of(move: Move) -> Str {
+  :choose(:learn(_, _))      => "talk"
+  :choose(:make(_))          => "craft"
+  :choose(:apprentice(_, _)) => "apprenticeship"
+  :choose(:marry(_, _))      => "wedding"
+  :choose(:move_in(_, _))    => "move"
+  else                       => "time"
+}
+
+// There are far more talks to choose from than anything else, so with those it draws a kind first.
+fn any_choice(family: Family, tries_anything: Bool, edit rng: Rng) -> Choice? {
+  choices = allowed_choices(family, tries_anything)
+  if not tries_anything { return rng.choice(choices) }
+  kinds = ["talk", "craft", "apprenticeship", "wedding", "move"]
+    .map(kind => choices.filter(it => kind_of(:choose(it)) == kind))
+    .filter(it => not it.is_empty())
+  rng.choice(try rng.choice(kinds))
+}
+
 // The moves of a player who follows the advice, except for a share of choices made on a whim.
-pub fn playthrough(seed: Int, whimsy: F64 = 0.0) -> List<Move> {
+// Those include talks and moves only with `tries_anything`. The page tests rely on particular
+// stories that were found without it.
+pub fn playthrough(seed: Int, whimsy: F64 = 0.0, tries_anything: Bool = false) -> List<Move> {
   var game = Game(seed), moves = List<Move>(), rng = random.new(seed)
   while game.stage is not :finale | :deserted {
     var move: Move = if game.stage == :choosing { :wait } else { :go_on }
     if game.stage == :choosing and game.choices_left() > 0 {
-      whim = if rng.chance(whimsy) { rng.choice(allowed_choices(game.valley.family)) } else { none }
+      whim = if rng.chance(whimsy) {
+        any_choice(game.valley.family, tries_anything, edit rng)
+      } else {
+        none
+      }
+
       if (whim else advise(game.valley)?.choice) is some(choice) { move = :choose(choice) }
     }
 
@@ -39,42 +70,8 @@ pub fn playthrough(seed: Int, whimsy: F64 = 0.0) -> List<Move> {
   moves
 }
 
-// Someone who has learned may since have died or left, so either side of the move will do.
-fn lived_in(house: House, person: Int, before: Family, after: Family) -> Bool {
-  if before.people.get(person) is some(earlier) and earlier.house() == house { return true }
-  after.people[person].house() == house
-    or (person >= before.people.size and not after.people[person].is_alive())
-}
-
-fn audit(before: Family, after: Family) {
-  for link in after.links[before.links.size..] {
-    source = after.links[link.source else panic("only the founder knows without being told")]
-    expect link.year <= (source.ending?.year else link.year)
-    expect lived_in(link.house, link.person, before, after)
-    expect if source.form.is_keepsake {
-      source.house == link.house
-    } else {
-      lived_in(link.house, source.person, before, after)
-    }
-
-    expect chain(after, link.id)[0].person == 0
-  }
-
-  expect House.all.all(house => household(after, house).size <= beds)
-  expect Set.of(residents(after).map(person => person.name)).size == residents(after).size
-}
-
-test "the rules hold through whole games" {
-  seed = each(0..12)
-  var game = Game(seed)
-  for move in playthrough(seed, whimsy: 0.3) {
-    before = copy game.valley.family
-    game.play(move)
-    audit(before, game.valley.family)
-  }
-
-  years = game.gatherings.map(gathering => gathering.year)
-  expect game.stage == :deserted or years == [1835, 1910, 1985, 2060]
+test "a player who acts only on whims makes every kind of choice" {
+  expect Set.of(playthrough(1, whimsy: 1.0, tries_anything: true).map(kind_of)).size == 6
 }
 
 test "following the advice blindly wins some games, but not most" {

@@ -1,0 +1,179 @@
+// Plays whole games, and watches every move from outside for a breach of the rules.
+import ../session { Seed }
+import ./family { Family }
+import ./game { Game, Move, replay }
+import ./gathering { Gathering }
+import ./instructions { Instruction, Wording }
+import ./lookups { chain, residents }
+import ./people { House }
+import ./playthrough { kind_of, playthrough }
+import ./valley { Topic }
+
+type Watcher {
+  // Whose words for an instruction have changed, in the order in which that was seen.
+  lessons: List<(Int, Instruction)> = [],
+  // What has come up so far, since a check that never applied would pass too.
+  seen: Set<Text> = Set(),
+}
+
+fn watch(seed: Int, moves: [Move]) -> Set<Text> {
+  var game = Game(seed), watcher = Watcher { lessons: Instruction.all.map(it => (0, it)) }
+  var news_from = 0
+  for move in moves {
+    before = copy game
+    expect game.play(move)
+    (was, family) = (before.valley.family, game.valley.family)
+    watcher.seen.add(kind_of(move))
+    watcher.note_lessons(was, move, family)
+    audit_links(was, family)
+    watcher.audit_houses(family)
+    audit_chronicle(before, game)
+
+    if move == :wait { news_from = before.valley.chronicle.size }
+    if move is not :choose(_) { expect game.news == game.valley.chronicle[news_from..] }
+
+    is_return = family.year != was.year and family.year is 1835 | 1910 | 1985 | 2060
+    held = game.gatherings[before.gatherings.size..]
+    expect game.gatherings[..before.gatherings.size] == before.gatherings
+    expect held.size == Int(is_return and not residents(family).is_empty())
+    for gathering in held { watcher.audit_gathering(family, gathering) }
+  }
+
+  years = game.gatherings.map(gathering => gathering.year)
+  expect game.stage == :deserted or years == [1835, 1910, 1985, 2060]
+  expect not game.play(:wait) and not game.play(:go_on)
+  expect replay(seed, moves) == game
+  watcher.seen.add(game.stage.name)
+  watcher.seen
+}
+
+// Someone who has learned may since have died or left, so either side of the move will do.
+fn lived_in(house: House, person: Int, before: Family, after: Family) -> Bool {
+  if before.people.get(person) is some(earlier) and earlier.house() == house { return true }
+  after.people[person].house() == house
+    or (person >= before.people.size and not after.people[person].is_alive())
+}
+
+fn audit_links(before: Family, after: Family) {
+  for link in after.links[before.links.size..] {
+    source = after.links[link.source else panic("only the founder knows without being told")]
+    expect link.year <= (source.ending?.year else link.year)
+    expect lived_in(link.house, link.person, before, after)
+    expect if source.form.is_keepsake {
+      source.house == link.house
+    } else {
+      lived_in(link.house, source.person, before, after)
+    }
+
+    expect chain(after, link.id)[0].person == 0
+  }
+}
+
+fn Watcher.audit_houses(edit self, family: Family) {
+  for house in House.all {
+    people = family.people.count(it => it.whereabouts == :home(house))
+    shelf = family.links.count(
+      it => it.form is :sampler | :brass and it.ending is none and it.house == house
+    )
+    expect people <= 6 and shelf <= 3
+    if people == 6 { @seen.add("full house") }
+    if shelf == 3 { @seen.add("full shelf") }
+  }
+
+  expect Set.of(residents(family).map(person => person.name)).size == residents(family).size
+  for person in residents(family) {
+    spouse = family.people[person.spouse else continue]
+    expect spouse.whereabouts == person.whereabouts or not spouse.is_alive()
+  }
+}
+
+// Each birth, wedding and death has one entry, which names the person.
+fn audit_chronicle(before: Game, after: Game) {
+  (were, people) = (before.valley.family.people, after.valley.family.people)
+  added = after.valley.chronicle[before.valley.chronicle.size..]
+  expect after.valley.chronicle[..before.valley.chronicle.size] == before.valley.chronicle
+
+  born = people[were.size..].filter(it => it.parent is not none)
+  wedded = people[were.size..].filter(it => it.parent is none)
+  died = people.filter(it => not it.is_alive() and (it.id >= were.size or were[it.id].is_alive()))
+  for (topic, subjects) in [(Topic.birth, born), (Topic.wedding, wedded), (Topic.death, died)] {
+    entries = added.filter(entry => entry.topic == topic)
+    expect entries.size == subjects.size
+    expect subjects.all(person => entries.any(entry => entry.text.contains(person.name)))
+  }
+}
+
+fn words_of(family: Family, person: Int, instruction: Instruction) -> Wording? {
+  family.links.first_where(
+    it => (it.person, it.instruction, it.ending) == (person, instruction, none)
+      and it.form is :memory | :song
+  )?.wording
+}
+
+fn Watcher.note_lessons(edit self, before: Family, move: Move, after: Family) {
+  // Someone who makes a song or a keepsake had the words already.
+  if move is :choose(:make(_)) { return }
+  @lessons.extend(after.links[before.links.size..].map(it => (it.person, it.instruction)))
+}
+
+// Works out each verdict afresh, by asking everyone in the valley.
+fn Watcher.audit_gathering(edit self, family: Family, gathering: Gathering) {
+  guests = family.people.filter(it => it.whereabouts is :home(_))
+  expect gathering.year == family.year and gathering.guests == guests
+  expect gathering.verdicts.map(it => it.instruction) == Instruction.all
+
+  var right = 0
+  for verdict in gathering.verdicts {
+    answers = guests
+      .filter_map(it => (it.id, try words_of(family, it.id, verdict.instruction)))
+      .sorted_by(
+        ((id, _)) => @lessons.find_last_where(it => it == (id, verdict.instruction))
+          else panic("they were never seen to learn it")
+      )
+    expect verdict.voices.size == answers.size
+    expect answers.all(answer => verdict.voices.any(it => (it.person, it.wording) == answer))
+
+    votes = Wording.all.map(wording => answers.count(it => it.1 == wording))
+    winner = answers.first_where(it => votes[Int(it.1)] == votes.max())?.1
+    expect verdict.agreed == winner
+    if winner == :original { right += 1 }
+
+    outcome = if winner == :original { "right" } else { "wrong" }
+    is_tie = votes.count(it => it == votes.max()) > 1
+    @seen.add(
+      if winner is none { "silence" } else if is_tie { "{outcome} by a tie" } else { outcome }
+    )
+  }
+
+  expect gathering.opens_box() == (family.year == 2060 and right == 5)
+  if gathering.opens_box() { @seen.add("open box") }
+}
+
+test "the rules hold through whole games" {
+  seed = each(0..12)
+  _ = watch(seed, playthrough(seed, whimsy: 0.3))
+}
+
+test "they hold for a player who tries anything, in games that reach every limit and verdict" {
+  set_time_limit(120s)
+  var seen = Set<Text>()
+  for seed in 1..=30 {
+    whimsy = [0.2, 0.5, 1.0][seed % 3]
+    for event in watch(seed, playthrough(seed, whimsy: whimsy, tries_anything: true)) {
+      seen.add(event)
+    }
+  }
+
+  expect seen == Set<Text>.of([
+    "talk", "craft", "apprenticeship", "wedding", "move", "time", "full house", "full shelf",
+    "right", "wrong", "right by a tie", "wrong by a tie", "silence", "open box", "finale",
+    "deserted",
+  ])
+}
+
+type Percent = Int where 0 <= it <= 100
+
+test "they hold for any family" (seed: Seed, whimsy: Percent) {
+  set_time_limit(120s)
+  _ = watch(seed, playthrough(seed, whimsy: F64(whimsy) / 100.0, tries_anything: true))
+}
