@@ -1,0 +1,68 @@
+import test_tabs { BrowserTab, css, wait }
+import ./fixtures { open_game }
+
+with test_tabs
+
+fn saved_story(tab: BrowserTab) -> Story? {
+  json.try_decode<Story>(try tab.stored(:local, "story"))
+}
+
+const opening: List<Move> = [:go_on, :choose(:learn(1, 3))]
+
+// The tab hasn't heard of the other's save, which is how it is when two act at the same moment.
+test "a click in a tab that's behind doesn't change what another tab has just saved" {
+  tab = open_game(8, opening)
+  newer = each(
+    Story { seed: 8, moves: opening + [:wait] },
+    Story { seed: 8, moves: [:go_on] },
+    Story { seed: 9, moves: opening },
+  )
+
+  tab.store(:local, "story", json.encode(newer), is_heard: false)
+  tab.click(each(css("#advice"), css("#wait"), css(".budget button")))
+  wait(1s)
+  expect saved_story(tab) == newer
+
+  // It has now caught up, so its next click counts.
+  tab.click("Let ten years pass")
+  expect saved_story(tab) == Story { ..newer, moves: newer.moves + [:wait] }
+}
+
+test "each kind of choice is saved and reported as it was offered, and outlasts a reload" {
+  cases: List<(Int, Text, Move, Text)> = [
+    (
+      0,
+      css("#lore-dial button", text: "Tell Ezra"),
+      :choose(:learn(3, 3)),
+      "Tabitha told Ezra the Dial.",
+    ),
+    (
+      2,
+      css("#lore-stone button", text: "Study Tabitha’s sampler"),
+      :choose(:learn(5, 2)),
+      "Prudence learned the Stone from Tabitha’s sampler.",
+    ),
+    (
+      0,
+      css("#lore-knock button", text: "Make a sampler"),
+      :choose(:make(4)),
+      "Tabitha made a sampler of the Knock.",
+    ),
+    (
+      3,
+      css("#apprentice-forge"),
+      :choose(:apprentice(3, :forge)),
+      "Ezra was apprenticed at the Forge.",
+    ),
+    (0, css("#move-mill"), :choose(:move_in(0, :mill)), "Tabitha moved to the Mill."),
+    (2, css("#marry-inn"), :choose(:marry(2, :inn)), "Prudence married Silas at the Inn."),
+  ]
+
+  (person, button, move, report) = cases[each(0..6)]
+  tab = open_game(8, [:go_on, :choose(:make(2))])
+  tab.click(css("#person-{person}"))
+  tab.click(button)
+  expect saved_story(tab) == Story { seed: 8, moves: [:go_on, :choose(:make(2)), move] }
+  tab.reload()
+  expect tab.texts(css("#latest")) == [report] and tab.is_visible("2 choices left")
+}
