@@ -58,8 +58,6 @@ fn spread(edit valley: Valley, edit rng: Rng) {
     invariant only_overhears(old valley, valley)
 
     for person in household(valley.family, valley.family.house_of(link) else continue) {
-      invariant only_overhears(old valley, valley)
-
       if can_pick_up(valley, person, link) { overhear(edit valley, person, link, edit rng) }
     }
   }
