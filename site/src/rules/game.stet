@@ -75,6 +75,7 @@ pub fn Game.play(edit self, move: Move) -> ignorable Bool {
 
   claim if not result { identical(self, old self) }
   claim if result and move is :choose(choice) { is_arranged(old self, choice, self) }
+  claim if move is :wait | :go_on { arranges_nothing(old @valley.family, @valley.family) }
 
   // The choices come back only as time passes, and time never runs past the end of a decade.
   spec began = old @valley.family.year
@@ -125,6 +126,20 @@ spec fn is_arranged(before: Game, choice: Choice, after: Game) -> Bool {
     and after.stage == :choosing
 }
 
+// Left to themselves, people give no talks, make nothing and take up no trade. Children only pick
+// up the songs and keepsakes that there are.
+spec fn arranges_nothing(before: Family, after: Family) -> Bool {
+  continues(before, after)
+    and (every id, was in before.people { after.people[id].trade == was.trade })
+    and every id in before.links.size..after.links.size {
+      link = after.links[id]
+      link.form is :memory | :song
+        and link.source is some(source)
+        and after.links[source].form != :memory
+        and 5 <= link.year - after.people[link.person].born <= 17
+    }
+}
+
 pub fn Game.year(self) -> Int { @valley.family.year }
 
 pub fn Game.choices_left(self) -> Int {
@@ -169,7 +184,7 @@ fn Game.finish_decade(edit self) {
 fn pass_five_years(edit valley: Valley, omen: Omen) {
   claim valley.family.year == old valley.family.year + 5
   claim valley.seed == old valley.seed and continues(old valley.family, valley.family)
-  claim every id, was in old valley.family.people { valley.family.people[id].trade == was.trade }
+  claim arranges_nothing(old valley.family, valley.family)
 
   var rng = random.stream(valley.seed, valley.family.year)
   valley.family.grow_older(5)
