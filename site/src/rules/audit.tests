@@ -4,6 +4,7 @@ import ./family { Family }
 import ./game { Game, Move, replay }
 import ./gathering { Gathering }
 import ./instructions { Instruction, Wording }
+import ./links { Loss }
 import ./lookups { chain, residents }
 import ./people { House }
 import ./playthrough { kind_of, playthrough }
@@ -27,7 +28,7 @@ fn watch(seed: Int, moves: [Move]) -> Set<Text> {
     watcher.note_lessons(was, move, family)
     audit_links(was, family)
     watcher.audit_houses(family)
-    audit_chronicle(before, game)
+    watcher.audit_chronicle(before, game)
 
     if move == :wait { news_from = before.valley.chronicle.size }
     if move is not :choose(_) { expect game.news == game.valley.chronicle[news_from..] }
@@ -87,8 +88,8 @@ fn Watcher.audit_houses(edit self, family: Family) {
   }
 }
 
-// Each birth, wedding and death has one entry, which names the person.
-fn audit_chronicle(before: Game, after: Game) {
+// The chronicle tells of each birth, wedding, death, journey and loss.
+fn Watcher.audit_chronicle(edit self, before: Game, after: Game) {
   (were, people) = (before.valley.family.people, after.valley.family.people)
   added = after.valley.chronicle[before.valley.chronicle.size..]
   expect after.valley.chronicle[..before.valley.chronicle.size] == before.valley.chronicle
@@ -101,6 +102,31 @@ fn audit_chronicle(before: Game, after: Game) {
     expect entries.size == subjects.size
     expect subjects.all(person => entries.any(entry => entry.text.contains(person.name)))
   }
+
+  for person in were {
+    now = people[person.id].whereabouts
+    if person.whereabouts != :away and now == :away {
+      expect added.any(entry => entry.text == "{person.name} left the valley.")
+    } else if person.whereabouts == :away and now is :home(_) {
+      expect after.year() is 1835 | 1910 | 1985 | 2060
+      expect added.any(entry => entry.text.starts_with("{person.name} saw the comet"))
+      @seen.add("homecoming")
+    }
+  }
+
+  for (loss, words) in [
+    (Loss.forgotten, " forgot "),
+    (Loss.burned, "Fire took "),
+    (Loss.rotted, "Moths ate "),
+    (Loss.pawned, " was pawned"),
+  ] {
+    expect added.count(entry => entry.text.contains(words))
+      == lost(after, loss) - lost(before, loss)
+  }
+}
+
+fn lost(game: Game, loss: Loss) -> Int {
+  game.valley.family.links.count(link => link.ending?.loss == loss)
 }
 
 fn words_of(family: Family, person: Int, instruction: Instruction) -> Wording? {
@@ -164,10 +190,11 @@ test "they hold for a player who tries anything, in games that reach every limit
     }
   }
 
+  // Ties are rare. If a change to the odds loses one of these, add a seed that reaches it.
   expect seen == Set<Text>.of([
     "talk", "craft", "apprenticeship", "wedding", "move", "time", "full house", "full shelf",
     "right", "wrong", "right by a tie", "wrong by a tie", "silence", "open box", "finale",
-    "deserted",
+    "deserted", "homecoming",
   ])
 }
 

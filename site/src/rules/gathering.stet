@@ -115,7 +115,11 @@ pub fn gather(family: Family) -> Gathering {
 pub fn Verdict.is_right(self) -> Bool { @agreed == :original }
 
 // Which return this is, from 1 to 4.
-pub fn Gathering.number(self) -> Int { (@year - first_year) / orbit_years }
+pub fn Gathering.number(self) -> Int {
+  claim if @year is 1835 | 1910 | 1985 | 2060 { @year == 1760 + 75 * result }
+
+  (@year - first_year) / orbit_years
+}
 
 // The first instruction that the family has wrong or lacks, which is where a search would stop.
 pub fn Gathering.stumble(self) -> Verdict? {
