@@ -32,7 +32,11 @@ pub data Link {
 pub fn Link.survives(self) -> Bool { @ending is none }
 
 // Whether it's in someone's head today, which a keepsake on a shelf is not.
-pub fn Link.is_known(self) -> Bool { @survives() and not @form.is_keepsake }
+pub fn Link.is_known(self) -> Bool {
+  claim result == (@ending is none and @form is :memory | :song)
+
+  @survives() and not @form.is_keepsake
+}
 
 // Whether a link has an honest origin among the links that came before it.
 pub spec fn is_founded(link: Link, links: [Link]) -> Bool {

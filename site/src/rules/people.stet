@@ -52,7 +52,11 @@ pub fn Person.age(self, year: Int) -> Int { year - @born }
 
 pub fn Person.is_child(self, year: Int) -> Bool { @age(year) < adult_age }
 
-pub fn Person.is_alive(self) -> Bool { @whereabouts is not :dead(_) }
+pub fn Person.is_alive(self) -> Bool {
+  claim result == (@whereabouts is :home(_) | :away)
+
+  @whereabouts is not :dead(_)
+}
 
 // The dead, and those who have left the valley, belong to no household.
 pub fn Person.house(self) -> House? {
