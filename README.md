@@ -13,31 +13,47 @@ It's written in Stet, whose pages are experimental. It has been tried only in Ch
     stet prove          # proves the claims
     stet release        # writes the site to site/dist
 
-## The rules that it keeps
+## What's proved
 
-**A person learns only from a living teller or a surviving object in the same household.** One function, `Family.hand_on`, can teach anyone anything. It's proved to do so exactly when the teller or the keepsake is in the learner's house, and otherwise to change nothing. Births, weddings, moves and the family's other operations are proved to teach nothing, and the dead to know nothing.
+The proofs reach as far as `Game.play`, which makes every move for the page.
 
-**Every surviving instruction traces back to the founder through named carriers.** It's proved that every memory, song and keepsake is the founder's own or came from an earlier one of the same instruction, that the right words come only from the right words, and that `chain` follows those links back to her. Which chain the page asks for, and how it's drawn, are only tested.
+**A person learns only from a living teller or a surviving object in the same household.** One function, `Family.hand_on`, can teach anyone anything. It does so exactly when the teller or the keepsake is in the learner's house, and then changes nothing else but the learner's earlier version. Unless the player arranges it, all that anyone learns is what a child picks up from a song or a keepsake. The dead know nothing, and a death ends only that person's own memories and songs.
 
-**The gathering acts only on what those present know.** It's proved that it hears exactly the memories and songs of the people in the valley, one vote each, and settles on words that one of them has and that no others outnumber. The box can open only in 2060, with the right words for all five among those present. It does open then if nobody there has wrong ones. That the game holds a gathering at each return, how a tie is broken, and that the scenes follow the verdict are only tested.
+**Every surviving instruction traces back to the founder through named carriers.** Every memory, song and keepsake is the founder's own or came from an earlier one of the same instruction, the right words come only from the right words, and `chain` follows those links back to her. No move rewrites a link, or brings back one that has ended.
 
-Everything else is only tested: ages, beds and the limit on choices, the odds, the advice, saving, undo and what the page shows. Whole games are played through, and checked against the first two rules after each move. The artwork was checked by eye.
+**The gathering acts only on what those present know.** Each return that finds anyone in the valley has one gathering, which is that of the family at that moment and never changes afterward. It hears exactly the memories and songs of the people there, one vote each, and settles on words that one of them has and that no others outnumber. A tie goes to whoever learned their words first. The box can open only in 2060, with the right words for all five among those present. It does open then if nobody there has wrong ones.
+
+**A choice does what it says.** It's accepted exactly when the rules below allow it and one of the decade's four is left. It then makes that change to the family and no other, and its report names the right people, instruction and house. A move that's refused changes nothing.
+
+**The limits hold.** No house ever has more than six people or three keepsakes. Nobody learns before 5, gives a talk before 10 or makes a keepsake before 18. People marry once, and to someone of the other sex. The choices come back only as time passes, and the game ends early only if the valley is empty.
+
+## Where the proofs stop
+
+- **The years** are proved to stay within those rules, which they also would if nothing ever happened. That people are born, leave, come home and die, that things are lost and songs are caught, and the odds of each, are only tested. So are the news and the chronicle, apart from the entries for choices and for what a child picks up.
+- **The page** is only tested: which move a button sends, saving, replaying, undo, two tabs at once, the advice, which chain is traced, and that the screens and scenes show what the game holds. The artwork was checked by eye.
+- **The tables of names and trades** are shared by the claims and the code. So the titles in a report, the instructions' words and the trade that each house teaches are only tested.
+- **That only the living are moved or buried** is checked at run time, on every call, and the claim that the dead stay dead relies on it.
+- **A claim says nothing about a call that panics.** That no move does is only tested.
+
+site/src/rules/audit.tests also plays whole games, with every kind of choice made on a whim. After each move it checks the new links, the beds, the shelves and the chronicle, and it works out each gathering's verdicts afresh.
 
 ## Where the brief was silent
 
 - "In the same household" applies to tellers as well as objects. So a gathering teaches nobody anything.
 - A keepsake has no voice at a gathering. Someone has to have studied it.
-- The family can't tell which words are right. The most voices win, and a tie goes to whoever has known their version longest.
+- The family can't tell which words are right. The most voices win, and a tie goes to whoever has known their version longest. Making a song of it doesn't restart that time, but forgetting and relearning it does.
 - Those who leave the valley aren't present, though the comet draws some of them home.
 - A child can listen at 5, be apprenticed from 8 to 17, and give a talk at 10. A younger one can still be overheard singing.
+- Nobody can be told words that they have already. Other words take the place of theirs.
+- From 18, a fiddler can make a song of a memory, a weaver a sampler and a smith a brass. No two keepsakes in a house can be made alike.
 - A house has six beds and room for three keepsakes. Nobody is born into a full house.
-- People marry once, and their suitors are newcomers of the other sex.
+- People marry once, from 18 to 40, and their suitors are grown newcomers of the other sex. Someone over 40 can move house, and brings a living spouse.
 - The game goes on after an instruction is lost, and ends early only if nobody is left in the valley.
 
 ## The code
 
-- site/src/rules has the game, with no vars or views. Start with family.stet and gathering.stet.
-- site/src/session.stet saves a seed and a list of moves, and replays them. So a change to the odds, or to the order in which dice are rolled, changes the stories in saved games and in the page tests.
+- site/src/rules has the game, with no vars or views. Start with family.stet and gathering.stet. promises.stet says what the choices are proved to do, so keep it apart from the code that it checks.
+- site/src/session.stet saves a seed and a list of moves, and replays them. So a change to the odds, or to the order in which dice are rolled, changes the stories in saved games, in the page tests and in the audit.
 - site/src/views has the screens, and site/src/art has the SVG drawings.
 
 The page uses Stet's look, icons, dialog, tabs, tooltips and extra/zoomable. It leaves out three parts that might have fitted. extra/undo keeps copies in memory, whereas the saved moves can still be undone after a reload. extra/tree_view has no time axis for the threads. Toasts would cover the turn's buttons, so the latest choice is shown beside them.
