@@ -66,3 +66,20 @@ test "each kind of choice is saved and reported as it was offered, and outlasts 
   tab.reload()
   expect tab.texts(css("#latest")) == [report] and tab.is_visible("2 choices left")
 }
+
+test "meeting another family in a tab that's behind doesn't erase a game that's under way" {
+  tab = open_game(8, [])
+  newer = Story { seed: 8, moves: opening }
+  tab.store(:local, "story", json.encode(newer), is_heard: false)
+  tab.click("Meet another family")
+  expect saved_story(tab) == newer and tab.is_visible("3 choices left")
+}
+
+test "agreeing to leave one family doesn't erase another that was begun meanwhile" {
+  tab = open_game(8)
+  tab.click("Start over")
+  newer = Story { seed: 9, moves: opening }
+  tab.store(:local, "story", json.encode(newer))
+  tab.click("Leave them")
+  expect saved_story(tab) == newer
+}
