@@ -1,6 +1,6 @@
 // Ways for page tests to open a game that's under way.
 import json
-import test_tabs { BrowserTab, open_tab }
+import test_tabs { BrowserTab, css, open_tab }
 import ./rules/game { Game, Move }
 import ./rules/playthrough { playthrough }
 
@@ -21,4 +21,48 @@ pub fn moves_until(seed: Int, year: Int) -> List<Move> {
   }
 
   moves
+}
+
+// The moves of a player who arranges nothing.
+fn idle_moves(seed: Int) -> List<Move> {
+  var game = Game(seed), moves = List<Move>()
+  loop {
+    move: Move = if game.stage == :choosing { :wait } else { :go_on }
+    if not game.play(move) { return moves }
+    moves.push(move)
+  }
+}
+
+pub type Screen = prologue | board | profile | threads | gathering | search | ending | deserted
+
+pub fn open_screen(screen: Screen) -> BrowserTab {
+  tab = match screen {
+    :prologue => open_game(8, [])
+    :board | :profile | :threads =>
+      open_game(8, [:go_on, :choose(:learn(1, 3)), :choose(:make(2)), :choose(:marry(2, :mill))])
+    :gathering => open_game(8, moves_until(8, 1835))
+    :search | :ending => open_game(8, playthrough(8))
+    :deserted => open_game(8, idle_moves(8))
+  }
+
+  if screen is :profile | :threads { tab.click(css("#person-3")) }
+  if screen == :threads { tab.click("Threads") }
+  if screen is :search | :ending { tab.click("Take up the spade") }
+  if screen == :ending {
+    for _ in 0..4 { tab.click("And then?") }
+  }
+
+  if screen == :deserted { expect tab.is_visible("The last fire goes out.") }
+  tab
+}
+
+// A target for each button that can be pressed, apart from those that share their words.
+pub fn buttons_on(screen: Screen) -> List<Text> {
+  tab = open_screen(screen)
+  worded = tab.texts(css("button")).map(text => css("button", text: text))
+  icons = ["How to play", "Start over", "Close"].map(label => css("button[aria-label='{label}']"))
+  buttons = (worded + icons).filter(it => tab.count(it) == 1 and tab.is_enabled(it))
+  tab.close()
+  expect not buttons.is_empty()
+  buttons
 }

@@ -1,5 +1,5 @@
 import test_tabs { BrowserTab, css, wait }
-import ./fixtures { open_game }
+import ./fixtures { Screen, buttons_on, open_game, open_screen }
 
 with test_tabs
 
@@ -82,4 +82,18 @@ test "agreeing to leave one family doesn't erase another that was begun meanwhil
   tab.store(:local, "story", json.encode(newer))
   tab.click("Leave them")
   expect saved_story(tab) == newer
+}
+
+test "no button on any screen changes a game that its tab hasn't shown" {
+  set_time_limit(120s)
+  screen = each(Screen.all)
+  newer = Story { seed: 9, moves: opening }
+  for button in buttons_on(screen) {
+    tab = open_screen(screen)
+    tab.store(:local, "story", json.encode(newer), is_heard: false)
+    tab.click(button)
+    if tab.is_visible("Leave them") { tab.click("Leave them") }
+    expect saved_story(tab) == newer
+    tab.close()
+  }
 }
