@@ -1,6 +1,7 @@
 // The game that's being played, which is kept in the browser between visits.
 import json { Json }
 import storage
+import widgets/dialog
 import ./rules/game { Move, replay }
 
 pub type Seed = Int where 1 <= it <= 9999, "Choose a number from 1 to 9999."
@@ -15,21 +16,37 @@ pub live current = replay(@story.value.seed, @story.value.moves)
 
 pub fn any_seed() -> Seed { 1 + Random.below(9999) }
 
-pub fn start(seed: Seed) { @story.set(Story { seed }) }
+// If another tab has moved on from `seen`, the change was meant for a game that's gone.
+fn save(seen: Story, next: Story) {
+  @story.change(it => {
+    if it == seen { it = copy next }
+  })
+}
+
+pub fn start(seed: Seed) { save(@story.value, Story { seed }) }
+
+pub action start_over() {
+  skip if running
+
+  seen = copy @story.value
+  if await dialog.confirm(
+    "Leave this family?",
+    detail: "Its story so far will be lost.",
+    accept: "Leave them",
+    is_destructive: true,
+  ) {
+    save(seen, Story { seed: any_seed() })
+  }
+}
 
 pub fn play(move: Move) {
-  // If another tab has moved on meanwhile, this move was meant for a game that's gone.
   seen = @story.value
-  @story.change(it => {
-    if it == seen { it.moves.push(move) }
-  })
+  save(seen, Story { ..seen, moves: seen.moves + [move] })
 }
 
 // Takes back the last choice, or the last ten years together with any gathering in them.
 pub fn undo() {
   seen = @story.value
   last = seen.moves.find_last_where(move => move != :go_on) else return
-  @story.change(it => {
-    if it == seen { it.moves.truncate(last) }
-  })
+  save(seen, Story { ..seen, moves: seen.moves[..last] })
 }

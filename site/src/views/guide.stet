@@ -65,20 +65,12 @@ pub view Guide() {
 }
 
 pub view StartOver() {
-  action ask() {
-    skip if running
-
-    if await dialog.confirm(
-      "Leave this family?",
-      detail: "Its story so far will be lost.",
-      accept: "Leave them",
-      is_destructive: true,
-    ) {
-      session.start(session.any_seed())
-    }
-  }
-
-  <button class="ghost icon" aria-label="Start over" data-tip="Start over" on.click={ask()}>
+  <button
+    class="ghost icon"
+    aria-label="Start over"
+    data-tip="Start over"
+    on.click={session.start_over()}
+  >
     <Icon name={icons.rotate_ccw}/>
   </button>
 }
