@@ -1,5 +1,5 @@
 import test_tabs { css }
-import ../fixtures { moves_until, open_game }
+import ../fixtures { moves_until, open_game, open_screen }
 import ../rules/game { Move, replay }
 import ../rules/gathering { gather }
 import ../rules/playthrough { playthrough }
@@ -81,4 +81,12 @@ test "a wrong knock leaves the box found, but shut" with test_tabs {
   expect tab.is_visible("“Knock once on the lid.”") and tab.count(css(".box")) == 1
   expect tab.count(css("blockquote")) == 0 and tab.has_text(css("main"), "The box stays shut.")
   expect tab.count(css(".box .open")) == 0
+}
+
+test "a finished story isn't given up without asking" with test_tabs {
+  tab = open_screen(:ending)
+  tab.click("Begin another family")
+  tab.click("Cancel")
+  tab.reload()
+  expect tab.is_visible("The fourth return")
 }
