@@ -97,3 +97,21 @@ test "no button on any screen changes a game that its tab hasn't shown" {
     tab.close()
   }
 }
+
+test "no button on any screen takes back more than one step without asking" {
+  set_time_limit(120s)
+  screen = each(Screen.all)
+  for button in buttons_on(screen) {
+    tab = open_screen(screen)
+    before = saved_story(tab) else panic("the screen was opened from a save")
+    tab.click(button)
+    after = saved_story(tab) else panic("the save has gone")
+    steps = before.moves.filter(move => move != :go_on)
+    if not steps.is_empty() {
+      expect after.seed == before.seed
+      expect after.moves.filter(move => move != :go_on).starts_with(steps[..steps.size - 1])
+    }
+
+    tab.close()
+  }
+}
