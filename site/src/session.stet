@@ -23,7 +23,10 @@ fn save(seen: Story, next: Story) {
   })
 }
 
-pub fn start(seed: Seed) { save(@story.value, Story { seed }) }
+// Until the box is buried there's nothing to lose, so there's no need to ask.
+pub fn meet_family(seed: Seed) {
+  if @current.stage == :prologue { save(@story.value, Story { seed }) }
+}
 
 pub action start_over() {
   skip if running

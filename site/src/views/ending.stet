@@ -122,9 +122,7 @@ pub view Deserted(game: Game) {
 
 view Afterword(game: Game) {
   <div class="row">
-    <button class="primary" on.click={session.start(session.any_seed())}>
-      "Begin another family"
-    </button>
+    <button class="primary" on.click={session.start_over()}>"Begin another family"</button>
     <button class="ghost" on.click={session.undo()}>"Turn back time"</button>
   </div>
   <Archive game={game}/>

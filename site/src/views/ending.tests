@@ -27,6 +27,7 @@ test "a family that has all five follows them in order, and opens the box" with 
     and tab.has_text(css("blockquote"), "Tabitha Quill, 1760")
   expect tab.count(css(".box .open")) == 1
   tab.click("Begin another family")
+  tab.click("Leave them")
   expect tab.is_visible("Bury the box")
 }
 

@@ -37,7 +37,7 @@ pub view Prologue(valley: Valley) {
       </ol>
       <div class="row">
         <button class="primary" on.click={session.play(:go_on)}>"Bury the box"</button>
-        <button class="ghost" on.click={session.start(session.any_seed())}>
+        <button class="ghost" on.click={session.meet_family(session.any_seed())}>
           "Meet another family"
         </button>
         <label>
@@ -45,7 +45,7 @@ pub view Prologue(valley: Valley) {
           <input
             inputmode="numeric"
             value={Seed.of(valley.seed)}
-            on.change={if value is some(seed) { session.start(seed) }}
+            on.change={if value is some(seed) { session.meet_family(seed) }}
           />
         </label>
       </div>
