@@ -115,3 +115,9 @@ test "no button on any screen takes back more than one step without asking" {
     tab.close()
   }
 }
+
+test "Undo isn't spent on an impossible move in a saved game" {
+  tab = open_game(8, opening + [:choose(:make(-3))])
+  tab.click("Undo")
+  expect tab.texts(css("#choices-left")) == ["4 choices left"]
+}
