@@ -121,3 +121,19 @@ test "Undo isn't spent on an impossible move in a saved game" {
   tab.click("Undo")
   expect tab.texts(css("#choices-left")) == ["4 choices left"]
 }
+
+test "Undo takes back the last step that counted, whatever else was saved" (moves: List<Move>) {
+  set_time_limit(120s)
+  saved = opening + moves
+  var game = replay(8, []), undone = copy game
+  for move in saved {
+    before = copy game
+    if game.play(move) and move != :go_on { undone = before }
+  }
+
+  // A gathering has no Undo.
+  if game.stage != :choosing { return }
+  tab = open_game(8, saved)
+  tab.click(css(".budget button"))
+  expect replay(8, saved_story(tab)?.moves else panic("the save has gone")) == undone
+}
