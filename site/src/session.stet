@@ -2,7 +2,7 @@
 import json { Json }
 import storage
 import widgets/dialog
-import ./rules/game { Move, replay }
+import ./rules/game { Move, last_step, replay }
 
 pub type Seed = Int where 1 <= it <= 9999, "Choose a number from 1 to 9999."
 
@@ -50,6 +50,6 @@ pub fn play(move: Move) {
 // Takes back the last choice, or the last ten years together with any gathering in them.
 pub fn undo() {
   seen = @story.value
-  last = seen.moves.find_last_where(move => move != :go_on) else return
+  last = last_step(seen.seed, seen.moves) else return
   save(seen, Story { ..seen, moves: seen.moves[..last] })
 }

@@ -64,6 +64,16 @@ pub fn replay(seed: Int, moves: [Move]) -> Game {
   game
 }
 
+// The position of the last choice or wait that a replay accepts.
+pub fn last_step(seed: Int, moves: [Move]) -> Int? {
+  var game = Game(seed), last: Int? = none
+  for i, move in moves {
+    if game.play(move) and move != :go_on { last = i }
+  }
+
+  last
+}
+
 // Returns false, and changes nothing, if the move can't be made now.
 pub fn Game.play(edit self, move: Move) -> ignorable Bool {
   claim result == match move {
