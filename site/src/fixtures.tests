@@ -4,9 +4,13 @@ import test_tabs { BrowserTab, css, open_tab }
 import ./rules/game { Game, Move }
 import ./rules/playthrough { playthrough }
 
+pub fn saved_text(seed: Int, moves: [Move]) -> Text {
+  "\{\"seed\":{seed},\"moves\":{json.encode(moves)}}"
+}
+
 pub fn open_game(seed: Int, moves: [Move] = [:go_on]) -> BrowserTab {
   tab = open_tab("/")
-  tab.store(:local, "story", "\{\"seed\":{seed},\"moves\":{json.encode(moves)}}")
+  tab.store(:local, "story", saved_text(seed, moves))
   tab.reload()
   tab
 }

@@ -1,5 +1,5 @@
 import test_tabs { css }
-import ../fixtures { moves_until, open_game, open_screen }
+import ../fixtures { moves_until, open_game, open_screen, saved_text }
 import ../rules/game { Move, replay }
 import ../rules/gathering { gather }
 import ../rules/playthrough { playthrough }
@@ -90,4 +90,11 @@ test "a finished story isn't given up without asking" with test_tabs {
   tab.click("Cancel")
   tab.reload()
   expect tab.is_visible("The fourth return")
+}
+
+// Family 1 brings the Knock, but not all that comes before it.
+test "a search that's under way doesn't carry on with another gathering" with test_tabs {
+  tab = open_screen(:ending)
+  tab.store(:local, "story", saved_text(1, playthrough(1)))
+  expect not tab.has_text(css("main"), "lifts the lid") and tab.is_visible("Take up the spade")
 }

@@ -1,5 +1,5 @@
 import test_tabs { BrowserTab, css }
-import ../fixtures { open_game }
+import ../fixtures { open_game, saved_text }
 import ../rules/playthrough { playthrough }
 
 with test_tabs
@@ -96,4 +96,12 @@ test "a talk puts wrong words right, and the ledger stops warning of them" {
   expect tab.texts(css("#lore-dial p")) == ["Dial: “hare” from Giles, 1870"]
   expect tab.texts(css(".ledger .thread-dial p")) == ["5 know it · 2 keepsakes · 2 wrong"]
   expect tab.count(css(".ledger .thread-dial .alarm")) == 0
+}
+
+test "a panel that Undo has closed doesn't open again for the next newcomer" {
+  tab = open_game(8, [:go_on, :choose(:marry(2, :forge))])
+  tab.click(css("#person-5"))
+  tab.click("Undo")
+  tab.store(:local, "story", saved_text(8, [:go_on, :choose(:marry(1, :inn))]))
+  expect tab.count(css("#person-5")) == 1 and tab.count(css(".profile")) == 0
 }
