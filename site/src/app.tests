@@ -1,5 +1,5 @@
 import test_tabs { css, open_tab, wait }
-import ./fixtures { moves_until, open_game }
+import ./fixtures { Screen, moves_until, open_game, open_screen, saved_text }
 
 with test_tabs
 
@@ -78,4 +78,13 @@ test "a family number that's out of range leaves the family as it was" {
 test "clicking at random never breaks the page" {
   set_time_limit(180s)
   open_game(8, moves_until(8, each(1760, 1900, 2050))).run_random_steps(80)
+}
+
+test "a tab that hears of another family's game shows just what a new tab would" {
+  set_time_limit(120s)
+  tab = open_screen(each(Screen.all))
+  tab.store(:local, "story", saved_text(1, moves_until(1, each(1760, 1770, 1835, 2060))))
+  shown = tab.texts(css("body"))
+  tab.reload()
+  expect shown == tab.texts(css("body"))
 }
