@@ -12,16 +12,17 @@ view Page() {
   game = session.current
   latest: read Gathering? = game.gatherings.last()
 
+  // Another tab may swap the game, so each screen that has vars is keyed by what they are about.
   match (game.stage, latest) {
     (:prologue, _) => <Prologue valley={game.valley}/>
-    (:choosing, _) => <Board game={game}/>
+    (:choosing, _) => <Board key={game.valley.seed} game={game}/>
     (:gathering, some(gathering)) => {
       <Reunion valley={game.valley} gathering={gathering}>
         <button class="primary" on.click={session.play(:go_on)}>"Go down the hill"</button>
       </Reunion>
     }
-    (:finale, some(gathering)) => <Finale game={game} gathering={gathering}/>
-    else => <Deserted game={game}/>
+    (:finale, some(gathering)) => <Finale key={gathering} game={game} gathering={gathering}/>
+    else => <Deserted key={game.valley.seed} game={game}/>
   }
   <dialog.ConfirmDialog/>
   <tooltips.Tooltips/>

@@ -17,6 +17,13 @@ pub view Board(game: Game) {
   // Undo, or a move in another tab, may take the selected person away.
   live chosen = residents(game.valley.family).first_where(person => person.id == @selected)
 
+  // Their id will be given to the next newcomer.
+  task forget_selection {
+    run while @selected is not none and @chosen is none
+
+    @selected = none
+  }
+
   fn toggle(person: Int) {
     @selected = if @selected == person { none } else { person }
     Window.scroll_into_view("person-{person}")
