@@ -47,3 +47,11 @@ test "the scene tells of an argument, a shared mistake and a silence" {
 }
 
 fn landmark_outcome(valley: Valley) -> Text? { outcome(valley, gather(valley.family).verdicts[0]) }
+
+test "a portrait's caption gives each sitter's age" with test_tabs {
+  moves = moves_until(8, 1835)
+  tab = open_game(8, moves)
+  for guest in replay(8, moves).gatherings[0].guests {
+    expect tab.has_text(css("figcaption"), "{guest.name}, {1835 - guest.born}")
+  }
+}
