@@ -88,3 +88,16 @@ test "a tab that hears of another family's game shows just what a new tab would"
   tab.reload()
   expect shown == tab.texts(css("body"))
 }
+
+test "whatever a drawing says under the pointer is written on the screen too" {
+  tab = open_screen(each(Screen.all))
+  titles = List
+    .filled_by(
+      tab.count(css("svg:has(title) > *")),
+      i => css("svg :nth-child({i + 1}):has(> title)"),
+    )
+    .filter(it => tab.count(it) > 0)
+    .map(it => tab.name_of(it))
+  expect titles.size == tab.count(css("svg title, [title]"))
+  for title in titles { expect tab.has_text(css("body"), title) }
+}
