@@ -34,6 +34,8 @@ pub fn pose(guests: [Person]) -> List<List<Person>> {
   })
 }
 
+fn label(person: Person, year: Int) -> Text { "{person.name}, {person.age(year)}" }
+
 pub view Portrait(gathering: Gathering) {
   rows = pose(gathering.guests)
   room_each = 590.0 / (F64(rows[rows.size - 1].size) + 0.5)
@@ -57,7 +59,7 @@ pub view Portrait(gathering: Gathering) {
           for place, person in row {
             x = 320.0 + (F64(place) - F64(row.size - 1) / 2.0 + shift) * spacing
             <g class="sitter" transform="translate({x} {y}) scale({scale})">
-              <title>"{person.name}, {person.age(gathering.year)}"</title>
+              <title>{label(person, gathering.year)}</title>
               <Figure person={person} year={gathering.year}/>
             </g>
           }
@@ -67,7 +69,7 @@ pub view Portrait(gathering: Gathering) {
     <figcaption>
       <b>"{medium(gathering.number())}, {gathering.year}."</b>
       for depth, row in rows key depth {
-        " {row_name(depth, rows.size)}: {row.map(person => person.name).join(", ")}."
+        " {row_name(depth, rows.size)}: {row.map(it => label(it, gathering.year)).join("; ")}."
       }
     </figcaption>
   </figure>
