@@ -105,3 +105,11 @@ test "a panel that Undo has closed doesn't open again for the next newcomer" {
   tab.store(:local, "story", saved_text(8, [:go_on, :choose(:marry(1, :inn))]))
   expect tab.count(css("#person-5")) == 1 and tab.count(css(".profile")) == 0
 }
+
+test "closing the panel keeps the focus on the page when the person isn't on show" {
+  tab = open_game(8)
+  tab.click(css(ezra))
+  tab.click("Threads")
+  tab.press_in("Close", "enter")
+  expect tab.count(css(".profile")) == 0 and tab.count(css(":focus")) == 1
+}
