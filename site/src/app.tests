@@ -1,5 +1,5 @@
 import test_tabs { css, open_tab, wait }
-import ./fixtures { Screen, moves_until, open_game, open_screen, saved_text }
+import ./fixtures { Screen, buttons_on, moves_until, open_game, open_screen, saved_text }
 
 with test_tabs
 
@@ -100,4 +100,19 @@ test "whatever a drawing says under the pointer is written on the screen too" {
     .map(it => tab.name_of(it))
   expect titles.size == tab.count(css("svg title, [title]"))
   for title in titles { expect tab.has_text(css("body"), title) }
+}
+
+test "something still has the focus after any button is pressed" {
+  set_time_limit(120s)
+  screen = each(Screen.all)
+  var dropped_by = List<Text>()
+  for button in buttons_on(screen) {
+    tab = open_screen(screen)
+    tab.press_in(button, "enter")
+    if tab.is_visible("Leave them") { tab.press_in("Leave them", "enter") }
+    if tab.count(css(":focus")) == 0 { dropped_by.push(button) }
+    tab.close()
+  }
+
+  expect dropped_by == []
 }
