@@ -68,7 +68,8 @@ pub view Board(game: Game) {
     <aside aria-label="This decade">
       <div id="outlook" class="top"><Outlook game={game}/></div>
       <div class="middle"><News game={game}/></div>
-      <div class="dock">
+      // This takes the focus when a button in it goes away.
+      <div class="dock" tabindex="-1">
         if @chosen is some(person) {
           <div class="sheet" key={person.id}>
             <Profile game={game} person={person} on.close={close_profile()}/>

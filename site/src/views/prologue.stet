@@ -15,7 +15,7 @@ const places = [535, 790, 450, 735, 680]
 pub view Prologue(valley: Valley) {
   name = "{valley.name(founder)} {surname(valley.seed)}"
 
-  <main>
+  <main tabindex="-1" autofocus>
     <Night label="{name} and her children stand by a box on a hillside, under a comet.">
       for person in valley.family.people {
         <g transform="translate({places[person.id]} 404) scale(1.35)">
