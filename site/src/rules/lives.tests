@@ -64,3 +64,12 @@ test "the comet calls someone home only if there's a bed for them" {
   expect valley.family.people[dan].whereabouts == :home(:forge)
   expect valley.chronicle.map(it => it.text) == ["Dan saw the comet and came home to the Forge."]
 }
+
+test "a birth between two of the chronicle's years says when it was" {
+  var valley = small_valley()
+  carry_out(edit valley.family, 0, :marry(ben, :farm))
+  later = after(valley, 5, :calm, 2)
+  child = later.family.people[valley.family.people.size]
+  expect child.born < 1765
+  expect later.chronicle.any(it => it.topic == :birth and it.text.ends_with(" in {child.born}."))
+}
