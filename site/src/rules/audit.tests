@@ -8,7 +8,7 @@ import ./links { Loss }
 import ./lookups { chain, residents }
 import ./people { House }
 import ./playthrough { kind_of, playthrough }
-import ./valley { Topic }
+import ./valley { Entry, Topic }
 
 type Watcher {
   // Whose words for an instruction have changed, in the order in which that was seen.
@@ -103,6 +103,14 @@ fn Watcher.audit_chronicle(edit self, before: Game, after: Game) {
     expect subjects.all(person => entries.any(entry => entry.text.contains(person.name)))
   }
 
+  for child in born {
+    expect dates_of(added, "{child.name} was born").has(child.born)
+  }
+
+  for person in died {
+    expect dates_of(added, "{person.name} died").any(year => person.whereabouts == :dead(year))
+  }
+
   for person in were {
     now = people[person.id].whereabouts
     if person.whereabouts != :away and now == :away {
@@ -123,6 +131,16 @@ fn Watcher.audit_chronicle(edit self, before: Game, after: Game) {
     expect added.count(entry => entry.text.contains(words))
       == lost(after, loss) - lost(before, loss)
   }
+}
+
+// The years that a reader would give to the entries that start with these words.
+fn dates_of(entries: [Entry], opening: Str) -> List<Int> {
+  entries.filter(it => it.text.starts_with(opening)).map(it => year_in(it.text) else it.year)
+}
+
+fn year_in(text: Str) -> Int? {
+  rest = try text.cut_text(" in ").1
+  (try rest.strip_suffix(".")).to_int()
 }
 
 fn lost(game: Game, loss: Loss) -> Int {
