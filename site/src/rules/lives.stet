@@ -85,7 +85,10 @@ fn have_children(edit valley: Valley, edit rng: Rng) {
     if is_expecting(valley, parent, partner) and rng.chance(0.7) {
       child =
         baby(valley.family, parent, partner.looks, valley.family.year - rng.below(5), edit rng)
-      valley.note(:birth, "{child.name} was born to {parent.name} and {partner.name}.")
+      valley.note(
+        :birth,
+        "{child.name} was born to {parent.name} and {partner.name} in {child.born}.",
+      )
       valley.family.welcome(child)
     }
   }
