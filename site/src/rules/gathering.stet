@@ -126,7 +126,12 @@ pub fn Gathering.stumble(self) -> Verdict? {
   @verdicts.first_where(verdict => not verdict.is_right())
 }
 
-pub fn Gathering.opens_box(self) -> Bool { @year == last_year and @stumble() is none }
+pub fn Gathering.opens_box(self) -> Bool {
+  // The family acts on the words that it settled on, whatever a minority knew.
+  claim result == (@year == 2060 and every verdict in @verdicts { verdict.agreed == :original })
+
+  @year == last_year and @stumble() is none
+}
 
 // Nothing that only the dead, the absent or an unread keepsake holds can open the box.
 pub proof fn only_those_present_open_the_box(family: Family, instruction: Instruction) {
