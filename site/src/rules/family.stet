@@ -1,7 +1,7 @@
 // The family and all that it has ever known. No other file can write these fields, so the rules
 // that are claimed here hold whatever the player chooses and whatever the years bring.
 import ./instructions { Instruction }
-import ./links { Ending, Form, Link, Loss, founder, is_founded }
+import ./links { Ending, Form, Link, Loss, can_be_lost, founder, is_founded }
 import ./people { House, Person, Trade, Whereabouts }
 
 pub const first_year = 1760
@@ -23,6 +23,15 @@ pub type Family {
     every earlier in @links {
       if earlier.id <= later.id { earlier.year <= later.year }
     }
+  }
+  // Nothing was handed on after it had been lost.
+  claim every link in @links {
+    if link.source is some(source) and @links[source].ending is some(ending) {
+      link.year <= ending.year
+    }
+  }
+  claim every link in @links {
+    if link.ending is some(ending) { can_be_lost(link.form, ending.loss) }
   }
   // The dead know nothing.
   claim every link in @links {
@@ -246,6 +255,8 @@ spec fn ended(link: Link, year: Int, loss: Loss) -> Link {
 }
 
 pub fn Family.lose(edit self, link: Int, loss: Loss) {
+  proved require 0 <= link < @links.size and can_be_lost(@links[link].form, loss)
+
   claim @links == (old @links).with_item_at(link, ended(old @links[link], @year, loss))
   claim @people == old @people and @year == old @year
 

@@ -38,6 +38,15 @@ pub fn Link.is_known(self) -> Bool {
   @survives() and not @form.is_keepsake
 }
 
+// Each form has its own ways of being lost.
+pub spec fn can_be_lost(form: Form, loss: Loss) -> Bool {
+  match form {
+    :memory | :song => loss is :died | :forgotten | :replaced
+    :sampler => loss is :burned | :rotted
+    :brass => loss == :pawned
+  }
+}
+
 // Whether a link has an honest origin among the links that came before it.
 pub spec fn is_founded(link: Link, links: [Link]) -> Bool {
   from = link.source
