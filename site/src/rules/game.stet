@@ -4,7 +4,7 @@ import random
 import ./choices { Choice, carry_out }
 import ./family { Family, continues, first_year }
 import ./gathering { Gathering, gather, last_year, orbit_years }
-import ./lives { call_home, live_on }
+import ./lives { call_home, keeps_households, live_on }
 import ./lookups { residents }
 import ./newcomers { founding_family }
 import ./omens { Omen, omen_for }
@@ -140,7 +140,11 @@ spec fn is_arranged(before: Game, choice: Choice, after: Game) -> Bool {
 // up the songs and keepsakes that there are.
 spec fn arranges_nothing(before: Family, after: Family) -> Bool {
   continues(before, after)
+    and keeps_households(before, after)
     and (every id, was in before.people { after.people[id].trade == was.trade })
+    and (every id in before.people.size..after.people.size {
+      after.people[id].parent is none or after.people[id].trade is none
+    })
     and every id in before.links.size..after.links.size {
       link = after.links[id]
       link.form is :memory | :song

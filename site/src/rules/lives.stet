@@ -1,6 +1,7 @@
 // What five years do to people when nobody is arranging things.
 import random { Rng }
 import ./choices { carry_out, free_beds, last_wedding_age, refusal }
+import ./family { Family }
 import ./links { founder }
 import ./lookups { emigrants, known_by, residents }
 import ./newcomers { baby }
@@ -30,12 +31,25 @@ table frailty(age: Int) -> F64 {
 spec fn only_lives(before: Valley, after: Valley) -> Bool {
   (people, links) = (after.family.people, after.family.links)
   goes_on(before, after)
+    and keeps_households(before.family, after.family)
     and links.size == before.family.links.size
     and (every id, was in before.family.people { people[id].trade == was.trade })
+    and (every id in before.family.people.size..people.size {
+      people[id].parent is none or people[id].trade is none
+    })
     and every id, was in before.family.links {
       links[id] == was
         or (was.form is :memory | :song and people[was.person].whereabouts is :dead(_))
     }
+}
+
+// The years never take the married, a farmer or anyone under 28 from their house, except by death.
+pub spec fn keeps_households(before: Family, after: Family) -> Bool {
+  before.people.size <= after.people.size and every id, was in before.people {
+    now = after.people[id].whereabouts
+    is_settled = was.spouse is not none or was.trade == :farmer or after.year - was.born < 28
+    if is_settled and was.whereabouts is :home(_) { now == was.whereabouts or now is :dead(_) }
+  }
 }
 
 pub fn live_on(edit valley: Valley, omen: Omen, edit rng: Rng) {
@@ -43,7 +57,8 @@ pub fn live_on(edit valley: Valley, omen: Omen, edit rng: Rng) {
 
   mourn(edit valley, omen, edit rng)
   have_children(edit valley, edit rng)
-  for person in residents(valley.family) {
+  for id in 0..valley.family.people.size {
+    person = valley.family.people[id]
     if is_footloose(person, valley.family.year) {
       leave_or_settle(edit valley, person, omen, edit rng)
     }
@@ -111,6 +126,9 @@ fn is_footloose(person: Person, year: Int) -> Bool {
 }
 
 fn leave_or_settle(edit valley: Valley, person: Person, omen: Omen, edit rng: Rng) {
+  proved require valley.family.people.get(person.id) == person
+  proved require is_footloose(person, valley.family.year)
+
   claim only_lives(old valley, valley)
 
   house = person.house() else return
