@@ -264,7 +264,7 @@ pub fn Family.lose(edit self, link: Int, loss: Loss) {
 }
 
 pub fn Family.bury(edit self, person: Int) {
-  require 0 <= person < @people.size and @people[person].is_alive()
+  proved require 0 <= person < @people.size and @people[person].is_alive()
 
   // Only their own memories and songs die with them. The keepsakes that they made are left.
   claim @links.size == old @links.size
@@ -299,7 +299,7 @@ pub fn Family.welcome(edit self, person: Person) -> ignorable Int {
 
 // Moves someone to a house, or with none, out of the valley. What they know goes with them.
 pub fn Family.move(edit self, person: Int, to: House?) {
-  require 0 <= person < @people.size and @people[person].is_alive()
+  proved require 0 <= person < @people.size and @people[person].is_alive()
   proved require if to is some(house) { has_room(@people, house, person, 0) }
 
   claim if to is some(house) { @people == placed(old @people, person, :home(house)) }
@@ -325,7 +325,7 @@ pub fn Family.train(edit self, person: Int, trade: Trade) {
 
 // The couple live where the newcomer does.
 pub fn Family.marry(edit self, person: Int, newcomer: Person) {
-  require 0 <= person < @people.size and newcomer.is_alive()
+  proved require 0 <= person < @people.size and @people[person].is_alive()
   proved require @people[person].spouse is none and newcomer.sex != @people[person].sex
   proved require newcomer.whereabouts is :home(house) and has_room(@people, house, person, 1)
 
