@@ -33,6 +33,10 @@ pub type Family {
   claim every link in @links {
     if link.ending is some(ending) { can_be_lost(link.form, ending.loss) }
   }
+  // The sharp never forget.
+  claim every link in @links {
+    if link.ending?.loss == :forgotten { @people[link.person].nature != :sharp }
+  }
   // The dead know nothing.
   claim every link in @links {
     if link.is_known() { @people[link.person].is_alive() }
@@ -256,6 +260,7 @@ spec fn ended(link: Link, year: Int, loss: Loss) -> Link {
 
 pub fn Family.lose(edit self, link: Int, loss: Loss) {
   proved require 0 <= link < @links.size and can_be_lost(@links[link].form, loss)
+  proved require loss != :forgotten or @people[@links[link].person].nature != :sharp
 
   claim @links == (old @links).with_item_at(link, ended(old @links[link], @year, loss))
   claim @people == old @people and @year == old @year

@@ -43,8 +43,12 @@ fn wear_out(edit valley: Valley, omen: Omen, edit rng: Rng) {
   claim valley.family.links.size == old valley.family.links.size
 
   for link in valley.family.links.filter(it => it.survives()) {
+    invariant goes_on(old valley, valley)
+
     (loss, risk) = peril(valley, link, omen)
     if rng.chance(risk) {
+      prove valley.family.links[link.id].person == link.person
+      prove not identical(risk, 0.0)
       valley.family.lose(link.id, loss)
       valley.note(:mishap, lament(valley, link, loss))
     }
@@ -80,6 +84,9 @@ fn peril(valley: Valley, link: Link, omen: Omen) -> (Loss, F64) {
   claim (link.form, result.0) is (:memory | :song, :forgotten)
     | (:sampler, :burned | :rotted)
     | (:brass, :pawned)
+  claim if result.0 == :forgotten and valley.family.people[link.person].nature == :sharp {
+    identical(result.1, 0.0)
+  }
 
   person = valley.family.people[link.person]
   is_neglected = household(valley.family, link.house).is_empty()
