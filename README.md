@@ -4,7 +4,7 @@ In 1760 a woman buries a box under a comet, and leaves five instructions for ope
 
 Each decade gives you four choices. Pick a person, and arrange a fireside talk, an apprenticeship, a wedding or a move, or have them make a song or a keepsake. Then let ten years pass. People forget, leave and die. Songs spread by themselves, but their words drift. Samplers burn or rot, and brass is pawned. At each return the family sits for a portrait and pools what it knows, and the Threads tab traces any instruction back to the founder.
 
-The game is saved in your browser, and you can take back choices and decades. A family's number always gives the same family, and the same choices then give the same story.
+The game is saved in your browser, and you can take back choices and decades. It asks before giving up a family, and a click in a tab that has fallen behind another only brings it up to date. A family's number always gives the same family, and the same choices then give the same story.
 
 It's written in Stet, whose pages are experimental. It has been tried only in Chromium.
 
@@ -13,15 +13,27 @@ It's written in Stet, whose pages are experimental. It has been tried only in Ch
     stet prove          # proves the claims
     stet release        # writes the site to site/dist
 
+## Questions for the owner
+
+- **Should a saved game survive a change to the odds?** A save is a seed and its moves, so such a change would silently rewrite the story and skip the moves that no longer fit. Saving a rules version would let the page say so.
+- **Should the player be told of a save that can't be read?** The page starts a new family without a word, and the browser keeps the old text under "story.unread".
+- **Should small children move with their parents?** They stay behind, and can be left alone in a house. Bringing them would need more beds.
+- **Should a suitor keep their name all decade?** Another wedding can rename the suitors on offer. Fixed names would change those in saved games.
+- **Should suitors be 40 at most, too?** They can be up to 44.
+- **Should a birth need a bed in the year that it happens?** Time moves five years at once, and beds are counted at the end of them. So a birth can be dated before the death that made room for it.
+- **Is the rule for ties right?** It's under "Where the brief was silent".
+
 ## What's proved
 
 The proofs reach as far as `Game.play`, which makes every move for the page.
 
-**A person learns only from a living teller or a surviving object in the same household.** One function, `Family.hand_on`, can teach anyone anything. It does so exactly when the teller or the keepsake is in the learner's house, and then changes nothing else but the learner's earlier version. Unless the player arranges it, all that anyone learns is what a child picks up from a song or a keepsake. The dead know nothing, and a death ends only that person's own memories and songs.
+**A person learns only from a living teller or a surviving object in the same household.** Just one of the family's methods, `hand_on`, can teach anyone anything. It does so exactly when the teller or the keepsake is in the learner's house, and then changes nothing else but the learner's earlier version. Unless the player arranges it, all that anyone learns is what a child picks up from a song or a keepsake. The dead know nothing, and a death ends only that person's own memories and songs.
 
-**Every surviving instruction traces back to the founder through named carriers.** Every memory, song and keepsake is the founder's own or came from an earlier one of the same instruction, the right words come only from the right words, and `chain` follows those links back to her. No move rewrites a link, or brings back one that has ended.
+**Every surviving instruction traces back to the founder through named carriers.** Every memory, song and keepsake is the founder's own or came from an earlier one of the same instruction, the right words come only from the right words, and `chain` follows those links back to her. Nothing is handed on after it has been lost. No move rewrites a link, or brings back one that has ended.
 
-**The gathering acts only on what those present know.** Each return that finds anyone in the valley has one gathering, which is that of the family at that moment and never changes afterward. It hears exactly the memories and songs of the people there, one vote each, and settles on words that one of them has and that no others outnumber. A tie goes to whoever learned their words first. The box can open only in 2060, with the right words for all five among those present. It does open then if nobody there has wrong ones.
+**The gathering acts only on what those present know.** Each return that finds anyone in the valley has one gathering, which is that of the family at that moment and never changes afterward. It hears exactly the memories and songs of the people there, one vote each, and settles on words that one of them has and that no others outnumber. A tie goes to whoever learned their words first. The box opens exactly when it's 2060 and they've settled on the right words for all five.
+
+**The years keep the page's promises.** A memory or a song ends only by death, forgetting or being replaced, a sampler only burns or rots, and brass is only pawned. The sharp never forget. Unless the player moves them, the married, farmers and those under 28 leave their house only by dying. Nobody is born to a trade, and only the living are moved, married or buried.
 
 **A choice does what it says.** It's accepted exactly when the rules below allow it and one of the decade's four is left. It then makes that change to the family and no other, and its report names the right people, instruction and house. A move that's refused changes nothing.
 
@@ -29,13 +41,15 @@ The proofs reach as far as `Game.play`, which makes every move for the page.
 
 ## Where the proofs stop
 
-- **The years** are proved to stay within those rules, which they also would if nothing ever happened. That people are born, leave, come home and die, that things are lost and songs are caught, and the odds of each, are only tested. So are the news and the chronicle, apart from the entries for choices and for what a child picks up.
+- **The years** are proved to stay within those rules, which they also would if nothing ever happened. That people are born, leave, come home and die, that things are lost and songs are caught, and the odds of each, are only tested. So are where a single person of 28 or more goes, the news and the chronicle, apart from the entries for choices and for what a child picks up.
 - **The page** is only tested: which move a button sends, saving, replaying, undo, two tabs at once, the advice, which chain is traced, and that the screens and scenes show what the game holds. The artwork was checked by eye.
 - **The tables of names and trades** are shared by the claims and the code. So the titles in a report, the instructions' words and the trade that each house teaches are only tested.
-- **That only the living are moved or buried** is checked at run time, on every call, and the claim that the dead stay dead relies on it.
+- **The same household** is claimed of `hand_on`, of the choices and of what children pick up, but a link doesn't record where its teller lived. So a plain function that was added to family.stet, and called as the years pass, could teach across houses and still prove. Only the audit checks for that.
 - **A claim says nothing about a call that panics.** That no move does is only tested.
 
 site/src/rules/audit.tests also plays whole games, with every kind of choice made on a whim. After each move it checks the new links, the beds, the shelves and the chronicle, and it works out each gathering's verdicts afresh.
+
+The page tests press the buttons on each screen in turn. None may change a game that its tab hasn't shown, take back more than a step without asking, or drop the focus. Add a new screen to `Screen`, in site/src/fixtures.tests.
 
 ## Where the brief was silent
 

@@ -42,7 +42,8 @@ pub fn baby(
   Person { ..child, parent: parent.id, looks: Looks { ..child.looks, skin, hair } }
 }
 
-// Each house has one suitor for a person in each decade, and asking again gives the same one.
+// Each house has one suitor for a person in each decade, and asking again gives the same one. Only
+// the name may change, since it avoids those that other weddings have brought in meanwhile.
 pub fn suitor(family: Family, seed: Int, person: Person, house: House) -> Person {
   claim result.sex != person.sex and family.year - result.born >= 18
   claim result.whereabouts == :home(house) and result.trade == house.trade
