@@ -33,7 +33,7 @@ The proofs reach as far as `Game.play`, which makes every move for the page.
 
 **The gathering acts only on what those present know.** Each return that finds anyone in the valley has one gathering, which is that of the family at that moment and never changes afterward. It hears exactly the memories and songs of the people there, one vote each, and settles on words that one of them has and that no others outnumber. A tie goes to whoever learned their words first. The box opens exactly when it's 2060 and they've settled on the right words for all five.
 
-**The years keep the page's promises.** A memory or a song ends only by death, forgetting or being replaced, a sampler only burns or rots, and brass is only pawned. The sharp never forget. Unless the player moves them, the married, farmers and those under 28 leave their house only by dying. Nobody is born to a trade, and only the living are moved, married or buried.
+**The years can do only so much.** A memory or a song ends only by death, forgetting or being replaced, a sampler only burns or rots, and brass is only pawned. The sharp never forget. Unless the player moves them, the married, farmers and those under 28 leave their house only by dying. Nobody is born to a trade, and only the living are moved, married or buried.
 
 **A choice does what it says.** It's accepted exactly when the rules below allow it and one of the decade's four is left. It then makes that change to the family and no other, and its report names the right people, instruction and house. A move that's refused changes nothing.
 
@@ -41,7 +41,7 @@ The proofs reach as far as `Game.play`, which makes every move for the page.
 
 ## Where the proofs stop
 
-- **The years** are proved to stay within those rules, which they also would if nothing ever happened. That people are born, leave, come home and die, that things are lost and songs are caught, and the odds of each, are only tested. So are where a single person of 28 or more goes, the news and the chronicle, apart from the entries for choices and for what a child picks up.
+- **The years** are proved to stay within those rules, which they also would if nothing ever happened. That people are born, leave, come home and die, that things are lost and songs are caught, and the odds of each, are only tested. So are the comings and goings of single people from 28 on, the news and the chronicle, apart from the entries for choices and for what a child picks up.
 - **The page** is only tested: which move a button sends, saving, replaying, undo, two tabs at once, the advice, which chain is traced, and that the screens and scenes show what the game holds. The artwork was checked by eye.
 - **The tables of names and trades** are shared by the claims and the code. So the titles in a report, the instructions' words and the trade that each house teaches are only tested.
 - **The same household** is claimed of `hand_on`, of the choices and of what children pick up, but a link doesn't record where its teller lived. So a plain function that was added to family.stet, and called as the years pass, could teach across houses and still prove. Only the audit checks for that.
