@@ -18,10 +18,6 @@ It's written in Stet, whose pages are experimental. It has been tried only in Ch
 - **Should a saved game survive a change to the odds?** A save is a seed and its moves, so such a change would silently rewrite the story and skip the moves that no longer fit. Saving a rules version would let the page say so.
 - **Should the player be told of a save that can't be read?** The page starts a new family without a word, and the browser keeps the old text under "story.unread".
 - **Should small children move with their parents?** They stay behind, and can be left alone in a house. Bringing them would need more beds.
-- **Should a suitor keep their name all decade?** Another wedding can rename the suitors on offer. Fixed names would change those in saved games.
-- **Should suitors be 40 at most, too?** They can be up to 44.
-- **Should a birth need a bed in the year that it happens?** Time moves five years at once, and beds are counted at the end of them. So a birth can be dated before the death that made room for it.
-- **Is the rule for ties right?** It's under "Where the brief was silent".
 
 ## What's proved
 
@@ -60,8 +56,9 @@ The page tests press the buttons on each screen in turn. None may change a game 
 - A child can listen at 5, be apprenticed from 8 to 17, and give a talk at 10. A younger one can still be overheard singing.
 - Nobody can be told words that they have already. Other words take the place of theirs.
 - From 18, a fiddler can make a song of a memory, a weaver a sampler and a smith a brass. No two keepsakes in a house can be made alike.
-- A house has six beds and room for three keepsakes. Nobody is born into a full house.
-- People marry once, from 18 to 40, and their suitors are grown newcomers of the other sex. Someone over 40 can move house, and brings a living spouse.
+- A house has six beds and room for three keepsakes. Nobody is born into a full house. Beds are counted at the end of each five years, whatever year a birth is given, so a birth can be dated before the death that made room for it.
+- People marry once, from 18 to 40, and their suitors are grown newcomers of the other sex. Suitors may be up to 44, and another wedding may rename those on offer.
+- Someone over 40 can move house, and brings a living spouse.
 - The game goes on after an instruction is lost, and ends early only if nobody is left in the valley.
 
 ## The code
