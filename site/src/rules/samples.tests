@@ -1,5 +1,6 @@
 // Small families that the tests of several files share.
 import ./family { Family }
+import ./game { Move }
 import ./people { House, Name, Person }
 
 pub const ada = 0
@@ -23,3 +24,9 @@ pub fn small_family() -> Family {
   family.welcome(Person { ..someone("Dan", 1741, :inn), sex: :male })
   family
 }
+
+// Family 4321 up to 1780. Susannah has sung the Landmark at the inn since 1770.
+pub const song_at_the_inn: List<Move> = [
+  :go_on, :choose(:learn(0, 3)), :choose(:apprentice(3, :inn)), :choose(:marry(2, :farm)), :wait,
+  :choose(:make(5)), :wait,
+]
