@@ -23,7 +23,7 @@ It's written in Stet, whose pages are experimental. It has been tried only in Ch
 
 The proofs reach as far as `Game.play`, which makes every move for the page.
 
-**A person learns only from a living teller or a surviving object in the same household.** Just one of the family's methods, `hand_on`, can teach anyone anything. It does so exactly when the teller or the keepsake is in the learner's house, and then changes nothing else but the learner's earlier version. Unless the player arranges it, all that anyone learns is what a child picks up from a song or a keepsake. The dead know nothing, and a death ends only that person's own memories and songs.
+**A person learns only from a living teller or a surviving object in the same household.** Whatever a move teaches, and whichever code does it, the learner and the teller or keepsake were in one house when the move began, or were born or married into it meanwhile. They're still there when it ends, unless five more years have passed since the lesson. Just one of the family's methods, `hand_on`, can teach anyone anything. It does so exactly when the teller or the keepsake is in the learner's house, and then changes nothing else but the learner's earlier version. Unless the player arranges it, all that anyone learns is what a child picks up from a song or a keepsake. The dead know nothing, and a death ends only that person's own memories and songs.
 
 **Every surviving instruction traces back to the founder through named carriers.** Every memory, song and keepsake is the founder's own or came from an earlier one of the same instruction, the right words come only from the right words, and `chain` follows those links back to her. Nothing is handed on after it has been lost. No move rewrites a link, or brings back one that has ended.
 
@@ -40,7 +40,6 @@ The proofs reach as far as `Game.play`, which makes every move for the page.
 - **The years** are proved to stay within those rules, which they also would if nothing ever happened. That people are born, leave, come home and die, that things are lost and songs are caught, and the odds of each, are only tested. So are the comings and goings of single people from 28 on, the news and the chronicle, apart from the entries for choices and for what a child picks up.
 - **The page** is only tested: which move a button sends, saving, replaying, undo, two tabs at once, the advice, which chain is traced, and that the screens and scenes show what the game holds. The artwork was checked by eye.
 - **The tables of names and trades** are shared by the claims and the code. So the titles in a report, the instructions' words and the trade that each house teaches are only tested.
-- **The same household** is claimed of `hand_on`, of the choices and of what children pick up, but a link doesn't record where its teller lived. So a plain function that was added to family.stet, and called as the years pass, could teach across houses and still prove. Only the audit checks for that.
 - **A claim says nothing about a call that panics.** That no move does is only tested.
 
 site/src/rules/audit.tests also plays whole games, with every kind of choice made on a whim. After each move it checks the new links, the beds, the shelves and the chronicle, and it works out each gathering's verdicts afresh.

@@ -4,7 +4,8 @@ import random
 import ./choices { Choice, carry_out }
 import ./family { Family, continues, first_year }
 import ./gathering { Gathering, gather, last_year, orbit_years }
-import ./lives { call_home, keeps_households, live_on }
+import ./links { Link }
+import ./lives { call_home, keeps_households, live_on, nobody_moves_in }
 import ./lookups { residents }
 import ./newcomers { founding_family }
 import ./omens { Omen, omen_for }
@@ -86,6 +87,7 @@ pub fn Game.play(edit self, move: Move) -> ignorable Bool {
   claim if not result { identical(self, old self) }
   claim if result and move is :choose(choice) { is_arranged(old self, choice, self) }
   claim if move is :wait | :go_on { arranges_nothing(old @valley.family, @valley.family) }
+  claim teaches_within_households(old @valley.family, @valley.family)
 
   // The choices come back only as time passes, and time never runs past the end of a decade.
   spec began = old @valley.family.year
@@ -154,6 +156,31 @@ spec fn arranges_nothing(before: Family, after: Family) -> Bool {
     }
 }
 
+// Each new link was made in a house that held both its learner and its teller or keepsake. This
+// goes by where people lived, so it holds whichever code made the link, and whatever that wrote in
+// it.
+spec fn teaches_within_households(before: Family, after: Family) -> Bool {
+  every id in before.links.size..after.links.size {
+    link = after.links[id]
+    link.source is some(source)
+      and (link.year == after.year or link.year == before.year + 5)
+      and was_there(before, link.person, link, after)
+      and if after.links[source].form is :sampler | :brass {
+        after.links[source].house == link.house
+      } else {
+        was_there(before, after.links[source].person, link, after)
+      }
+  }
+}
+
+// They lived in the link's house at the start, and still do unless years have passed since. Someone
+// who joined the family meanwhile lives there at the end.
+spec fn was_there(before: Family, person: Int, link: Link, after: Family) -> Bool {
+  is_there = after.people.get(person)?.whereabouts == :home(link.house)
+  was = before.people.get(person) else return is_there
+  was.whereabouts == :home(link.house) and (is_there or link.year < after.year)
+}
+
 pub fn Game.year(self) -> Int { @valley.family.year }
 
 pub fn Game.choices_left(self) -> Int {
@@ -199,11 +226,16 @@ fn pass_five_years(edit valley: Valley, omen: Omen) {
   claim valley.family.year == old valley.family.year + 5
   claim valley.seed == old valley.seed and continues(old valley.family, valley.family)
   claim arranges_nothing(old valley.family, valley.family)
+  claim teaches_within_households(old valley.family, valley.family)
+  claim is_comet_year(valley.family.year) or nobody_moves_in(old valley.family, valley.family)
+  claim every link in valley.family.links { link.person < old valley.family.people.size }
 
   var rng = random.stream(valley.seed, valley.family.year)
   valley.family.grow_older(5)
   live_on(edit valley, omen, edit rng)
   wear_on(edit valley, omen, edit rng)
+  prove every link in valley.family.links { link.person < old valley.family.people.size }
+  prove teaches_within_households(old valley.family, valley.family)
   if is_comet_year(valley.family.year) { call_home(edit valley, edit rng) }
 }
 

@@ -52,8 +52,20 @@ pub spec fn keeps_households(before: Family, after: Family) -> Bool {
   }
 }
 
+// Everyone who's in a house afterward was there already, apart from babies and grown newcomers.
+pub spec fn nobody_moves_in(before: Family, after: Family) -> Bool {
+  every id, now in after.people {
+    if id < before.people.size {
+      now.whereabouts is not :home(_) or now.whereabouts == before.people[id].whereabouts
+    } else {
+      after.year - now.born < 5 or after.year - now.born >= 18
+    }
+  }
+}
+
 pub fn live_on(edit valley: Valley, omen: Omen, edit rng: Rng) {
   claim only_lives(old valley, valley)
+  claim nobody_moves_in(old valley.family, valley.family)
 
   mourn(edit valley, omen, edit rng)
   have_children(edit valley, edit rng)
@@ -67,6 +79,7 @@ pub fn live_on(edit valley: Valley, omen: Omen, edit rng: Rng) {
 
 fn mourn(edit valley: Valley, omen: Omen, edit rng: Rng) {
   claim only_lives(old valley, valley)
+  claim nobody_moves_in(old valley.family, valley.family)
 
   year = valley.family.year
   for person in valley.family.people.filter(it => it.is_alive()) {
@@ -94,6 +107,7 @@ fn obituary(valley: Valley, person: Person, has_fever: Bool) -> Text {
 
 fn have_children(edit valley: Valley, edit rng: Rng) {
   claim only_lives(old valley, valley)
+  claim nobody_moves_in(old valley.family, valley.family)
 
   for parent in residents(valley.family) {
     partner = valley.family.people[parent.spouse else continue]
@@ -130,6 +144,7 @@ fn leave_or_settle(edit valley: Valley, person: Person, omen: Omen, edit rng: Rn
   proved require is_footloose(person, valley.family.year)
 
   claim only_lives(old valley, valley)
+  claim nobody_moves_in(old valley.family, valley.family)
 
   house = person.house() else return
   if rng.chance(wanderlust(person, omen)) {
@@ -155,6 +170,9 @@ fn wanderlust(person: Person, omen: Omen) -> F64 {
 // The comet draws some of those who left back to the valley, if there's a bed for them.
 pub fn call_home(edit valley: Valley, edit rng: Rng) {
   claim only_lives(old valley, valley)
+  claim every id, was in old valley.family.people {
+    was.whereabouts == :away or valley.family.people[id] == was
+  }
 
   for person in emigrants(valley.family) {
     house = House.all.first_where(it => free_beds(valley.family, it) > 0) else return

@@ -34,6 +34,7 @@ spec fn is_overheard(family: Family, link: Link) -> Bool {
 
   is_at_hand
     and from.ending is none
+    and link.year == family.year
     and child.whereabouts == :home(link.house)
     and 5 <= family.year - child.born <= 17
 }
