@@ -8,11 +8,15 @@ pub fn saved_text(seed: Int, moves: [Move]) -> Text {
   "\{\"seed\":{seed},\"moves\":{json.encode(moves)}}"
 }
 
-pub fn open_game(seed: Int, moves: [Move] = [:go_on]) -> BrowserTab {
+pub fn open_save(text: Str) -> BrowserTab {
   tab = open_tab("/")
-  tab.store(:local, "story", saved_text(seed, moves))
+  tab.store(:local, "story", text)
   tab.reload()
   tab
+}
+
+pub fn open_game(seed: Int, moves: [Move] = [:go_on]) -> BrowserTab {
+  open_save(saved_text(seed, moves))
 }
 
 // The moves of a player who follows the advice until a year has come.

@@ -1,5 +1,5 @@
 import test_tabs { BrowserTab, css, wait }
-import ./fixtures { Screen, buttons_on, open_game, open_screen }
+import ./fixtures { Screen, buttons_on, open_game, open_save, open_screen }
 
 with test_tabs
 
@@ -136,4 +136,34 @@ test "Undo takes back the last step that counted, whatever else was saved" (move
   tab = open_game(8, saved)
   tab.click(css(".budget button"))
   expect replay(8, saved_story(tab)?.moves else panic("the save has gone")) == undone
+}
+
+const unreadable_notice = "Your saved story can’t be read."
+const other_rules_notice = "Your saved story was played under other rules."
+
+// Opens a save, and checks that it brings this notice and stays untouched, also after a reload.
+fn open_to_notice(text: Str, notice: Str) -> BrowserTab {
+  tab = open_save(text)
+  for _ in 0..2 {
+    expect tab.texts(css("h1")) == [notice] and tab.stored(:local, "story") == text
+    tab.reload()
+  }
+
+  tab
+}
+
+test "a cut-off save brings a notice, until the player begins again" {
+  tab = open_to_notice(`{"seed":8,"moves":["go_`, unreadable_notice)
+  tab.click("Begin again")
+  family = tab.value("Family no.")
+  expect tab.is_visible("Bury the box") and family != "8"
+  tab.reload()
+  expect not tab.is_visible(unreadable_notice) and tab.value("Family no.") == family
+}
+
+test "a save from a later edition isn't replayed, and begins again with the same family" {
+  tab = open_to_notice(`{"edition":99,"seed":8,"moves":["go_on","wait"]}`, other_rules_notice)
+  tab.click("Begin again")
+  tab.reload()
+  expect tab.has_text(css(".lead"), "Tabitha Quill buries a box.")
 }
