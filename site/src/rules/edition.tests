@@ -1,0 +1,87 @@
+// Notices a change to the stories that comes without a new edition.
+import codec
+import random { Rng }
+import sha256 { Sha256 }
+import ./choices { Choice }
+import ./family { Family }
+import ./game { Game, Move }
+import ./lookups { residents }
+import ./names { surname }
+import ./omens { omen_for }
+import ./people { House }
+import ./playthrough { kind_of }
+
+// One for each edition, from the first. Never change one, since saved games rely on it. If the
+// stories have changed, raise `edition`, and add the new fingerprint at the end.
+const fingerprints: List<Text> = ["bff38af5bfa5edad"]
+
+// This player takes no advice, since better advice would change no saved story. Many of its choices
+// are refused, so a change to what's allowed shows too.
+fn any_attempt(family: Family, edit rng: Rng) -> Choice {
+  person = rng.choice(residents(family))?.id else panic("nobody chooses for an empty valley")
+  house = House.all[rng.below(House.all.size)]
+  link = rng.choice(family.links.filter(it => it.survives()))
+  match (rng.below(20), link) {
+    (0, _) => :move_in(person, house)
+    (1..=2, _) => :apprentice(person, house)
+    (3..=5, some(known)) => :make(known.id)
+    (6..=15, some(known)) => :learn(known.id, person)
+    else => :marry(person, house)
+  }
+}
+
+// All that happened in a game. The fields are spelled out, so renaming one changes nothing.
+fn retell(game: Game) -> List<Text> {
+  valley = game.valley
+  var lines: List<Text> = [surname(valley.seed), game.stage.name]
+  for it in valley.chronicle { lines.push("{it.year} {it.text}") }
+  for it in valley.family.people {
+    lines.push("{it.name} {it.born} {it.sex.name} {it.nature.name} {it.trade?.name else ""}")
+    lines.push("{it.house()?.name else ""} {it.spouse else -1} {it.parent else -1}")
+    lines.push("{it.looks.skin} {it.looks.hair} {it.looks.style} {it.looks.cloth}")
+  }
+
+  for it in valley.family.links {
+    lines.push("{it.year} {it.house.name} {it.person} {it.form.name} {valley.sentence(it)}")
+    lines.push("{it.source else -1} {it.ending?.year else -1} {it.ending?.loss.name else ""}")
+  }
+
+  for gathering in game.gatherings {
+    lines.extend(gathering.guests.map(it => it.name))
+    lines.extend(gathering.verdicts.map(it => "{it.voices.size} {it.agreed?.name else ""}"))
+    lines.push("{gathering.year} {gathering.opens_box()}")
+  }
+
+  for year in 1760..game.year() by 10 {
+    omen = omen_for(valley.seed, year)
+    lines.push("{omen.headline} {omen.warning() else ""}")
+  }
+
+  lines
+}
+
+test "the stories are those of this edition, so a change to them needs a new one" {
+  set_time_limit(120s)
+  var hash = Sha256(), seen = Set<Text>()
+  for seed in 1..=9999 by 33 {
+    var game = Game(seed), rng = random.new(seed)
+    while game.play(:go_on) or game.play(:wait) {
+      for _ in 0..40 {
+        if game.stage != :choosing or game.choices_left() == 0 { break }
+        move = Move.choose(any_attempt(game.valley.family, edit rng))
+        if game.play(move) { seen.add(kind_of(move)) }
+      }
+    }
+
+    seen.add(game.stage.name)
+    for link in game.valley.family.links { seen.add(link.ending?.loss.name else link.form.name) }
+    for line in retell(game) { hash.add("{line}\n") }
+  }
+
+  // A rule that never came up could change unnoticed.
+  expect seen == Set<Text>.of([
+    "talk", "craft", "apprenticeship", "wedding", "move", "memory", "song", "sampler", "brass",
+    "died", "forgotten", "replaced", "burned", "rotted", "pawned", "finale", "deserted",
+  ])
+  expect fingerprints[edition - 1..] == [codec.hex(hash.digest()[..8])]
+}
