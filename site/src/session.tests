@@ -1,5 +1,6 @@
-import test_tabs { BrowserTab, css, wait }
-import ./fixtures { Screen, buttons_on, open_game, open_save, open_screen }
+import test_tabs { BrowserTab, css, open_tab, wait }
+import ./fixtures { Screen, buttons_on, open_game, open_save, open_screen, saved_text }
+import ./rules/edition { edition }
 
 with test_tabs
 
@@ -84,18 +85,25 @@ test "agreeing to leave one family doesn't erase another that was begun meanwhil
   expect saved_story(tab) == newer
 }
 
-test "no button on any screen changes a game that its tab hasn't shown" {
-  set_time_limit(120s)
-  screen = each(Screen.all)
-  newer = Story { seed: 9, moves: opening }
+fn expect_no_button_changes(newer: Str, screen: Screen) {
   for button in buttons_on(screen) {
     tab = open_screen(screen)
-    tab.store(:local, "story", json.encode(newer), is_heard: false)
+    tab.store(:local, "story", newer, is_heard: false)
     tab.click(button)
     if tab.is_visible("Leave them") { tab.click("Leave them") }
-    expect saved_story(tab) == newer
+    expect tab.stored(:local, "story") == newer
     tab.close()
   }
+}
+
+test "no button on any screen changes a game that its tab hasn't shown" {
+  set_time_limit(120s)
+  expect_no_button_changes(saved_text(9, opening), each(Screen.all))
+}
+
+test "no button on any screen replaces a damaged save that its tab hasn't told of" {
+  set_time_limit(120s)
+  expect_no_button_changes(`{"seed":9,"mov`, each(Screen.all))
 }
 
 test "no button on any screen takes back more than one step without asking" {
@@ -166,4 +174,51 @@ test "a save from a later edition isn't replayed, and begins again with the same
   tab.click("Begin again")
   tab.reload()
   expect tab.has_text(css(".lead"), "Tabitha Quill buries a box.")
+}
+
+test "a save brings the notice wherever it's cut off" {
+  set_time_limit(120s)
+  text = saved_text(8, opening)
+  tab = open_save(text)
+  for size in 0..text.size {
+    tab.store(:local, "story", text.first_bytes(size))
+    tab.reload()
+    expect tab.texts(css("h1")) == [unreadable_notice]
+    expect tab.stored(:local, "story") == text.first_bytes(size)
+  }
+}
+
+test "JSON that isn't a story brings the notice too" {
+  text = each(
+    "null",
+    "[]",
+    `{}`,
+    `{"seed":0}`,
+    `{"seed":8,"moves":["go_on","dance"]}`,
+    `{"seed":8,"moves":null}`,
+    `{"seed":8,"movs":["go_on"]}`,
+    `{"edition":"new","seed":8}`,
+  )
+  _ = open_to_notice(text, unreadable_notice)
+}
+
+test "no other edition is replayed, whatever its moves and fields are" {
+  other = edition + each(-1, 1, 1000)
+  rest = each(`"moves":[]`, `"moves":["go_on"]`, `"moves":[{"adopt":3}], "pets": 2`)
+  tab = open_to_notice("\{\"edition\":{other},\"seed\":5,{rest}}", other_rules_notice)
+  tab.click("Begin again")
+  expect tab.value("Family no.") == "5"
+}
+
+test "a click in a tab that's behind a save which it can't open only brings the notice" {
+  cases: List<(Text, Text)> = [
+    ("not a story", unreadable_notice),
+    (`{"edition":99,"seed":8,"moves":[]}`, other_rules_notice),
+  ]
+
+  (text, notice) = cases[each(0..2)]
+  tab = if each(true, false) { open_game(8, []) } else { open_tab("/") }
+  tab.store(:local, "story", text, is_heard: false)
+  tab.click(each("Bury the box", "Meet another family"))
+  expect tab.stored(:local, "story") == text and tab.texts(css("h1")) == [notice]
 }
