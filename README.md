@@ -15,8 +15,6 @@ It's written in Stet, whose pages are experimental. It has been tried only in Ch
 
 ## Questions for the owner
 
-- **Should a saved game survive a change to the odds?** A save is a seed and its moves, so such a change would silently rewrite the story and skip the moves that no longer fit. Saving a rules version would let the page say so.
-- **Should the player be told of a save that can't be read?** The page starts a new family without a word, and the browser keeps the old text under "story.unread".
 - **Should small children move with their parents?** They stay behind, and can be left alone in a house. Bringing them would need more beds.
 
 ## What's proved
@@ -38,11 +36,13 @@ The proofs reach as far as `Game.play`, which makes every move for the page.
 ## Where the proofs stop
 
 - **The years** are proved to stay within those rules, which they also would if nothing ever happened. That people are born, leave, come home and die, that things are lost and songs are caught, and the odds of each, are only tested. So are the comings and goings of single people from 28 on, the news and the chronicle, apart from the entries for choices and for what a child picks up.
-- **The page** is only tested: which move a button sends, saving, replaying, undo, two tabs at once, the advice, which chain is traced, and that the screens and scenes show what the game holds. The artwork was checked by eye.
+- **The page** is only tested: which move a button sends, saving, which saves are opened, replaying, undo, two tabs at once, the advice, which chain is traced, and that the screens and scenes show what the game holds. The artwork was checked by eye.
 - **The tables of names and trades** are shared by the claims and the code. So the titles in a report, the instructions' words and the trade that each house teaches are only tested.
 - **A claim says nothing about a call that panics.** That no move does is only tested.
 
 site/src/rules/audit.tests also plays whole games, with every kind of choice made on a whim. After each move it checks the new links, the beds, the shelves and the chronicle, and it works out each gathering's verdicts afresh.
+
+site/src/rules/edition.tests plays 303 families to the end, and compares their stories with the edition's fingerprint. It would miss a change that touched none of them.
 
 The page tests press the buttons on each screen in turn. None may change a game that its tab hasn't shown, take back more than a step without asking, or drop the focus. Add a new screen to `Screen`, in site/src/fixtures.tests.
 
@@ -60,10 +60,21 @@ The page tests press the buttons on each screen in turn. None may change a game 
 - Someone over 40 can move house, and brings a living spouse.
 - The game goes on after an instruction is lost, and ends early only if nobody is left in the valley.
 
+## Saved stories
+
+A saved story opens exactly as it was left, or the page says that it can't.
+
+- A save records which edition of the rules it was played under. One from another edition, earlier or later, isn't replayed.
+- A save with no edition counts as edition 1, and is given its edition at the next move or Undo.
+- The page says whether a save couldn't be read or was played under other rules. The save stays untouched, across reloads and in every tab, until the player presses "Begin again".
+- That leads to the opening screen, with the same family for another edition's save, and a new family for an unreadable one. The browser keeps the unreadable text under "story.unread".
+- An impossible move in a save is skipped.
+
 ## The code
 
 - site/src/rules has the game, with no vars or views. Start with family.stet and gathering.stet. promises.stet says what the choices are proved to do, so keep it apart from the code that it checks.
-- site/src/session.stet saves a seed and a list of moves, and replays them. So a change to the odds, or to the order in which dice are rolled, changes the stories in saved games, in the page tests and in the audit.
+- site/src/session.stet saves a seed and a list of moves, and replays them. story.stet has the format, and decides whether a save can be opened.
+- A change to a choice, to the odds or to the order in which dice are rolled changes the stories, in the page tests and the audit too. Raise the number in site/src/rules/edition.stet, and add its fingerprint to edition.tests, which fails until you do.
 - site/src/views has the screens, and site/src/art has the SVG drawings.
 
 The page uses Stet's look, icons, dialog, tabs, tooltips and extra/zoomable. It leaves out three parts that might have fitted. extra/undo keeps copies in memory, whereas the saved moves can still be undone after a reload. extra/tree_view has no time axis for the threads. Toasts would cover the turn's buttons, so the latest choice is shown beside them.

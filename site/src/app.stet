@@ -1,15 +1,22 @@
 // Chooses the screen for the stage that the game has reached.
 import widgets/dialog
 import widgets/tooltips
+import ./rules/game { Game }
 import ./rules/gathering { Gathering }
 import ./session
 import ./views/board { Board }
 import ./views/ending { Deserted, Finale }
+import ./views/notice { Notice }
 import ./views/prologue { Prologue }
 import ./views/reunion { Reunion }
 
 view Page() {
-  game = session.current
+  if session.current is some(game) { <Stage game={game}/> } else { <Notice/> }
+  <dialog.ConfirmDialog/>
+  <tooltips.Tooltips/>
+}
+
+view Stage(game: Game) {
   latest: read Gathering? = game.gatherings.last()
 
   // Another tab may swap the game, so each screen that has vars is keyed by what they are about.
@@ -24,6 +31,4 @@ view Page() {
     (:finale, some(gathering)) => <Finale key={gathering} game={game} gathering={gathering}/>
     else => <Deserted key={game.valley.seed} game={game}/>
   }
-  <dialog.ConfirmDialog/>
-  <tooltips.Tooltips/>
 }

@@ -1,12 +1,10 @@
 // Ways for page tests to open a game that's under way.
-import json
 import test_tabs { BrowserTab, css, open_tab }
 import ./rules/game { Game, Move }
 import ./rules/playthrough { playthrough }
+import ./story { Story, write_save }
 
-pub fn saved_text(seed: Int, moves: [Move]) -> Text {
-  "\{\"seed\":{seed},\"moves\":{json.encode(moves)}}"
-}
+pub fn saved_text(seed: Int, moves: [Move]) -> Text { write_save(Story { seed, moves }) }
 
 pub fn open_save(text: Str) -> BrowserTab {
   tab = open_tab("/")
@@ -41,7 +39,17 @@ fn idle_moves(seed: Int) -> List<Move> {
   }
 }
 
-pub type Screen = prologue | board | profile | threads | gathering | search | ending | deserted
+pub type Screen =
+  | prologue
+  | board
+  | profile
+  | threads
+  | gathering
+  | search
+  | ending
+  | deserted
+  | unreadable
+  | other_rules
 
 pub fn open_screen(screen: Screen) -> BrowserTab {
   tab = match screen {
@@ -51,6 +59,8 @@ pub fn open_screen(screen: Screen) -> BrowserTab {
     :gathering => open_game(8, moves_until(8, 1835))
     :search | :ending => open_game(8, playthrough(8))
     :deserted => open_game(8, idle_moves(8))
+    :unreadable => open_save("not a story")
+    :other_rules => open_save(`{"edition":0,"seed":8}`)
   }
 
   if screen is :profile | :threads { tab.click(css("#person-3")) }

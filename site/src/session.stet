@@ -1,37 +1,51 @@
 // The game that's being played, which is kept in the browser between visits.
-import json { Json }
 import storage
 import widgets/dialog
-import ./rules/game { Move, last_step, replay }
-
-pub type Seed = Int where 1 <= it <= 9999, "Choose a number from 1 to 9999."
-
-data Story { seed: Seed, moves: List<Move> = [] }
-Story is Json
+import ./rules/game { Game, Move, last_step, replay }
+import ./story { Seed, Story, read_save, write_save }
 
 var first_seed = any_seed()
-live story = storage.slot("story", Story { seed: @first_seed })
 
-pub live current = replay(@story.value.seed, @story.value.moves)
+// The slot holds the text just as it was saved. One that held a Story would put its default in the
+// place of a save that it couldn't read, and the next click would replace that.
+live slot = storage.slot(
+  "story",
+  write_save(Story { seed: @first_seed }),
+  from_text: any_text,
+  to_text: same_text,
+)
+
+fn any_text(text: Str) -> Text? { text }
+fn same_text(text: Text) -> Text { text }
+
+pub live found = read_save(@slot.value)
+
+// There's no game while the save is one that can't be opened.
+pub live current: Game? = if @found is :story(story) {
+  replay(story.seed, story.moves)
+} else {
+  none
+}
 
 pub fn any_seed() -> Seed { 1 + Random.below(9999) }
 
 // If another tab has moved on from `seen`, the change was meant for a game that's gone.
-fn save(seen: Story, next: Story) {
-  @story.change(it => {
-    if it == seen { it = copy next }
+fn save(seen: Str, next: Story) {
+  text = write_save(next)
+  @slot.change(it => {
+    if it == seen { it = copy text }
   })
 }
 
 // Until the box is buried there's nothing to lose, so there's no need to ask.
 pub fn meet_family(seed: Seed) {
-  if @current.stage == :prologue { save(@story.value, Story { seed }) }
+  if @current?.stage == :prologue { save(@slot.value, Story { seed }) }
 }
 
 pub action start_over() {
   skip if running
 
-  seen = copy @story.value
+  seen = copy @slot.value
   if await dialog.confirm(
     "Leave this family?",
     detail: "Its story so far will be lost.",
@@ -42,14 +56,27 @@ pub action start_over() {
   }
 }
 
+// Gives up a save that can't be opened.
+pub fn begin_again() {
+  match @found {
+    :other_rules(seed) => save(@slot.value, Story { seed })
+    :unreadable => {
+      // Someone may yet mend it by hand, but a full browser shouldn't keep the player from playing.
+      _ = Storage.set(:local, "story.unread", @slot.value)
+      save(@slot.value, Story { seed: any_seed() })
+    }
+    :story(_) => {}
+  }
+}
+
 pub fn play(move: Move) {
-  seen = @story.value
-  save(seen, Story { ..seen, moves: seen.moves + [move] })
+  :story(story) = @found else return
+  save(@slot.value, Story { ..story, moves: story.moves + [move] })
 }
 
 // Takes back the last choice, or the last ten years together with any gathering in them.
 pub fn undo() {
-  seen = @story.value
-  last = last_step(seen.seed, seen.moves) else return
-  save(seen, Story { ..seen, moves: seen.moves[..last] })
+  :story(story) = @found else return
+  last = last_step(story.seed, story.moves) else return
+  save(@slot.value, Story { ..story, moves: story.moves[..last] })
 }

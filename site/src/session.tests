@@ -5,7 +5,7 @@ import ./rules/edition { edition }
 with test_tabs
 
 fn saved_story(tab: BrowserTab) -> Story? {
-  json.try_decode<Story>(try tab.stored(:local, "story"))
+  if read_save(try tab.stored(:local, "story")) is :story(story) { story } else { none }
 }
 
 const opening: List<Move> = [:go_on, :choose(:learn(1, 3))]
@@ -19,7 +19,7 @@ test "a click in a tab that's behind doesn't change what another tab has just sa
     Story { seed: 9, moves: opening },
   )
 
-  tab.store(:local, "story", json.encode(newer), is_heard: false)
+  tab.store(:local, "story", write_save(newer), is_heard: false)
   tab.click(each(css("#advice"), css("#wait"), css(".budget button")))
   wait(1s)
   expect saved_story(tab) == newer
@@ -71,7 +71,7 @@ test "each kind of choice is saved and reported as it was offered, and outlasts 
 test "meeting another family in a tab that's behind doesn't erase a game that's under way" {
   tab = open_game(8, [])
   newer = Story { seed: 8, moves: opening }
-  tab.store(:local, "story", json.encode(newer), is_heard: false)
+  tab.store(:local, "story", write_save(newer), is_heard: false)
   tab.click("Meet another family")
   expect saved_story(tab) == newer and tab.is_visible("3 choices left")
 }
@@ -80,7 +80,7 @@ test "agreeing to leave one family doesn't erase another that was begun meanwhil
   tab = open_game(8)
   tab.click("Start over")
   newer = Story { seed: 9, moves: opening }
-  tab.store(:local, "story", json.encode(newer))
+  tab.store(:local, "story", write_save(newer))
   tab.click("Leave them")
   expect saved_story(tab) == newer
 }
@@ -108,7 +108,9 @@ test "no button on any screen replaces a damaged save that its tab hasn't told o
 
 test "no button on any screen takes back more than one step without asking" {
   set_time_limit(120s)
-  screen = each(Screen.all)
+
+  // A notice has no steps to take back, and has said what its button will do.
+  screen = each(Screen.all.filter(it => it is not :unreadable | :other_rules))
   for button in buttons_on(screen) {
     tab = open_screen(screen)
     before = saved_story(tab) else panic("the screen was opened from a save")
@@ -163,6 +165,7 @@ fn open_to_notice(text: Str, notice: Str) -> BrowserTab {
 test "a cut-off save brings a notice, until the player begins again" {
   tab = open_to_notice(`{"seed":8,"moves":["go_`, unreadable_notice)
   tab.click("Begin again")
+  expect tab.stored(:local, "story.unread") == `{"seed":8,"moves":["go_`
   family = tab.value("Family no.")
   expect tab.is_visible("Bury the box") and family != "8"
   tab.reload()
@@ -221,4 +224,15 @@ test "a click in a tab that's behind a save which it can't open only brings the 
   tab.store(:local, "story", text, is_heard: false)
   tab.click(each("Bury the box", "Meet another family"))
   expect tab.stored(:local, "story") == text and tab.texts(css("h1")) == [notice]
+}
+
+test "a save with no edition opens as it was left, and is given one as it's played on" {
+  text = `{"seed":8,"moves":["go_on",{"choose":{"apprentice":[3,"farm"]}},{"choose":{"apprentice":[4,"farm"]}},{"choose":{"move_in":[0,"inn"]}}]}`
+  tab = open_save(text)
+  expect tab.texts(css("#house-inn .name")) == ["Tabitha", "Amos"]
+  expect tab.texts(css("#house-farm .name")) == ["Prudence", "Ezra", "Gideon"]
+  expect tab.is_visible("1 choice left") and tab.stored(:local, "story") == text
+  tab.click("Let ten years pass")
+  expect tab.stored(:local, "story")
+    == "\{\"edition\":{edition},{text[1..text.size - 2]},\"wait\"]}"
 }

@@ -1,5 +1,5 @@
 // Plays whole games, and watches every move from outside for a breach of the rules.
-import ../session { Seed }
+import ../story { Seed }
 import ./family { Family }
 import ./game { Game, Move, replay }
 import ./gathering { Gathering }

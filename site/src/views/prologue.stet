@@ -6,7 +6,8 @@ import ../rules/instructions { Instruction }
 import ../rules/links { founder }
 import ../rules/names { surname }
 import ../rules/valley { Valley }
-import ../session { Seed }
+import ../session
+import ../story { Seed }
 import ./token { Token }
 
 // Where the founder and each of her four children stand.
