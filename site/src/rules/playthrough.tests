@@ -80,3 +80,17 @@ test "following the advice blindly wins some games, but not most" {
   wins = games.count(game => game.gatherings.any(gathering => gathering.opens_box()))
   expect 2 <= wins <= 9
 }
+
+test "the advice leaves no small child without a grown-up in family 83" {
+  var game = Game(83)
+  for move in playthrough(83) {
+    if game.year() == 1860 and move == :wait { break }
+    game.play(move)
+  }
+
+  people = residents(game.valley.family)
+  expect game.year() == 1860 and people.any(it => it.age(1860) == 6)
+  for child in people.filter(it => it.age(1860) < 8) {
+    expect people.any(it => it.house() == child.house() and it.age(1860) >= 18)
+  }
+}

@@ -1,6 +1,7 @@
 import test_tabs { BrowserTab, css }
 import ../fixtures { open_game, saved_text }
 import ../rules/playthrough { playthrough }
+import ../rules/samples { song_at_the_inn }
 
 with test_tabs
 
@@ -112,4 +113,50 @@ test "closing the panel keeps the focus on the page when the person isn't on sho
   tab.click("Threads")
   tab.press_in("Close", "enter")
   expect tab.count(css(".profile")) == 0 and tab.count(css(":focus")) == 1
+}
+
+fn names_at(tab: BrowserTab, house: Str) -> List<Text> { tab.texts(css("#house-{house} .name")) }
+
+test "a mother's move takes her young children, for one choice and one Undo" {
+  tab = open_game(8, [:go_on, :choose(:marry(2, :mill))])
+  tab.click(css(tabitha))
+  tab.click("To the Inn")
+  for _ in 0..2 {
+    expect names_at(tab, "inn") == ["Tabitha", "Amos", "Ezra", "Gideon"]
+    expect names_at(tab, "farm") == [] and tab.is_visible("2 choices left")
+    expect tab.texts(css("#latest")) == ["Tabitha, Ezra and Gideon moved to the Inn."]
+    tab.reload()
+  }
+
+  tab.click("Undo")
+  expect names_at(tab, "farm") == ["Tabitha", "Ezra", "Gideon"] and tab.is_visible("3 choices left")
+}
+
+test "a move needs a bed for each child, but an apprentice stays" {
+  tab = open_game(8, [:go_on, :choose(:marry(1, :inn)), :choose(:marry(2, :inn))])
+  tab.click(css(tabitha))
+  expect tab.is_disabled(css("#move-inn")) and tab.has_text(css("#move-inn"), "not enough beds")
+  tab.click(css(ezra))
+  tab.click(css("#apprentice-farm"))
+  tab.click(css(tabitha))
+  tab.click("To the Inn")
+  expect tab.texts(css("#latest")) == ["Tabitha and Gideon moved to the Inn."]
+  expect names_at(tab, "inn").size == 6 and names_at(tab, "farm") == ["Ezra"]
+}
+
+test "children who come along take up no trade, and a grown child stays" {
+  tab = open_game(8, [:go_on, :choose(:move_in(0, :forge))])
+  expect names_at(tab, "forge") == ["Tabitha", "Ezra", "Gideon"]
+  expect tab.count(css("#house-forge .trade")) == 1 and tab.count(css("{tabitha} .trade")) == 1
+  expect names_at(tab, "farm") == ["Prudence"]
+}
+
+test "a father who married in brings his wife and children, and the chronicle names them" {
+  tab = open_game(4321, song_at_the_inn)
+  tab.click(css(".name", text: "Amos"))
+  tab.click("To the Forge")
+  expect names_at(tab, "forge") == ["Amos", "Judith", "Nathan", "Jethro"]
+  expect names_at(tab, "inn") == ["Susannah"]
+  tab.click("Chronicle")
+  expect tab.texts(css(".chronicle li")).has("Amos, Judith, Nathan and Jethro moved to the Forge.")
 }
