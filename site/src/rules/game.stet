@@ -4,6 +4,7 @@ import random
 import ./choices { Choice, carry_out }
 import ./family { Family, continues, first_year }
 import ./gathering { Gathering, gather, last_year, orbit_years }
+import ./kin { has_settled_parents, parts_no_child }
 import ./links { Link }
 import ./lives { call_home, keeps_households, live_on, nobody_moves_in }
 import ./lookups { residents }
@@ -45,6 +46,7 @@ pub type Game {
   claim every i, gathering in @gatherings { gathering.year == 1835 + 75 * i }
   // The gathering that's on show is that of the family as it is now.
   claim if @stage is :gathering | :finale { @gatherings.last() == gather(@valley.family) }
+  claim has_settled_parents(@valley.family)
   claim every method {
     @valley.seed == old @valley.seed and continues(old @valley.family, @valley.family)
   }
@@ -88,6 +90,7 @@ pub fn Game.play(edit self, move: Move) -> ignorable Bool {
   claim if result and move is :choose(choice) { is_arranged(old self, choice, self) }
   claim if move is :wait | :go_on { arranges_nothing(old @valley.family, @valley.family) }
   claim teaches_within_households(old @valley.family, @valley.family)
+  claim parts_no_child(old @valley.family, @valley.family)
 
   // The choices come back only as time passes, and time never runs past the end of a decade.
   spec began = old @valley.family.year
@@ -226,6 +229,7 @@ fn pass_five_years(edit valley: Valley, omen: Omen) {
   claim valley.family.year == old valley.family.year + 5
   claim valley.seed == old valley.seed and continues(old valley.family, valley.family)
   claim arranges_nothing(old valley.family, valley.family)
+  claim if has_settled_parents(old valley.family) { has_settled_parents(valley.family) }
   claim teaches_within_households(old valley.family, valley.family)
   claim is_comet_year(valley.family.year) or nobody_moves_in(old valley.family, valley.family)
   claim every link in valley.family.links { link.person < old valley.family.people.size }

@@ -2,6 +2,7 @@
 import random { Rng }
 import ./choices { carry_out, free_beds, last_wedding_age, refusal }
 import ./family { Family }
+import ./kin { has_settled_parents }
 import ./links { founder }
 import ./lookups { emigrants, known_by, residents }
 import ./newcomers { baby }
@@ -32,6 +33,7 @@ spec fn only_lives(before: Valley, after: Valley) -> Bool {
   (people, links) = (after.family.people, after.family.links)
   goes_on(before, after)
     and keeps_households(before.family, after.family)
+    and (if has_settled_parents(before.family) { has_settled_parents(after.family) })
     and links.size == before.family.links.size
     and (every id, was in before.family.people { people[id].trade == was.trade })
     and (every id in before.family.people.size..people.size {

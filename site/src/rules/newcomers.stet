@@ -1,6 +1,7 @@
 // Everyone who joins the story is made here: the first household, babies and suitors.
 import random { Rng }
 import ./family { Family, first_year }
+import ./kin { has_settled_parents }
 import ./links { founder }
 import ./names { first_name }
 import ./people { House, Looks, Nature, Person, Sex, Shade, adult_age }
@@ -8,6 +9,7 @@ import ./people { House, Looks, Nature, Person, Sex, Shade, adult_age }
 // A widowed weaver and her four children. The eldest has already gone to fiddle at the inn.
 pub fn founding_family(seed: Int) -> Family {
   claim result.year == 1760 and result.people[founder].whereabouts == :home(:farm)
+  claim has_settled_parents(result)
   claim result.links.size == 5
   claim every link in result.links { link.source is none and link.ending is none }
 
