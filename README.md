@@ -13,10 +13,6 @@ It's written in Stet, whose pages are experimental. It has been tried only in Ch
     stet prove          # proves the claims
     stet release        # writes the site to site/dist
 
-## Questions for the owner
-
-- **Should small children move with their parents?** They stay behind, and can be left alone in a house. Bringing them would need more beds.
-
 ## What's proved
 
 The proofs reach as far as `Game.play`, which makes every move for the page.
@@ -27,7 +23,9 @@ The proofs reach as far as `Game.play`, which makes every move for the page.
 
 **The gathering acts only on what those present know.** Each return that finds anyone in the valley has one gathering, which is that of the family at that moment and never changes afterward. It hears exactly the memories and songs of the people there, one vote each, and settles on words that one of them has and that no others outnumber. A tie goes to whoever learned their words first. The box opens exactly when it's 2060 and they've settled on the right words for all five.
 
-**The years can do only so much.** A memory or a song ends only by death, forgetting or being replaced, a sampler only burns or rots, and brass is only pawned. The sharp never forget. Unless the player moves them, the married, farmers and those under 28 leave their house only by dying. Nobody is born to a trade, and only the living are moved, married or buried.
+**Children stay with their parents.** Moving house never parts a parent from a child under 18 who lived with them and has no trade. Nor does anything else, until the child is apprenticed or comes of age, or one of them dies. A couple share a house for as long as both live.
+
+**The years can do only so much.** A memory or a song ends only by death, forgetting or being replaced, a sampler only burns or rots, and brass is only pawned. The sharp never forget. Unless the player moves them, the married, farmers and those under 28 or over 40 leave their house only by dying. Nobody is born to a trade, and only the living are moved, married or buried.
 
 **A choice does what it says.** It's accepted exactly when the rules below allow it and one of the decade's four is left. It then makes that change to the family and no other, and its report names the right people, instruction and house. A move that's refused changes nothing.
 
@@ -35,7 +33,7 @@ The proofs reach as far as `Game.play`, which makes every move for the page.
 
 ## Where the proofs stop
 
-- **The years** are proved to stay within those rules, which they also would if nothing ever happened. That people are born, leave, come home and die, that things are lost and songs are caught, and the odds of each, are only tested. So are the comings and goings of single people from 28 on, the news and the chronicle, apart from the entries for choices and for what a child picks up.
+- **The years** are proved to stay within those rules, which they also would if nothing ever happened. That people are born, leave, come home and die, that things are lost and songs are caught, and the odds of each, are only tested. So are the comings and goings of single people from 28 to 40, who comes home, the news and the chronicle, apart from the entries for choices and for what a child picks up.
 - **The page** is only tested: which move a button sends, saving, which saves are opened, replaying, undo, two tabs at once, the advice, which chain is traced, and that the screens and scenes show what the game holds. The artwork was checked by eye.
 - **The tables of names and trades** are shared by the claims and the code. So the titles in a report, the instructions' words and the trade that each house teaches are only tested.
 - **A claim says nothing about a call that panics.** That no move does is only tested.
@@ -57,7 +55,8 @@ The page tests press the buttons on each screen in turn. None may change a game 
 - From 18, a fiddler can make a song of a memory, a weaver a sampler and a smith a brass. No two keepsakes in a house can be made alike.
 - A house has six beds and room for three keepsakes. Nobody is born into a full house. Beds are counted at the end of each five years, whatever year a birth is given, so a birth can be dated before the death that made room for it.
 - People marry once, from 18 to 40, and their suitors are grown newcomers of the other sex. Suitors may be up to 44, and another wedding may rename those on offer.
-- Someone over 40 can move house, and brings a living spouse.
+- Someone over 40 can move house. They bring a living spouse, and each child of the couple who is under 18, has no trade, and lives in the house being left. It makes no difference which parent was picked, or whether the other has died. Everyone else stays.
+- A move is one choice, and needs a bed for everyone who goes, or else nobody moves. The report and the chronicle name everyone who went.
 - The game goes on after an instruction is lost, and ends early only if nobody is left in the valley.
 
 ## Saved stories
@@ -65,14 +64,14 @@ The page tests press the buttons on each screen in turn. None may change a game 
 A saved story opens exactly as it was left, or the page says that it can't.
 
 - A save records which edition of the rules it was played under. One from another edition, earlier or later, isn't replayed.
-- A save with no edition counts as edition 1, and is given its edition at the next move or Undo.
+- A save with no edition opens and plays on, unless a move in it left behind a child who would now come along. That counts as another edition. One that opens is given its edition at the next move or Undo. Its events are the same, but a couple's move is now reported under both their names.
 - The page says whether a save couldn't be read or was played under other rules. The save stays untouched, across reloads and in every tab, until the player presses "Begin again".
 - That leads to the opening screen, with the same family for another edition's save, and a new family for an unreadable one. The browser keeps the unreadable text under "story.unread".
 - An impossible move in a save is skipped.
 
 ## The code
 
-- site/src/rules has the game, with no vars or views. Start with family.stet and gathering.stet. promises.stet says what the choices are proved to do, so keep it apart from the code that it checks.
+- site/src/rules has the game, with no vars or views. Start with family.stet and gathering.stet. promises.stet and kin.stet say what the moves are proved to do, so keep them apart from the code that they check.
 - site/src/session.stet saves a seed and a list of moves, and replays them. story.stet has the format, and decides whether a save can be opened.
 - A change to a choice, to the odds or to the order in which dice are rolled changes the stories, in the page tests and the audit too. Raise the number in site/src/rules/edition.stet, and add its fingerprint to edition.tests, which fails until you do.
 - site/src/views has the screens, and site/src/art has the SVG drawings.

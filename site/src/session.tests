@@ -55,7 +55,12 @@ test "each kind of choice is saved and reported as it was offered, and outlasts 
       :choose(:apprentice(3, :forge)),
       "Ezra was apprenticed at the Forge.",
     ),
-    (0, css("#move-mill"), :choose(:move_in(0, :mill)), "Tabitha moved to the Mill."),
+    (
+      0,
+      css("#move-mill"),
+      :choose(:move_in(0, :mill)),
+      "Tabitha, Ezra and Gideon moved to the Mill.",
+    ),
     (2, css("#marry-inn"), :choose(:marry(2, :inn)), "Prudence married Silas at the Inn."),
   ]
 
@@ -235,4 +240,22 @@ test "a save with no edition opens as it was left, and is given one as it's play
   tab.click("Let ten years pass")
   expect tab.stored(:local, "story")
     == "\{\"edition\":{edition},{text[1..text.size - 2]},\"wait\"]}"
+}
+
+test "a save with no edition, in which a child was left behind, was played under other rules" {
+  tab = open_to_notice(
+    `{"seed":8,"moves":["go_on",{"choose":{"move_in":[0,"inn"]}}]}`,
+    other_rules_notice,
+  )
+  tab.click("Begin again")
+  expect tab.has_text(css(".lead"), "Tabitha Quill buries a box.")
+    and tab.is_visible("Bury the box")
+}
+
+test "a save with no edition still opens after children have moved in it under today's rules" {
+  tab = open_save(`{"seed":8,"moves":["go_on"]}`)
+  tab.click(css("#person-0"))
+  tab.click("To the Inn")
+  tab.reload()
+  expect tab.texts(css("#house-inn .name")) == ["Tabitha", "Amos", "Ezra", "Gideon"]
 }

@@ -1,6 +1,6 @@
 // How a story is saved, and whether a save can be opened.
 import json { Json }
-import ./rules/edition { edition }
+import ./rules/edition { edition, edition_of }
 import ./rules/game { Move }
 
 pub type Seed = Int where 1 <= it <= 9999, "Choose a number from 1 to 9999."
@@ -27,6 +27,7 @@ pub fn read_save(text: Str) -> Found {
   }
 
   save = json.decode_strict<Save>(text) catch _ { return :unreadable }
-  if (save.edition else 1) != edition { return :other_rules(save.seed) }
+  played_under = save.edition else edition_of(save.seed, save.moves)
+  if played_under != edition { return :other_rules(save.seed) }
   :story(Story { seed: save.seed, moves: save.moves })
 }

@@ -201,7 +201,7 @@ test "the rules hold through whole games" {
 test "they hold for a player who tries anything, in games that reach every limit and verdict" {
   set_time_limit(120s)
   var seen = Set<Text>()
-  for seed in 1..=30 {
+  for seed in List.filled_by(30, i => i + 1) + [35, 79, 91] {
     whimsy = [0.2, 0.5, 1.0][seed % 3]
     for event in watch(seed, playthrough(seed, whimsy: whimsy, tries_anything: true)) {
       seen.add(event)

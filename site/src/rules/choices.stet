@@ -1,11 +1,11 @@
 // What the player can arrange, and when each is refused.
 import json { Json }
-import ./family { Family }
+import ./family { Family, sleepers }
 import ./links { Form, Link }
 import ./lookups { household, keepsakes, knowledge }
 import ./newcomers { suitor }
 import ./people { House, Person, Trade }
-import ./promises { is_carried_out, is_fair }
+import ./promises { goes_with, is_carried_out, is_fair }
 
 pub const beds = 6
 pub const shelf_size = 3
@@ -80,12 +80,28 @@ pub fn carry_out(edit family: Family, seed: Int, choice: Choice) {
       family.move(person, house)
       family.train(person, house.trade)
     }
-    :move_in(person, house) => {
-      family.move(person, house)
-      if living_spouse(family, person) is some(spouse) { family.move(spouse, house) }
-    }
+    :move_in(person, house) => move_house(edit family, person, house)
     :marry(person, house) =>
       family.marry(person, suitor(family, seed, family.people[person], house))
+  }
+}
+
+fn move_house(edit family: Family, person: Int, house: House) {
+  proved require is_fair(family, :move_in(person, house))
+
+  claim is_carried_out(old family, :move_in(person, house), family)
+
+  along = companions(family, person)
+  family.move(person, house)
+  for done, companion in along {
+    invariant sleepers(family.people, house) + along.size - done <= 6
+    invariant family.people.size == old family.people.size
+    invariant every id, was in old family.people {
+      has_gone = id == person or along[..done].has(was)
+      family.people[id] == if has_gone { Person { ..was, whereabouts: :home(house) } } else { was }
+    }
+
+    family.move(companion.id, house)
   }
 }
 
@@ -146,13 +162,24 @@ fn check_move(family: Family, person: Int, house: House) {
   elder = resident(family, person)
   if elder.age(family.year) <= last_wedding_age { fail Refusal.too_young }
   if elder.house() == house { fail Refusal.at_home }
-  arrivals = if living_spouse(family, person) is none { 1 } else { 2 }
-  if free_beds(family, house) < arrivals { fail Refusal.no_bed }
+  if free_beds(family, house) < 1 + companions(family, person).size { fail Refusal.no_bed }
 }
 
-fn living_spouse(family: Family, person: Int) -> Int? {
-  spouse = try family.people[person].spouse
-  if family.people[spouse].is_alive() { spouse } else { none }
+// Whom someone would bring if they moved house: a living spouse, and the couple's children who are
+// still at home and have no trade.
+pub fn companions(family: Family, person: Int) -> List<Person> {
+  claim if family.people.get(person) is some(mover) {
+    result == family.people.filter(it => goes_with(family, mover, it))
+      and result.size == family.people.count(it => goes_with(family, mover, it))
+  }
+
+  elder = family.people.get(person) else return []
+  family.people.filter(other => {
+    is_theirs = other.parent is some(parent) and (parent == person or parent == elder.spouse)
+    is_dependent = other.is_child(family.year) and other.trade is none
+    (other.id == elder.spouse and other.is_alive())
+      or (is_theirs and is_dependent and other.whereabouts == elder.whereabouts)
+  })
 }
 
 // An id may come from a saved game, so it isn't taken on trust.

@@ -69,6 +69,29 @@ test "an elder moves in with kin, and brings a living spouse" {
   expect household(family, :mill).map(it => it.id) == [ben]
 }
 
+test "either parent brings just the couple's young children, even if the other has died" {
+  var family = small_family()
+  carry_out(edit family, 0, :marry(ben, :mill))
+  (picked, other) = each((ben, 4), (4, ben))
+  family.grow_older(30)
+  for (name, age, house) in [
+    ("Eve", 17, House.mill),
+    ("Fay", 18, House.mill),
+    ("Gus", 9, House.inn),
+  ] {
+    family.welcome(Person { ..someone(name, 1790 - age, house), parent: ben })
+  }
+
+  family.welcome(Person { ..someone("Niece", 1785, :mill), parent: dan })
+  family.welcome(Person { ..someone("Apprentice", 1780, :mill), parent: ben, trade: :weaver })
+  is_widowed = each(false, true)
+  if is_widowed { family.bury(other) }
+  carry_out(edit family, 0, :move_in(picked, :forge))
+  expect household(family, :forge).map(it => it.id)
+    == if is_widowed { [picked, 5] } else { [ben, 4, 5] }
+  expect household(family, :mill).map(it => it.name) == ["Fay", "Niece", "Apprentice"]
+}
+
 // Why someone of this age can't be apprenticed, marry, and move.
 fn refusals_at(age: Int) -> List<Refusal?> {
   var family = small_family()

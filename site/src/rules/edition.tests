@@ -13,7 +13,7 @@ import ./playthrough { kind_of }
 
 // One for each edition, from the first. Never change one, since saved games rely on it. If the
 // stories have changed, raise `edition`, and add the new fingerprint at the end.
-const fingerprints: List<Text> = ["bff38af5bfa5edad"]
+const fingerprints: List<Text> = ["bff38af5bfa5edad", "56b3783391917206"]
 
 // This player takes no advice, since better advice would change no saved story. Many of its choices
 // are refused, so a change to what's allowed shows too.

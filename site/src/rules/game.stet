@@ -1,7 +1,7 @@
 // A whole game. It follows from a seed and the player's moves, which is all that has to be saved.
 import json { Json }
 import random
-import ./choices { Choice, carry_out }
+import ./choices { Choice, carry_out, companions }
 import ./family { Family, continues, first_year }
 import ./gathering { Gathering, gather, last_year, orbit_years }
 import ./kin { has_settled_parents, parts_no_child }
@@ -10,9 +10,11 @@ import ./lives { call_home, keeps_households, live_on, nobody_moves_in }
 import ./lookups { residents }
 import ./newcomers { founding_family }
 import ./omens { Omen, omen_for }
+import ./people { Person }
 import ./promises { is_carried_out, is_fair, is_reported }
 import ./valley { Entry, Topic, Valley }
 import ./wear { wear_on }
+import ./words { in_a_list }
 
 pub const choices_a_decade = 4
 
@@ -133,7 +135,7 @@ pub fn Game.play(edit self, move: Move) -> ignorable Bool {
 spec fn is_arranged(before: Game, choice: Choice, after: Game) -> Bool {
   entry = after.valley.chronicle.last() else return false
   is_carried_out(before.valley.family, choice, after.valley.family)
-    and is_reported(after.valley.family, choice, entry.text)
+    and is_reported(before.valley.family, choice, after.valley.family, entry.text)
     and entry.year == before.valley.family.year
     and after.valley.chronicle == before.valley.chronicle + [entry]
     and after.arranged == before.arranged + [entry.text]
@@ -202,8 +204,10 @@ fn Game.choose(edit self, choice: Choice) {
   claim succeeds == is_fair(old @valley.family, choice)
   claim if fails { identical(self, old self) } else { is_arranged(old self, choice, self) }
 
+  // After a move, a child who came along can't be told from one who was there already.
+  along = if choice is :move_in(person, _) { companions(@valley.family, person) } else { [] }
   carry_out(edit @valley.family, @valley.seed, choice)
-  (topic, text) = recount(@valley, choice)
+  (topic, text) = recount(@valley, choice, along)
   @valley.note(topic, text)
   @arranged.push(text)
 }
@@ -255,7 +259,7 @@ fn stage_of(family: Family) -> Stage {
 }
 
 // Says what came of a choice that has just been carried out.
-fn recount(valley: Valley, choice: Choice) -> (Topic, Text) {
+fn recount(valley: Valley, choice: Choice, along: [Person]) -> (Topic, Text) {
   (people, links) = (valley.family.people, valley.family.links)
   newest = links[links.size - 1]
   title = newest.instruction.title
@@ -269,7 +273,10 @@ fn recount(valley: Valley, choice: Choice) -> (Topic, Text) {
       (:learning, "{valley.name(newest.person)} made a {newest.form.name} of the {title}.")
     :apprentice(person, house) =>
       (:journey, "{valley.name(person)} was apprenticed at the {house.title}.")
-    :move_in(person, house) => (:journey, "{valley.name(person)} moved to the {house.title}.")
+    :move_in(person, house) => {
+      names = [valley.name(person)] + along.map(it => it.name)
+      (:journey, "{in_a_list(names)} moved to the {house.title}.")
+    }
     :marry(person, house) => (
       :wedding,
       "{valley.name(person)} married {valley.name(people.size - 1)} at the {house.title}.",

@@ -45,11 +45,15 @@ spec fn only_lives(before: Valley, after: Valley) -> Bool {
     }
 }
 
-// The years never take the married, a farmer or anyone under 28 from their house, except by death.
+// The years never take the married, a farmer or anyone under 28 or over 40 from their house, except
+// by death.
 pub spec fn keeps_households(before: Family, after: Family) -> Bool {
   before.people.size <= after.people.size and every id, was in before.people {
     now = after.people[id].whereabouts
-    is_settled = was.spouse is not none or was.trade == :farmer or after.year - was.born < 28
+    is_settled = was.spouse is not none
+      or was.trade == :farmer
+      or after.year - was.born < 28
+      or before.year - was.born > 40
     if is_settled and was.whereabouts is :home(_) { now == was.whereabouts or now is :dead(_) }
   }
 }

@@ -3,6 +3,7 @@
 // a slip there isn't made here too.
 import ./choices { Choice }
 import ./family { Family, has_room, is_handed_on, is_in_mind, shelved, sleepers }
+import ./kin { is_parent_of }
 import ./links { Form, Link }
 import ./people { House, Person }
 
@@ -24,7 +25,10 @@ pub spec fn is_fair(family: Family, choice: Choice) -> Bool {
       and elder.whereabouts is :home(here)
       and here != house
       and family.year - elder.born > 40
-      and sleepers(family.people, house) + 1 + Int(has_living_spouse(family, elder)) <= 6
+      and sleepers(family.people, house)
+          + 1
+          + family.people.count(it => goes_with(family, elder, it))
+        <= 6
   }
 }
 
@@ -72,10 +76,12 @@ spec fn says_the_same(a: Link, b: Link) -> Bool {
   a.instruction == b.instruction and a.wording == b.wording
 }
 
-spec fn has_living_spouse(family: Family, person: Person) -> Bool {
-  person.spouse is some(id)
-    and family.people.get(id) is some(spouse)
-    and spouse.whereabouts is not :dead(_)
+pub spec fn goes_with(family: Family, elder: Person, other: Person) -> Bool {
+  (other.spouse == elder.id and other.whereabouts is not :dead(_))
+    or (is_parent_of(elder, other)
+      and family.year - other.born < 18
+      and other.trade is none
+      and other.whereabouts == elder.whereabouts)
 }
 
 // Whether `after` is `before` with this choice carried out, and nothing else.
@@ -112,16 +118,17 @@ spec fn is_wedded(before: Family, id: Int, house: House, after: Family) -> Bool 
     and before.year - newcomer.born >= 18
 }
 
-spec fn has_moved(before: Family, elder: Int, house: House, after: Family) -> Bool {
+spec fn has_moved(before: Family, person: Int, house: House, after: Family) -> Bool {
+  elder = before.people.get(person) else return false
   after.people.size == before.people.size and every id, was in before.people {
-    goes = id == elder or (was.spouse == elder and was.whereabouts is not :dead(_))
+    goes = id == person or goes_with(before, elder, was)
     after.people[id] == if goes { Person { ..was, whereabouts: :home(house) } } else { was }
   }
 }
 
 // Whether `text` names the right people, instruction and house for a choice that's been carried
 // out.
-pub spec fn is_reported(family: Family, choice: Choice, text: Str) -> Bool {
+pub spec fn is_reported(before: Family, choice: Choice, family: Family, text: Str) -> Bool {
   match choice {
     :learn(source, id) => tells_of_lesson(family, source, id, text)
     :make(source) => family.links.get(source) is some(from)
@@ -133,9 +140,16 @@ pub spec fn is_reported(family: Family, choice: Choice, text: Str) -> Bool {
     :marry(id, house) => family.people.get(id) is some(person)
       and person.spouse is some(spouse)
       and text == "{person.name} married {family.people[spouse].name} at the {house.title}."
-    :move_in(id, house) =>
-      family.people.get(id) is some(elder) and text == "{elder.name} moved to the {house.title}."
+    :move_in(id, house) => tells_of_move(before, id, house, text)
   }
+}
+
+spec fn tells_of_move(before: Family, id: Int, house: House, text: Str) -> Bool {
+  elder = before.people.get(id) else return false
+  names = [elder.name] + before.people.filter(it => goes_with(before, elder, it)).map(it => it.name)
+  last = names.size - 1
+  movers = if last == 0 { names[0] } else { "{names[..last].join(", ")} and {names[last]}" }
+  text == "{movers} moved to the {house.title}."
 }
 
 spec fn tells_of_lesson(family: Family, source: Int, id: Int, text: Str) -> Bool {

@@ -76,10 +76,10 @@ test "a family that has agreed on wrong words acts on them" with test_tabs {
 }
 
 test "a wrong knock leaves the box found, but shut" with test_tabs {
-  tab = open_game(34, playthrough(34, whimsy: 0.3))
+  tab = open_game(202, playthrough(202, whimsy: 0.3))
   tab.click("Take up the spade")
   for _ in 0..4 { tab.click("And then?") }
-  expect tab.is_visible("“Knock once on the lid.”") and tab.count(css(".box")) == 1
+  expect tab.is_visible("“Knock twice on the lid.”") and tab.count(css(".box")) == 1
   expect tab.count(css("blockquote")) == 0 and tab.has_text(css("main"), "The box stays shut.")
   expect tab.count(css(".box .open")) == 0
 }
