@@ -56,7 +56,7 @@ The page tests press the buttons on each screen in turn. None may change a game 
 - A house has six beds and room for three keepsakes. Nobody is born into a full house. Beds are counted at the end of each five years, whatever year a birth is given, so a birth can be dated before the death that made room for it.
 - People marry once, from 18 to 40, and their suitors are grown newcomers of the other sex. Suitors may be up to 44, and another wedding may rename those on offer.
 - Someone over 40 can move house. They bring a living spouse, and each child of the couple who is under 18, has no trade, and lives in the house being left. It makes no difference which parent was picked, or whether the other has died. Everyone else stays.
-- A move is one choice, and needs a bed for everyone who goes, or else nobody moves. The report and the chronicle name everyone who went.
+- A move is one choice, and needs a bed for everyone who goes, or else nobody moves. The person's panel names who would come along, and the report and the chronicle name everyone who went.
 - The game goes on after an instruction is lost, and ends early only if nobody is left in the valley.
 
 ## Saved stories

@@ -35,7 +35,7 @@ pub view Guide() {
         </li>
         <li>
           <b>"Weddings. "</b>
-          "From {adult_age} to {last_wedding_age}, a wedding keeps someone in the valley and brings children. Older people can simply move house."
+          "From {adult_age} to {last_wedding_age}, a wedding keeps someone in the valley and brings children. Older people can simply move house, with their spouse and any of their children at home who are under {adult_age} and have no trade."
         </li>
         <li>
           <b>"Crafts. "</b>

@@ -3,7 +3,7 @@ header { --cameo-size: 3rem; display: flex; gap: .7rem; align-items: center }
 header button { margin-left: auto }
 h3 { font-size: 1.35rem; line-height: 1.1 }
 h4 { margin: .4rem 0 0 }
-.character { font-size: .95rem; font-style: italic }
+.character, #companions { font-size: .95rem; font-style: italic }
 
 .prospects {
   --cameo-size: 2.2rem;

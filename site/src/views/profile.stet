@@ -1,14 +1,14 @@
 // The side panel for one person, with everything that the player can arrange for them.
 import icons { Icon }
 import ../art/figure { Cameo }
-import ../rules/choices { apprentice_age, last_wedding_age, listening_age, telling_age }
+import ../rules/choices { apprentice_age, companions, last_wedding_age, listening_age, telling_age }
 import ../rules/game { Game }
 import ../rules/newcomers { suitor }
 import ../rules/people { House, Person, adult_age }
 import ../rules/valley { Valley }
 import ./fireside { Fireside }
 import ./offer { Offer }
-import ../rules/words { kinship }
+import ../rules/words { in_a_list, kinship }
 
 pub view Profile(game: Game, person: Person, on.close) {
   age = person.age(game.year())
@@ -98,7 +98,17 @@ view Suitors(game: Game, person: Person) {
 }
 
 view Moves(game: Game, person: Person) {
+  names: List<Text> = companions(game.valley.family, person.id).map(it => it.name)
+  them = if person.sex == :female { "her" } else { "him" }
+
   <h4 class="eyebrow">"Move house"</h4>
+  <p id="companions">
+    if names.is_empty() {
+      "{person.name} would move alone."
+    } else {
+      "{in_a_list(names)} would move with {them}."
+    }
+  </p>
   <div class="prospects">
     for house in House.all if person.house() != house {
       <Offer id="move-{house.name}" game={game} choice={:move_in(person.id, house)}>

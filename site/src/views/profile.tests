@@ -160,3 +160,19 @@ test "a father who married in brings his wife and children, and the chronicle na
   tab.click("Chronicle")
   expect tab.texts(css(".chronicle li")).has("Amos, Judith, Nathan and Jethro moved to the Forge.")
 }
+
+test "the panel names who would come along, before the player chooses" {
+  tab = open_game(8)
+  tab.click(css(tabitha))
+  expect tab.texts(css("#companions")) == ["Ezra and Gideon would move with her."]
+  for (child, words) in [(3, "Gideon would move with her."), (4, "Tabitha would move alone.")] {
+    tab.click(css("#person-{child}"))
+    tab.click(css("#apprentice-farm"))
+    tab.click(css(tabitha))
+    expect tab.texts(css("#companions")) == [words]
+  }
+
+  other = open_game(4321, song_at_the_inn)
+  other.click(css(".name", text: "Amos"))
+  expect other.texts(css("#companions")) == ["Judith, Nathan and Jethro would move with him."]
+}
