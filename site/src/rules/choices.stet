@@ -95,7 +95,6 @@ fn move_house(edit family: Family, person: Int, house: House) {
   family.move(person, house)
   for done, companion in along {
     invariant sleepers(family.people, house) + along.size - done <= 6
-    invariant family.people.size == old family.people.size
     invariant every id, was in old family.people {
       has_gone = id == person or along[..done].has(was)
       family.people[id] == if has_gone { Person { ..was, whereabouts: :home(house) } } else { was }

@@ -235,6 +235,9 @@ fn pass_five_years(edit valley: Valley, omen: Omen) {
   claim arranges_nothing(old valley.family, valley.family)
   claim if has_settled_parents(old valley.family) { has_settled_parents(valley.family) }
   claim teaches_within_households(old valley.family, valley.family)
+
+  // These carry that rule over both halves of a decade. Nobody changes house between them, and
+  // nobody learns anything in the half in which they join the family.
   claim is_comet_year(valley.family.year) or nobody_moves_in(old valley.family, valley.family)
   claim every link in valley.family.links { link.person < old valley.family.people.size }
 
