@@ -33,7 +33,7 @@ The proofs reach as far as `Game.play`, which makes every move for the page.
 
 ## Where the proofs stop
 
-- **The years** are proved to stay within those rules, which they also would if nothing ever happened. That people are born, leave, come home and die, that things are lost and songs are caught, and the odds of each, are only tested. So are the comings and goings of single people from 28 to 40, who comes home, the news and the chronicle, apart from the entries for choices and for what a child picks up.
+- **The years** are proved to stay within those rules, which they also would if nothing ever happened. That people are born, leave, come home and die, that things are lost and songs are caught, and the odds of each, are only tested. So are the comings and goings of single people from 28 to 40, who comes home, which couple a baby is recorded under, the news and the chronicle, apart from the entries for choices and for what a child picks up.
 - **The page** is only tested: which move a button sends, saving, which saves are opened, replaying, undo, two tabs at once, the advice, which chain is traced, and that the screens and scenes show what the game holds. The artwork was checked by eye.
 - **The tables of names and trades** are shared by the claims and the code. So the titles in a report, the instructions' words and the trade that each house teaches are only tested.
 - **A claim says nothing about a call that panics.** That no move does is only tested.
