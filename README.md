@@ -59,6 +59,19 @@ The page tests press the buttons on each screen in turn. None may change a game 
 - A move is one choice, and needs a bed for everyone who goes, or else nobody moves. The person's panel names who would come along, and the report and the chronicle name everyone who went.
 - The game goes on after an instruction is lost, and ends early only if nobody is left in the valley.
 
+## Keepsakes
+
+Pick a keepsake for its panel, which gives its words, its maker and everywhere it has been, and offers a lesson to each person who could study it.
+
+- **Carrying.** One choice carries any or all of one house's keepsakes to one other house, even from an empty one. Someone of 18 or over must live in the new house. Its shelf needs room for them all, and must hold nothing with the same form, instruction and words as any of them. Otherwise nothing moves.
+- It's still the same keepsake, and from then on it's studied, puzzled out, burned or neglected in its new house alone. Earlier lessons keep their house and year, and Threads shows it once, where it was made. People who move house leave keepsakes behind.
+- **The pawnshop.** Pawned brass waits there, and teaches nobody, takes no shelf room and comes to no harm. One choice redeems one piece to a house, on the same terms as carrying. Being pawned again starts its time afresh.
+- It's sold 30 years after it was pawned, as that year ends, so it can still be redeemed in that year. A piece that was pawned in 1820 or in 1825 can last be redeemed in 1850, and nothing can be after 2050. A sale is in neither the news nor the chronicle.
+- An instruction whose right words are in pawn isn't lost for good, and its thread isn't broken.
+- **Giving away.** A keepsake on a shelf can be given away, and is then lost for good. Those who learned from it keep what they know. This uses no choice, and is allowed when none is left.
+- Each of the three is reported, chronicled and saved, and one Undo takes it back.
+- When an instruction's only right words are in pawn or in empty houses, the advice offers to fetch them before anything else, if that's allowed. That isn't so while someone who has left the valley has them too.
+
 ## Saved stories
 
 A saved story opens exactly as it was left, or the page says that it can't.
