@@ -14,13 +14,14 @@ pub const telling_age = 10
 pub const apprentice_age = 8
 pub const last_wedding_age = 40
 
-// A `source` is the id of a link.
+// A `source` or a keepsake is the id of a link.
 pub type Choice =
   | learn(source: Int, person: Int)
   | make(source: Int)
   | apprentice(person: Int, house: House)
   | marry(person: Int, house: House)
   | move_in(person: Int, house: House)
+  | carry(keepsakes: List<Int>, house: House)
 
 pub Choice is Json
 
@@ -37,6 +38,10 @@ pub table Refusal | reason: Str {
   married         | "has married"
   at_home         | "lives here"
   no_bed          | "not enough beds"
+  not_on_shelf    | "not on the shelf"
+  hangs_here      | "hangs here"
+  no_grown_up     | "nobody of 18 or over lives there"
+  one_like_it     | "one like it is there"
 }
 
 pub table craft(trade: Trade) -> Form? {
@@ -56,6 +61,7 @@ pub fn refusal(family: Family, choice: Choice) -> Refusal? {
     :apprentice(person, house) => check_apprenticeship(family, person, house)
     :marry(person, house) => check_wedding(family, person, house)
     :move_in(person, house) => check_move(family, person, house)
+    :carry(ids, house) => check_carrying(family, ids, house)
   } catch why {
     return why
   }
@@ -83,7 +89,12 @@ pub fn carry_out(edit family: Family, seed: Int, choice: Choice) {
     :move_in(person, house) => move_house(edit family, person, house)
     :marry(person, house) =>
       family.marry(person, suitor(family, seed, family.people[person], house))
+    :carry(ids, house) => hang(edit family, ids, house)
   }
+}
+
+fn hang(edit family: Family, ids: [Int], house: House) {
+  for id in ids { family.take_to(id, :shelf(house)) }
 }
 
 fn move_house(edit family: Family, person: Int, house: House) {
@@ -129,12 +140,7 @@ fn check_craft(family: Family, source: Int) {
 
   if form.is_keepsake and maker.house() is some(house) {
     shelf = keepsakes(family, house)
-    if shelf.any(
-      it => (it.instruction, it.wording, it.form) == (link.instruction, link.wording, form)
-    ) {
-      fail Refusal.made_already
-    }
-
+    if holds_one_like(shelf, link, form) { fail Refusal.made_already }
     if shelf.size >= shelf_size { fail Refusal.shelf_full }
   }
 }
@@ -162,6 +168,31 @@ fn check_move(family: Family, person: Int, house: House) {
   if elder.age(family.year) <= last_wedding_age { fail Refusal.too_young }
   if elder.house() == house { fail Refusal.at_home }
   if free_beds(family, house) < 1 + companions(family, person).size { fail Refusal.no_bed }
+}
+
+fn check_carrying(family: Family, ids: [Int], house: House) {
+  from = shelf_of(family, ids.first() else fail Refusal.not_on_shelf)
+  for i, id in ids {
+    if shelf_of(family, id) != from or ids[..i].has(id) { fail Refusal.not_on_shelf }
+  }
+
+  if from == house { fail Refusal.hangs_here }
+  check_new_home(family, ids, house)
+}
+
+// Whether a house can take in all of these keepsakes.
+fn check_new_home(family: Family, ids: [Int], house: House) {
+  if household(family, house).all(it => it.is_child(family.year)) { fail Refusal.no_grown_up }
+  shelf = keepsakes(family, house)
+  if ids.any(id => holds_one_like(shelf, family.links[id], family.links[id].form)) {
+    fail Refusal.one_like_it
+  }
+
+  if shelf.size + ids.size > shelf_size { fail Refusal.shelf_full }
+}
+
+fn holds_one_like(shelf: [Link], link: Link, form: Form) -> Bool {
+  shelf.any(it => (it.instruction, it.wording, it.form) == (link.instruction, link.wording, form))
 }
 
 // Whom someone would bring if they moved house: a living spouse, and the couple's children who are
@@ -192,4 +223,8 @@ fn link_in_valley(family: Family, id: Int) -> Link {
   link = family.links.get(id) else fail Refusal.gone
   if family.house_of(link) is none { fail Refusal.gone }
   link
+}
+
+fn shelf_of(family: Family, id: Int) -> House {
+  family.links.get(id)?.shelf() else fail Refusal.not_on_shelf
 }

@@ -1,7 +1,7 @@
 // The family and all that it has ever known. No other file can write these fields, so the rules
 // that are claimed here hold whatever the player chooses and whatever the years bring.
 import ./instructions { Instruction }
-import ./links { Ending, Form, Link, Loss, can_be_lost, founder, is_founded }
+import ./links { Ending, Form, Link, Loss, Place, Stay, can_be_lost, founder, hangs_in, is_founded }
 import ./people { House, Person, Trade, Whereabouts }
 
 pub const first_year = 1760
@@ -74,9 +74,14 @@ pub spec fn continues(earlier: Family, later: Family) -> Bool {
     and earlier.people.size <= later.people.size
     and earlier.links.size <= later.links.size
     and (every id, was in earlier.people { is_same_person(was, later.people[id]) })
-    and (every id, was in earlier.links {
-      later.links[id] == Link { ..was, ending: was.ending else later.links[id].ending }
-    })
+    and (every id, was in earlier.links { is_same_link(was, later.links[id]) })
+}
+
+// A keepsake that survives may travel on, and is still the same keepsake.
+spec fn is_same_link(was: Link, now: Link) -> Bool {
+  if was.ending is not none { return now == was }
+  now == Link { ..was, travels: now.travels, ending: now.ending }
+    and now.travels.starts_with(was.travels)
 }
 
 spec fn is_same_person(was: Person, now: Person) -> Bool {
@@ -108,9 +113,7 @@ pub spec fn sleepers(people: [Person], house: House) -> Int {
 }
 
 pub spec fn shelved(links: [Link], house: House) -> Int {
-  links.count(
-    link => link.form is :sampler | :brass and link.ending is none and link.house == house
-  )
+  links.count(link => hangs_in(link, house))
 }
 
 // Whether `person` could sleep at `house`, with this many beds to spare.
@@ -148,7 +151,7 @@ pub fn Family.new(woman: Person) -> Family {
 // The household in which a link can be heard or seen today, if there is one.
 pub fn Family.house_of(self, link: Link) -> House? {
   if not link.survives() { return none }
-  if link.form.is_keepsake { link.house } else { @people[link.person].house() }
+  if link.form.is_keepsake { link.shelf() } else { @people[link.person].house() }
 }
 
 pub fn Family.can_reach(self, person: Int, source: Int) -> Bool {
@@ -179,7 +182,7 @@ pub fn Family.hand_on(
   claim result
     == (from.ending is none and any house: House {
       learner == :home(house)
-        and if from.form.is_keepsake { from.house == house } else { teller == :home(house) }
+        and if from.form.is_keepsake { hangs_in(from, house) } else { teller == :home(house) }
     })
 
   claim if not result { identical(self, old self) }
@@ -238,6 +241,7 @@ pub spec fn is_handed_on(
     and added.person == person
     and added.form == form
     and added.ending is none
+    and added.travels.is_empty()
     and added.year == before.year
     and learner.whereabouts == :home(added.house)
     and every id, link in before.links {
@@ -266,6 +270,23 @@ pub fn Family.lose(edit self, link: Int, loss: Loss) {
   claim @people == old @people and @year == old @year
 
   if @links[link].survives() { @links[link].ending = Ending { year: @year, loss } }
+}
+
+// Takes a keepsake somewhere else.
+pub fn Family.take_to(edit self, link: Int, place: Place) {
+  proved require 0 <= link < @links.size
+  proved require @links[link].form is :sampler | :brass and @links[link].ending is none
+  proved require if place is :shelf(house) { shelved(@links, house) < 3 }
+
+  claim @links == (old @links).with_item_at(link, taken(old @links[link], @year, place))
+  claim @people == old @people and @year == old @year
+
+  @links[link].travels.push(Stay { year: @year, place })
+}
+
+// The same keepsake, with one more stay.
+pub spec fn taken(link: Link, year: Int, place: Place) -> Link {
+  Link { ..link, travels: link.travels + [Stay { year, place }] }
 }
 
 pub fn Family.bury(edit self, person: Int) {

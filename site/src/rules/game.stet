@@ -5,7 +5,7 @@ import ./choices { Choice, carry_out, companions }
 import ./family { Family, continues, first_year }
 import ./gathering { Gathering, gather, last_year, orbit_years }
 import ./kin { has_settled_parents, parts_no_child }
-import ./links { Link }
+import ./links { Link, hangs_in }
 import ./lives { call_home, keeps_households, live_on, nobody_moves_in }
 import ./lookups { residents }
 import ./newcomers { founding_family }
@@ -171,7 +171,7 @@ spec fn teaches_within_households(before: Family, after: Family) -> Bool {
       and (link.year == after.year or link.year == before.year + 5)
       and was_there(before, link.person, link, after)
       and if after.links[source].form is :sampler | :brass {
-        after.links[source].house == link.house
+        hung_there(before, source, link, after)
       } else {
         was_there(before, after.links[source].person, link, after)
       }
@@ -184,6 +184,14 @@ spec fn was_there(before: Family, person: Int, link: Link, after: Family) -> Boo
   is_there = after.people.get(person)?.whereabouts == :home(link.house)
   was = before.people.get(person) else return is_there
   was.whereabouts == :home(link.house) and (is_there or link.year < after.year)
+}
+
+// The keepsake hung in the link's house at the start, and still does unless years have passed
+// since.
+spec fn hung_there(before: Family, keepsake: Int, link: Link, after: Family) -> Bool {
+  was = before.links.get(keepsake) else return false
+  hangs_in(was, link.house)
+    and (hangs_in(after.links[keepsake], link.house) or link.year < after.year)
 }
 
 pub fn Game.year(self) -> Int { @valley.family.year }
@@ -284,5 +292,10 @@ fn recount(valley: Valley, choice: Choice, along: [Person]) -> (Topic, Text) {
       :wedding,
       "{valley.name(person)} married {valley.name(people.size - 1)} at the {house.title}.",
     )
+    :carry(ids, house) => {
+      :shelf(from) = links[ids[0]].previous_place() else panic("it was carried from a shelf")
+      load = "{in_a_list(ids.map(id => valley.keepsake(id)))} {if ids.size == 1 { "was" } else { "were" }}"
+      (:journey, "{load} carried from the {from.title} to the {house.title}.")
+    }
   }
 }

@@ -15,6 +15,10 @@ pub table Form | is_keepsake: Bool {
 pub type Loss = died | forgotten | replaced | burned | rotted | pawned
 pub data Ending { year: Int, loss: Loss }
 
+// Where a keepsake is kept, and the year in which it was taken there.
+pub type Place = shelf(House) | pawnshop
+pub data Stay { year: Int, place: Place }
+
 pub data Link {
   key id: Int,
   instruction: Instruction,
@@ -23,13 +27,44 @@ pub data Link {
   // Whoever knows it, or for a keepsake, whoever made it.
   person: Int,
   source: Int?,
-  // When and where it was handed on. A keepsake stays in that house for good.
+  // When and where it was handed on, or for a keepsake, made.
   year: Int,
   house: House,
+  // Everywhere that a keepsake has been taken since, oldest first.
+  travels: List<Stay> = [],
   ending: Ending? = none,
 }
 
 pub fn Link.survives(self) -> Bool { @ending is none }
+
+// Where a keepsake is today, or where it was when it was lost.
+pub fn Link.stay(self) -> Stay {
+  claim result
+    == if @travels.is_empty() {
+      Stay { year: @year, place: :shelf(@house) }
+    } else {
+      @travels[@travels.size - 1]
+    }
+
+  @travels.last() else Stay { year: @year, place: :shelf(@house) }
+}
+
+// Where a keepsake was before it was last taken anywhere.
+pub fn Link.previous_place(self) -> Place {
+  @travels.get(@travels.size - 2)?.place else :shelf(@house)
+}
+
+// The house on whose shelf it hangs today, if it's a keepsake that does.
+pub fn Link.shelf(self) -> House? {
+  claim every house: House { (result == house) == hangs_in(self, house) }
+
+  if not @survives() or not @form.is_keepsake { return none }
+  if @stay().place is :shelf(house) { house } else { none }
+}
+
+pub spec fn hangs_in(link: Link, house: House) -> Bool {
+  link.form is :sampler | :brass and link.ending is none and link.stay().place == :shelf(house)
+}
 
 // Whether it's in someone's head today, which a keepsake on a shelf is not.
 pub fn Link.is_known(self) -> Bool {

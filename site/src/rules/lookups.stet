@@ -35,7 +35,7 @@ pub fn known_by(family: Family, person: Int) -> List<Link> {
 pub fn keepsakes(family: Family, house: House) -> List<Link> {
   claim result.size == shelved(family.links, house)
 
-  family.links.filter(link => link.survives() and link.form.is_keepsake and link.house == house)
+  family.links.filter(link => link.shelf() == house)
 }
 
 // Every surviving link that has the founder's own words, in the valley or out of it.

@@ -33,6 +33,7 @@ pub table kind_of(move: Move) -> Str {
   :choose(:apprentice(_, _)) => "apprenticeship"
   :choose(:marry(_, _))      => "wedding"
   :choose(:move_in(_, _))    => "move"
+  :choose(:carry(_, _))      => "carrying"
   else                       => "time"
 }
 

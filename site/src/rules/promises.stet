@@ -2,9 +2,9 @@
 // written from README.md and the guide. It shares none of that code's constants or helpers, so that
 // a slip there isn't made here too.
 import ./choices { Choice }
-import ./family { Family, has_room, is_handed_on, is_in_mind, shelved, sleepers }
+import ./family { Family, has_room, is_handed_on, is_in_mind, shelved, sleepers, taken }
 import ./kin { is_parent_of }
-import ./links { Form, Link }
+import ./links { Form, Link, hangs_in }
 import ./people { House, Person }
 
 pub spec fn is_fair(family: Family, choice: Choice) -> Bool {
@@ -29,7 +29,29 @@ pub spec fn is_fair(family: Family, choice: Choice) -> Bool {
           + 1
           + family.people.count(it => goes_with(family, elder, it))
         <= 6
+    :carry(ids, house) => may_carry(family, ids, house)
   }
+}
+
+spec fn may_carry(family: Family, ids: [Int], house: House) -> Bool {
+  ids.size > 0
+    and (every i, id in ids { not ids[..i].has(id) })
+    and (any from: House {
+      from != house and every id in ids { family.links.get(id) is some(it) and hangs_in(it, from) }
+    })
+    and may_take_in(family, ids, house)
+}
+
+spec fn may_take_in(family: Family, ids: [Int], house: House) -> Bool {
+  (any it in family.people {
+    it.whereabouts == :home(house) and family.year - it.born >= 18
+  })
+    and shelved(family.links, house) + ids.size <= 3
+    and every id in ids {
+      family.links.get(id) is some(piece) and not any link in family.links {
+        hangs_in(link, house) and link.form == piece.form and says_the_same(link, piece)
+      }
+    }
 }
 
 spec fn may_learn(family: Family, source: Int, person: Int) -> Bool {
@@ -37,7 +59,7 @@ spec fn may_learn(family: Family, source: Int, person: Int) -> Bool {
   learner = family.people.get(person) else return false
   teller = family.people[from.person]
   is_at_hand = match from.form {
-    :sampler | :brass => learner.whereabouts == :home(from.house)
+    :sampler | :brass => learner.whereabouts is :home(house) and hangs_in(from, house)
     :memory | :song => teller.whereabouts == learner.whereabouts and family.year - teller.born >= 10
   }
 
@@ -58,7 +80,7 @@ spec fn may_make(family: Family, source: Int) -> Bool {
   if form == :song { return from.form != :song }
 
   shelved(family.links, house) < 3 and not any link in family.links {
-    link.ending is none and link.house == house and link.form == form and says_the_same(link, from)
+    hangs_in(link, house) and link.form == form and says_the_same(link, from)
   }
 }
 
@@ -95,7 +117,19 @@ pub spec fn is_carried_out(before: Family, choice: Choice, after: Family) -> Boo
       teaches_nothing(before, after) and is_apprenticed(before, id, house, after)
     :marry(id, house) => teaches_nothing(before, after) and is_wedded(before, id, house, after)
     :move_in(id, house) => teaches_nothing(before, after) and has_moved(before, id, house, after)
+    :carry(ids, house) => are_hung(before, ids, house, after)
   }
+}
+
+// These keepsakes each have one more stay. Their words, their makers and every lesson are as they
+// were.
+pub spec fn are_hung(before: Family, ids: [Int], house: House, after: Family) -> Bool {
+  after.people == before.people
+    and after.year == before.year
+    and after.links.size == before.links.size
+    and every id, was in before.links {
+      after.links[id] == if ids.has(id) { taken(was, before.year, :shelf(house)) } else { was }
+    }
 }
 
 spec fn teaches_nothing(before: Family, after: Family) -> Bool {
@@ -141,7 +175,28 @@ pub spec fn is_reported(before: Family, choice: Choice, family: Family, text: St
       and person.spouse is some(spouse)
       and text == "{person.name} married {family.people[spouse].name} at the {house.title}."
     :move_in(id, house) => tells_of_move(before, id, house, text)
+    :carry(ids, house) => tells_of_carrying(before, ids, house, text)
   }
+}
+
+spec fn tells_of_carrying(before: Family, ids: [Int], house: House, text: Str) -> Bool {
+  if ids.is_empty() { return false }
+  first = before.links.get(ids[0]) else return false
+  :shelf(from) = first.stay().place else return false
+  names = ids.map(id => name_of_keepsake(before, id))
+  last = names.size - 1
+  load = if last == 0 {
+    "{names[0]} was"
+  } else {
+    "{names[..last].join(", ")} and {names[last]} were"
+  }
+
+  text == "{load} carried from the {from.title} to the {house.title}."
+}
+
+spec fn name_of_keepsake(family: Family, id: Int) -> Text {
+  link = family.links.get(id) else return ""
+  "{family.people[link.person].name}’s {link.form.name} of the {link.instruction.title}"
 }
 
 spec fn tells_of_move(before: Family, id: Int, house: House, text: Str) -> Bool {

@@ -25,6 +25,12 @@ pub fn Valley.carrier(self, link: Link) -> Text {
   if link.form.is_keepsake { "{@name(link.person)}’s {link.form.name}" } else { @name(link.person) }
 }
 
+// A keepsake's full name, as in "Agnes’s sampler of the Dial".
+pub fn Valley.keepsake(self, id: Int) -> Text {
+  link = @family.links[id]
+  "{@carrier(link)} of the {link.instruction.title}"
+}
+
 pub fn Valley.key_word(self, link: Link) -> Text { link.instruction.key_word(link.wording, @seed) }
 
 pub fn Valley.sentence(self, link: Link) -> Text { link.instruction.sentence(link.wording, @seed) }

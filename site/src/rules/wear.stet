@@ -3,7 +3,7 @@
 import random { Rng }
 import ./choices { listening_age }
 import ./family { Family, continues, is_handed_on }
-import ./links { Link, Loss }
+import ./links { Link, Loss, hangs_in }
 import ./lookups { household, knowledge }
 import ./omens { Omen }
 import ./people { Person, old_age }
@@ -29,7 +29,7 @@ spec fn is_overheard(family: Family, link: Link) -> Bool {
     :memory => false
     :song => link.form == :song and family.people[from.person].whereabouts == child.whereabouts
     :sampler | :brass =>
-      link.form == :memory and from.house == link.house and link.wording == from.wording
+      link.form == :memory and hangs_in(from, link.house) and link.wording == from.wording
   }
 
   is_at_hand
@@ -90,13 +90,13 @@ fn peril(valley: Valley, link: Link, omen: Omen) -> (Loss, F64) {
   }
 
   person = valley.family.people[link.person]
-  is_neglected = household(valley.family, link.house).is_empty()
+  is_neglected = link.shelf() is some(house) and household(valley.family, house).is_empty()
 
   match link.form {
     :memory | :song if person.nature == :sharp => (:forgotten, 0.0)
     :memory => (:forgotten, forgetfulness(person, link, valley.family.year))
     :song => (:forgotten, if omen.threat == :new_music { 0.3 } else { 0.0 })
-    :sampler if omen.strikes(:fire, link.house) => (:burned, 0.6)
+    :sampler if omen.strikes(:fire, link.shelf()) => (:burned, 0.6)
     :sampler => (:rotted, if is_neglected { 0.25 } else { 0.04 })
     :brass if omen.threat == :hard_times => (:pawned, 0.45)
     :brass => (:pawned, if is_neglected { 0.25 } else { 0.01 })

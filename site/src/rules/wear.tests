@@ -1,6 +1,7 @@
 import random
 import ./family { Family }
 import ./omens { Threat }
+import ./people { House }
 import ./samples { ada, ben, cora, dan, landmark, paces, small_family, someone }
 
 // The links after five years, in each of 200 different futures.
@@ -88,4 +89,20 @@ test "the chronicle says what a child picked up, even from a singer too young to
     ("Cora puzzled out the Landmark from Ada’s brass.", "well"),
     ("Eve puzzled out the Landmark from Ada’s brass.", "well"),
   ])
+}
+
+test "a sampler that was carried is burned, neglected and puzzled out in its new house alone" {
+  var family = small_family()
+  eve = family.welcome(someone("Eve", 1752, :inn))
+  family.hand_on(paces, ada, :sampler)
+  family.take_to(5, :shelf(:inn))
+  expect not losses(futures(family, Omen { threat: :fire, house: :farm }), 5).has(:burned)
+  expect losses(futures(family, Omen { threat: :fire, house: :inn }), 5).size > 100
+
+  calm = futures(family, Omen { threat: :calm })
+  expect Set.of(calm.filter(it => it.id > 5).map(it => (it.person, it.house)))
+    == Set.of([(eve, House.inn)])
+  expect losses(calm, 5).size < 20
+  family.take_to(5, :shelf(:mill))
+  expect losses(futures(family, Omen { threat: :calm }), 5).size > 35
 }
