@@ -4,7 +4,7 @@ import ./family { Family }
 import ./game { Game, Move, replay }
 import ./gathering { Gathering }
 import ./instructions { Instruction, Wording }
-import ./links { Loss }
+import ./links { Link, Loss, Place }
 import ./lookups { chain, residents }
 import ./people { House }
 import ./playthrough { kind_of, playthrough }
@@ -61,7 +61,7 @@ fn audit_links(before: Family, after: Family) {
     expect link.year <= (source.ending?.year else link.year)
     expect lived_in(link.house, link.person, before, after)
     expect if source.form.is_keepsake {
-      source.house == link.house
+      place_of(before.links[source.id]) == :shelf(link.house)
     } else {
       lived_in(link.house, source.person, before, after)
     }
@@ -70,12 +70,16 @@ fn audit_links(before: Family, after: Family) {
   }
 }
 
+// Where a keepsake is, unless it has been lost.
+fn place_of(link: Link) -> Place? {
+  if link.form is :memory | :song or link.ending is not none { return none }
+  link.travels.last()?.place else Place.shelf(link.house)
+}
+
 fn Watcher.audit_houses(edit self, family: Family) {
   for house in House.all {
     people = family.people.count(it => it.whereabouts == :home(house))
-    shelf = family.links.count(
-      it => it.form is :sampler | :brass and it.ending is none and it.house == house
-    )
+    shelf = family.links.count(it => place_of(it) == :shelf(house))
     expect people <= 6 and shelf <= 3
     if people == 6 { @seen.add("full house") }
     if shelf == 3 { @seen.add("full shelf") }
@@ -126,11 +130,14 @@ fn Watcher.audit_chronicle(edit self, before: Game, after: Game) {
     (Loss.forgotten, " forgot "),
     (Loss.burned, "Fire took "),
     (Loss.rotted, "Moths ate "),
-    (Loss.pawned, " was pawned"),
   ] {
     expect added.count(entry => entry.text.contains(words))
       == lost(after, loss) - lost(before, loss)
   }
+
+  expect added.count(entry => entry.text.contains(" was pawned"))
+    == pawnings(after) - pawnings(before)
+  expect not added.any(entry => entry.text.contains(" sold"))
 }
 
 // The years that a reader would give to the entries that start with these words.
@@ -145,6 +152,10 @@ fn year_in(text: Str) -> Int? {
 
 fn lost(game: Game, loss: Loss) -> Int {
   game.valley.family.links.count(link => link.ending?.loss == loss)
+}
+
+fn pawnings(game: Game) -> Int {
+  game.valley.family.links.sum(link => link.travels.count(it => it.place == :pawnshop))
 }
 
 fn words_of(family: Family, person: Int, instruction: Instruction) -> Wording? {

@@ -5,6 +5,7 @@ import sha256 { Sha256 }
 import ./choices { Choice }
 import ./family { Family }
 import ./game { Game, Move }
+import ./links { Link }
 import ./lookups { residents }
 import ./names { surname }
 import ./omens { omen_for }
@@ -20,7 +21,7 @@ const fingerprints: List<Text> = ["bff38af5bfa5edad", "56b3783391917206"]
 fn any_attempt(family: Family, edit rng: Rng) -> Choice {
   person = rng.choice(residents(family))?.id else panic("nobody chooses for an empty valley")
   house = House.all[rng.below(House.all.size)]
-  link = rng.choice(family.links.filter(it => it.survives()))
+  link = rng.choice(family.links.filter(it => it.survives() and not it.is_in_pawn()))
   match (rng.below(20), link) {
     (0, _) => :move_in(person, house)
     (1..=2, _) => :apprentice(person, house)
@@ -28,6 +29,18 @@ fn any_attempt(family: Family, edit rng: Rng) -> Choice {
     (6..=15, some(known)) => :learn(known.id, person)
     else => :marry(person, house)
   }
+}
+
+// When and how a link was first lost to the family. Edition 2 began with no pawnshop, so this goes
+// by the pawning and not by the sale, and its stories still have the fingerprint that they had
+// then.
+fn left_home(link: Link) -> (Int, Text)? {
+  if link.travels.first_where(it => it.place == :pawnshop) is some(stay) {
+    return (stay.year, "pawned")
+  }
+
+  ending = try link.ending
+  (ending.year, ending.loss.name)
 }
 
 // All that happened in a game. The fields are spelled out, so renaming one changes nothing.
@@ -43,7 +56,7 @@ fn retell(game: Game) -> List<Text> {
 
   for it in valley.family.links {
     lines.push("{it.year} {it.house.name} {it.person} {it.form.name} {valley.sentence(it)}")
-    lines.push("{it.source else -1} {it.ending?.year else -1} {it.ending?.loss.name else ""}")
+    lines.push("{it.source else -1} {left_home(it)?.0 else -1} {left_home(it)?.1 else ""}")
   }
 
   for gathering in game.gatherings {
@@ -74,7 +87,7 @@ test "the stories are those of this edition, so a change to them needs a new one
     }
 
     seen.add(game.stage.name)
-    for link in game.valley.family.links { seen.add(link.ending?.loss.name else link.form.name) }
+    for link in game.valley.family.links { seen.add(left_home(link)?.1 else link.form.name) }
     for line in retell(game) { hash.add("{line}\n") }
   }
 

@@ -276,7 +276,10 @@ pub fn Family.lose(edit self, link: Int, loss: Loss) {
 pub fn Family.take_to(edit self, link: Int, place: Place) {
   proved require 0 <= link < @links.size
   proved require @links[link].form is :sampler | :brass and @links[link].ending is none
-  proved require if place is :shelf(house) { shelved(@links, house) < 3 }
+  proved require match place {
+    :shelf(house) => shelved(@links, house) < 3
+    :pawnshop => @links[link].form == :brass
+  }
 
   claim @links == (old @links).with_item_at(link, taken(old @links[link], @year, place))
   claim @people == old @people and @year == old @year

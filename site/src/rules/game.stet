@@ -10,6 +10,7 @@ import ./lives { call_home, keeps_households, live_on, nobody_moves_in }
 import ./lookups { residents }
 import ./newcomers { founding_family }
 import ./omens { Omen, omen_for }
+import ./pawnshop { sell_unredeemed }
 import ./people { Person }
 import ./promises { is_carried_out, is_fair, is_reported }
 import ./valley { Entry, Topic, Valley }
@@ -250,6 +251,7 @@ fn pass_five_years(edit valley: Valley, omen: Omen) {
   claim every link in valley.family.links { link.person < old valley.family.people.size }
 
   var rng = random.stream(valley.seed, valley.family.year)
+  sell_unredeemed(edit valley.family)
   valley.family.grow_older(5)
   live_on(edit valley, omen, edit rng)
   wear_on(edit valley, omen, edit rng)

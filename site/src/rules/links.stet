@@ -12,7 +12,7 @@ pub table Form | is_keepsake: Bool {
   brass        | true
 }
 
-pub type Loss = died | forgotten | replaced | burned | rotted | pawned
+pub type Loss = died | forgotten | replaced | burned | rotted | sold
 pub data Ending { year: Int, loss: Loss }
 
 // Where a keepsake is kept, and the year in which it was taken there.
@@ -35,6 +35,7 @@ pub data Link {
   ending: Ending? = none,
 }
 
+// Brass that's in pawn survives, though nobody can see it.
 pub fn Link.survives(self) -> Bool { @ending is none }
 
 // Where a keepsake is today, or where it was when it was lost.
@@ -66,6 +67,12 @@ pub spec fn hangs_in(link: Link, house: House) -> Bool {
   link.form is :sampler | :brass and link.ending is none and link.stay().place == :shelf(house)
 }
 
+pub fn Link.is_in_pawn(self) -> Bool {
+  claim result == (@ending is none and @stay().place == :pawnshop)
+
+  @survives() and @stay().place == :pawnshop
+}
+
 // Whether it's in someone's head today, which a keepsake on a shelf is not.
 pub fn Link.is_known(self) -> Bool {
   claim result == (@ending is none and @form is :memory | :song)
@@ -78,7 +85,7 @@ pub spec fn can_be_lost(form: Form, loss: Loss) -> Bool {
   match form {
     :memory | :song => loss is :died | :forgotten | :replaced
     :sampler => loss is :burned | :rotted
-    :brass => loss == :pawned
+    :brass => loss == :sold
   }
 }
 

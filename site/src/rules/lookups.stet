@@ -38,7 +38,7 @@ pub fn keepsakes(family: Family, house: House) -> List<Link> {
   family.links.filter(link => link.shelf() == house)
 }
 
-// Every surviving link that has the founder's own words, in the valley or out of it.
+// Every surviving link that has the founder's own words, in the valley, out of it or in pawn.
 pub fn true_copies(family: Family, instruction: Instruction) -> List<Link> {
   family.links.filter(
     link => link.survives() and link.instruction == instruction and link.wording == :original

@@ -30,3 +30,10 @@ pub const song_at_the_inn: List<Move> = [
   :go_on, :choose(:learn(0, 3)), :choose(:apprentice(3, :inn)), :choose(:marry(2, :farm)), :wait,
   :choose(:make(5)), :wait,
 ]
+
+// Family 36 up to 1820. Ezra's brass of the Landmark (link 6), which he made at the Forge in 1770,
+// has just been pawned, and nobody knows any instruction.
+pub const brass_in_pawn: List<Move> = [
+  :go_on, :choose(:learn(0, 3)), :choose(:apprentice(3, :forge)), :wait, :choose(:make(5)), :wait,
+  :wait, :wait, :wait, :wait,
+]

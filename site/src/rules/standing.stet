@@ -5,8 +5,8 @@ import ./instructions { Instruction }
 import ./links { Link }
 import ./lookups { true_copies }
 
-// Each of the first three has the right words, and the mistaken are those in the valley who don't.
-pub data Standing { knowers: List<Link>, keepsakes: Int, away: Int, mistaken: Int }
+// Each of the first four has the right words, and the mistaken are those in the valley who don't.
+pub data Standing { knowers: List<Link>, keepsakes: Int, pawned: Int, away: Int, mistaken: Int }
 
 pub fn standing_of(family: Family, instruction: Instruction) -> Standing {
   copies = true_copies(family, instruction)
@@ -18,13 +18,16 @@ pub fn standing_of(family: Family, instruction: Instruction) -> Standing {
 
   Standing {
     knowers: heard.filter(link => link.wording == :original),
-    keepsakes: copies.count(link => link.form.is_keepsake),
-    away: copies.count(link => family.house_of(link) is none),
+    keepsakes: copies.count(link => link.shelf() is not none),
+    pawned: copies.count(link => link.is_in_pawn()),
+    away: copies.count(link => link.is_known() and family.house_of(link) is none),
     mistaken: heard.count(link => link.wording != :original),
   }
 }
 
-pub fn Standing.is_lost(self) -> Bool { @knowers.is_empty() and @keepsakes == 0 and @away == 0 }
+pub fn Standing.is_lost(self) -> Bool {
+  @knowers.is_empty() and @keepsakes == 0 and @pawned == 0 and @away == 0
+}
 
 // One death, or one more wrong voice, could keep it from a gathering.
 pub fn Standing.is_in_danger(self) -> Bool { @knowers.size <= @mistaken + 1 }

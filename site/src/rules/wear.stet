@@ -3,11 +3,13 @@
 import random { Rng }
 import ./choices { listening_age }
 import ./family { Family, continues, is_handed_on }
-import ./links { Link, Loss, hangs_in }
+import ./links { Link, hangs_in }
 import ./lookups { household, knowledge }
 import ./omens { Omen }
 import ./people { Person, old_age }
 import ./valley { Valley, goes_on }
+
+type Mishap = forgotten | burned | rotted | pawned
 
 pub fn wear_on(edit valley: Valley, omen: Omen, edit rng: Rng) {
   claim goes_on(old valley, valley) and valley.family.people == old valley.family.people
@@ -43,15 +45,21 @@ fn wear_out(edit valley: Valley, omen: Omen, edit rng: Rng) {
   claim goes_on(old valley, valley) and valley.family.people == old valley.family.people
   claim valley.family.links.size == old valley.family.links.size
 
-  for link in valley.family.links.filter(it => it.survives()) {
+  for link in valley.family.links.filter(it => it.survives() and not it.is_in_pawn()) {
     invariant goes_on(old valley, valley)
 
-    (loss, risk) = peril(valley, link, omen)
+    (mishap, risk) = peril(valley, link, omen)
     if rng.chance(risk) {
       prove valley.family.links[link.id].person == link.person
       prove not identical(risk, 0.0)
-      valley.family.lose(link.id, loss)
-      valley.note(:mishap, lament(valley, link, loss))
+      match mishap {
+        :forgotten => valley.family.lose(link.id, :forgotten)
+        :burned => valley.family.lose(link.id, :burned)
+        :rotted => valley.family.lose(link.id, :rotted)
+        :pawned => valley.family.take_to(link.id, :pawnshop)
+      }
+
+      valley.note(:mishap, lament(valley, link, mishap))
     }
   }
 }
@@ -80,8 +88,8 @@ spec fn only_overhears(before: Valley, after: Valley) -> Bool {
     }
 }
 
-// How a link might be lost in these five years, and the chance of that.
-fn peril(valley: Valley, link: Link, omen: Omen) -> (Loss, F64) {
+// What might befall a link in these five years, and the chance of that.
+fn peril(valley: Valley, link: Link, omen: Omen) -> (Mishap, F64) {
   claim (link.form, result.0) is (:memory | :song, :forgotten)
     | (:sampler, :burned | :rotted)
     | (:brass, :pawned)
@@ -109,13 +117,13 @@ fn forgetfulness(person: Person, link: Link, year: Int) -> F64 {
   if person.is_child(link.year) { 0.0 } else { 0.04 }
 }
 
-fn lament(valley: Valley, link: Link, loss: Loss) -> Text {
+fn lament(valley: Valley, link: Link, mishap: Mishap) -> Text {
   (carrier, title) = (valley.carrier(link), link.instruction.title)
-  match loss {
+  match mishap {
     :burned => "Fire took {carrier} of the {title}."
     :rotted => "Moths ate {carrier} of the {title}."
     :pawned => "{carrier} of the {title} was pawned."
-    :forgotten | :died | :replaced => "{carrier} forgot the {title}."
+    :forgotten => "{carrier} forgot the {title}."
   }
 }
 

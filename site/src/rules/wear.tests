@@ -1,5 +1,6 @@
 import random
 import ./family { Family }
+import ./links { Loss }
 import ./omens { Threat }
 import ./people { House }
 import ./samples { ada, ben, cora, dan, landmark, paces, small_family, someone }
@@ -19,6 +20,10 @@ fn futures(family: Family, omen: Omen) -> List<Link> {
 
 fn losses(links: [Link], id: Int) -> List<Loss> {
   links.filter(link => link.id == id).filter_map(link => link.ending?.loss)
+}
+
+fn pawnings(links: [Link], id: Int) -> Int {
+  links.count(link => link.id == id and link.is_in_pawn())
 }
 
 test "a grown listener may forget what a child keeps" {
@@ -55,9 +60,10 @@ test "fire takes samplers in its own house, and hard times take brass" {
   family.hand_on(paces, ada, :sampler)
   family.hand_on(landmark, ada, :brass)
   fire = futures(family, Omen { threat: :fire, house: :farm })
-  expect losses(fire, 5).count(loss => loss == :burned) > 100 and losses(fire, 6).size < 10
+  expect losses(fire, 5).count(loss => loss == :burned) > 100 and pawnings(fire, 6) < 10
+  expect losses(fire, 6).is_empty()
   expect not losses(futures(family, Omen { threat: :fire, house: :inn }), 5).has(:burned)
-  expect losses(futures(family, Omen { threat: :hard_times }), 6).size > 60
+  expect pawnings(futures(family, Omen { threat: :hard_times }), 6) > 60
 }
 
 test "a child who reads a keepsake has its exact words" {
@@ -105,4 +111,12 @@ test "a sampler that was carried is burned, neglected and puzzled out in its new
   expect losses(calm, 5).size < 20
   family.take_to(5, :shelf(:mill))
   expect losses(futures(family, Omen { threat: :calm }), 5).size > 35
+}
+
+test "brass in pawn teaches nobody, and comes to no harm" {
+  var family = small_family()
+  family.hand_on(paces, ada, :brass)
+  family.take_to(5, :pawnshop)
+  links = futures(family, Omen { threat: each(Threat.all) })
+  expect links.filter(it => it.id >= 5) == List.filled(200, family.links[5])
 }

@@ -40,6 +40,7 @@ fn summary(valley: Valley, standing: Standing) -> Text {
     parts.push(standing.keepsakes.with_noun("keepsake", "keepsakes"))
   }
 
+  if standing.pawned > 0 { parts.push("{standing.pawned} at the pawnshop") }
   if standing.away > 0 { parts.push("{standing.away} away") }
   if standing.mistaken > 0 { parts.push("{standing.mistaken} wrong") }
   parts.join(" · ")

@@ -1,6 +1,6 @@
 import test_tabs { css }
 import ../fixtures { open_game }
-import ../rules/samples { ada, ben, cora, paces, small_family }
+import ../rules/samples { ada, ben, brass_in_pawn, cora, paces, small_family }
 
 test "the ledger counts knowers and keepsakes" with test_tabs {
   tab = open_game(8, [:go_on, :choose(:learn(1, 3)), :choose(:learn(1, 4)), :choose(:make(2))])
@@ -25,4 +25,14 @@ test "the absent and the mistaken are counted apart, and only the absent keep ho
     == "Nobody here · 1 away · 1 wrong"
   family.bury(ben)
   expect standing_of(family, :paces).is_lost()
+}
+
+test "an instruction that's in pawn is lost for good only when it's sold" with test_tabs {
+  lost = "Lost for good"
+  tab = open_game(36, brass_in_pawn)
+  expect tab.texts(css(".ledger p")) == ["Nobody here · 1 at the pawnshop", lost, lost, lost, lost]
+  expect tab.has_text(css(".elegy"), "has the Paces, the Stone, the Dial and the Knock right")
+  later = open_game(36, brass_in_pawn + [:wait, :wait, :go_on, :wait, :wait])
+  expect later.texts(css(".outlook h2")) == ["1860"]
+  expect later.texts(css(".ledger p")) == [lost, lost, lost, lost, lost]
 }

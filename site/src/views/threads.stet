@@ -4,7 +4,7 @@ import ../art/buildings { Keepsake }
 import ../art/figure { Cameo }
 import ../art/weave { Weave }
 import ../rules/instructions { Instruction }
-import ../rules/links { Loss }
+import ../rules/links { Link, Loss }
 import ../rules/lookups { chain }
 import ../rules/valley { Valley }
 import ./token { Token }
@@ -15,8 +15,11 @@ table fate(loss: Loss) -> Str {
   :replaced  => "learned other words"
   :burned    => "burned"
   :rotted    => "was eaten by moths"
-  :pawned    => "was pawned"
+  :sold      => "was sold"
 }
+
+// A sale comes at the end of its year, after any death or mishap.
+fn when_lost(link: Link) -> (Int, Bool) { (link.ending?.year else 0, link.ending?.loss == :sold) }
 
 pub view Threads(valley: Valley) {
   var shown = Instruction.landmark
@@ -38,7 +41,7 @@ view Thread(valley: Valley, instruction: Instruction) {
 
   links = valley.family.links.filter(link => link.instruction == instruction)
   survivors = links.filter(link => link.survives())
-  last_lost = links.max_by(link => link.ending?.year else 0) else return
+  last_lost = links.max_by(when_lost) else return
   end = survivors.first_where(link => link.id == @picked) else survivors.last() else last_lost
   traced = chain(valley.family, end.id)
 

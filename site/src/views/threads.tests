@@ -1,6 +1,7 @@
 import test_tabs { css }
 import ../fixtures { open_game }
 import ../rules/game { Move, replay }
+import ../rules/samples { brass_in_pawn }
 
 with test_tabs
 
@@ -38,4 +39,13 @@ test "a broken thread ends where its last carrier did" {
   tab.click("Threads")
   expect tab.texts(css(".survivors")) == ["The thread broke in {year}, when Tabitha died."]
   expect tab.attribute(css("#strand-0 line"), "x2") == "{24 + 10 * (year - 1760)}"
+}
+
+test "a thread that's in pawn breaks only when its brass is sold" {
+  tab = open_game(36, brass_in_pawn)
+  tab.click("Threads")
+  expect tab.texts(css(".survivors button")) == ["Ezra’s brass"]
+  later = open_game(36, brass_in_pawn + [:wait, :wait, :go_on, :wait, :wait])
+  later.click("Threads")
+  expect later.texts(css(".survivors")) == ["The thread broke in 1850, when Ezra’s brass was sold."]
 }

@@ -1,0 +1,57 @@
+import ./choices { refusal }
+import ./game { replay }
+import ./links { Ending, Stay }
+import ./lookups { keepsakes }
+import ./samples { ada, brass_in_pawn, cora, landmark, small_family }
+
+// Ada's brass of the Landmark (link 5) has just been pawned.
+fn pawned_in(year: Int) -> Family {
+  var family = small_family()
+  family.train(ada, :smith)
+  family.hand_on(landmark, ada, :brass)
+  family.grow_older(year - 1760)
+  family.take_to(5, :pawnshop)
+  family
+}
+
+test "brass in pawn can't be studied or carried, and leaves its room on the shelf" {
+  family = pawned_in(1765)
+  expect refusal(family, :learn(5, cora)) == :gone and refusal(family, :make(5)) == :gone
+  expect refusal(family, :carry([5], :inn)) == :not_on_shelf
+  expect keepsakes(family, :farm) == [] and refusal(family, :make(landmark)) is none
+}
+
+fn last_decade_if_pawned_in(year: Int) -> Int { last_decade(pawned_in(year).links[5]) }
+
+test last_decade_if_pawned_in {
+  1820 => 1850
+  1825 => 1850
+  1830 => 1860
+  2015 => 2040
+  2020 => 2050
+  2030 => 2050
+  2050 => 2050
+}
+
+test "a piece is sold as its thirtieth year in pawn ends" {
+  var family = pawned_in(1765)
+  family.grow_older(25)
+  sell_unredeemed(edit family)
+  expect in_pawn(family).size == 1
+  family.grow_older(5)
+  sell_unredeemed(edit family)
+  expect in_pawn(family) == [] and family.links[5].ending == Ending { year: 1795, loss: :sold }
+}
+
+test "brass in pawn has no voice at a gathering, and its sale makes no news" {
+  var game = replay(36, brass_in_pawn)
+  expect game.valley.family.links[6].travels == [Stay { year: 1820, place: :pawnshop }]
+  expect game.news.any(it => it.text == "Ezra’s brass of the Landmark was pawned.")
+  expect game.play(:wait) and game.play(:wait) and game.year() == 1835
+  expect game.gatherings[0].verdicts[0].voices == []
+  expect game.play(:go_on) and game.play(:wait) and game.year() == 1850
+  expect in_pawn(game.valley.family).map(it => it.id) == [6]
+  expect game.play(:wait) and in_pawn(game.valley.family) == []
+  expect game.valley.family.links[6].ending == Ending { year: 1850, loss: :sold }
+  expect not game.valley.chronicle.any(it => it.year > 1820 and it.text.contains("brass"))
+}
