@@ -22,6 +22,7 @@ pub type Choice =
   | marry(person: Int, house: House)
   | move_in(person: Int, house: House)
   | carry(keepsakes: List<Int>, house: House)
+  | redeem(piece: Int, house: House)
 
 pub Choice is Json
 
@@ -39,6 +40,7 @@ pub table Refusal | reason: Str {
   at_home         | "lives here"
   no_bed          | "not enough beds"
   not_on_shelf    | "not on the shelf"
+  not_in_pawn     | "not at the pawnshop"
   hangs_here      | "hangs here"
   no_grown_up     | "nobody of 18 or over lives there"
   one_like_it     | "one like it is there"
@@ -62,6 +64,7 @@ pub fn refusal(family: Family, choice: Choice) -> Refusal? {
     :marry(person, house) => check_wedding(family, person, house)
     :move_in(person, house) => check_move(family, person, house)
     :carry(ids, house) => check_carrying(family, ids, house)
+    :redeem(piece, house) => check_redeeming(family, piece, house)
   } catch why {
     return why
   }
@@ -90,6 +93,7 @@ pub fn carry_out(edit family: Family, seed: Int, choice: Choice) {
     :marry(person, house) =>
       family.marry(person, suitor(family, seed, family.people[person], house))
     :carry(ids, house) => hang(edit family, ids, house)
+    :redeem(piece, house) => family.take_to(piece, :shelf(house))
   }
 }
 
@@ -180,7 +184,12 @@ fn check_carrying(family: Family, ids: [Int], house: House) {
   check_new_home(family, ids, house)
 }
 
-// Whether a house can take in all of these keepsakes.
+fn check_redeeming(family: Family, piece: Int, house: House) {
+  if family.links.get(piece)?.is_in_pawn() != true { fail Refusal.not_in_pawn }
+  check_new_home(family, [piece], house)
+}
+
+// A house has to be able to take in all of these keepsakes.
 fn check_new_home(family: Family, ids: [Int], house: House) {
   if household(family, house).all(it => it.is_child(family.year)) { fail Refusal.no_grown_up }
   shelf = keepsakes(family, house)

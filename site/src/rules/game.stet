@@ -299,5 +299,7 @@ fn recount(valley: Valley, choice: Choice, along: [Person]) -> (Topic, Text) {
       load = "{in_a_list(ids.map(id => valley.keepsake(id)))} {if ids.size == 1 { "was" } else { "were" }}"
       (:journey, "{load} carried from the {from.title} to the {house.title}.")
     }
+    :redeem(piece, house) =>
+      (:journey, "{valley.keepsake(piece)} was redeemed from the pawnshop to the {house.title}.")
   }
 }

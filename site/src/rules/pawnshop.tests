@@ -1,7 +1,8 @@
-import ./choices { refusal }
+import ./choices { carry_out, refusal }
 import ./game { replay }
 import ./links { Ending, Stay }
-import ./lookups { keepsakes }
+import ./lookups { chain, keepsakes, residents }
+import ./people { House }
 import ./samples { ada, brass_in_pawn, cora, landmark, small_family }
 
 // Ada's brass of the Landmark (link 5) has just been pawned.
@@ -54,4 +55,47 @@ test "brass in pawn has no voice at a gathering, and its sale makes no news" {
   expect game.play(:wait) and in_pawn(game.valley.family) == []
   expect game.valley.family.links[6].ending == Ending { year: 1850, loss: :sold }
   expect not game.valley.chronicle.any(it => it.year > 1820 and it.text.contains("brass"))
+}
+
+test "one choice redeems a piece, which is the same brass and teaches in its new house" {
+  var game = replay(36, brass_in_pawn)
+  edmund =
+    residents(game.valley.family).first_where(it => it.name == "Edmund")?.id else panic("he's 11")
+  expect refusal(game.valley.family, :redeem(6, :mill)) == :no_grown_up
+  expect game.play(:choose(:redeem(6, :farm))) and game.play(:choose(:learn(6, edmund)))
+  expect game.arranged[0]
+    == "Ezra’s brass of the Landmark was redeemed from the pawnshop to the Farm."
+  family = game.valley.family
+  expect game.choices_left() == 2 and in_pawn(family) == []
+  expect chain(family, family.links.size - 1).map(it => game.valley.carrier(it))
+    == ["Tabitha", "Ezra", "Ezra’s brass", "Edmund"]
+}
+
+test "a piece is redeemed on the same terms as it's carried, and only from pawn" {
+  var family = pawned_in(1765)
+  family.hand_on(landmark, ada, :brass)
+  expect refusal(family, :redeem(5, :farm)) == :one_like_it
+  family.take_to(6, :shelf(:inn))
+  for source in 1..4 { family.hand_on(source, ada, :brass) }
+  expect refusal(family, :redeem(5, :farm)) == :shelf_full
+  expect refusal(family, :redeem(each(-1, 0, 6, 99), :inn)) == :not_in_pawn
+}
+
+test "a piece can be redeemed in the year of its sale, and never after" {
+  var game = replay(36, brass_in_pawn + [:wait, :wait, :go_on, :wait])
+  expect game.year() == 1850
+    and House.all.any(it => refusal(game.valley.family, :redeem(6, it)) is none)
+  expect game.play(:wait)
+  expect House.all.all(it => refusal(game.valley.family, :redeem(6, it)) == :not_in_pawn)
+}
+
+test "being pawned again starts a piece's time afresh" {
+  var family = pawned_in(1765)
+  family.grow_older(25)
+  carry_out(edit family, 0, :redeem(5, :inn))
+  family.grow_older(5)
+  family.take_to(5, :pawnshop)
+  family.grow_older(25)
+  sell_unredeemed(edit family)
+  expect in_pawn(family).map(last_decade) == [1820]
 }

@@ -34,6 +34,7 @@ pub table kind_of(move: Move) -> Str {
   :choose(:marry(_, _))      => "wedding"
   :choose(:move_in(_, _))    => "move"
   :choose(:carry(_, _))      => "carrying"
+  :choose(:redeem(_, _))     => "redeeming"
   else                       => "time"
 }
 

@@ -30,6 +30,10 @@ pub spec fn is_fair(family: Family, choice: Choice) -> Bool {
           + family.people.count(it => goes_with(family, elder, it))
         <= 6
     :carry(ids, house) => may_carry(family, ids, house)
+    :redeem(id, house) => family.links.get(id) is some(piece)
+      and piece.ending is none
+      and piece.stay().place == :pawnshop
+      and may_take_in(family, [id], house)
   }
 }
 
@@ -118,6 +122,7 @@ pub spec fn is_carried_out(before: Family, choice: Choice, after: Family) -> Boo
     :marry(id, house) => teaches_nothing(before, after) and is_wedded(before, id, house, after)
     :move_in(id, house) => teaches_nothing(before, after) and has_moved(before, id, house, after)
     :carry(ids, house) => are_hung(before, ids, house, after)
+    :redeem(id, house) => are_hung(before, [id], house, after)
   }
 }
 
@@ -176,6 +181,8 @@ pub spec fn is_reported(before: Family, choice: Choice, family: Family, text: St
       and text == "{person.name} married {family.people[spouse].name} at the {house.title}."
     :move_in(id, house) => tells_of_move(before, id, house, text)
     :carry(ids, house) => tells_of_carrying(before, ids, house, text)
+    :redeem(id, house) =>
+      text == "{name_of_keepsake(before, id)} was redeemed from the pawnshop to the {house.title}."
   }
 }
 
