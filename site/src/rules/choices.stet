@@ -23,8 +23,14 @@ pub type Choice =
   | move_in(person: Int, house: House)
   | carry(keepsakes: List<Int>, house: House)
   | redeem(piece: Int, house: House)
+  | give_away(keepsake: Int)
 
 pub Choice is Json
+
+// How many of the decade's choices it uses.
+pub fn Choice.cost(self) -> Int {
+  if self is :give_away(_) { 0 } else { 1 }
+}
 
 pub table Refusal | reason: Str {
   gone            | "not in the valley"
@@ -65,6 +71,7 @@ pub fn refusal(family: Family, choice: Choice) -> Refusal? {
     :move_in(person, house) => check_move(family, person, house)
     :carry(ids, house) => check_carrying(family, ids, house)
     :redeem(piece, house) => check_redeeming(family, piece, house)
+    :give_away(keepsake) => _ = shelf_of(family, keepsake)
   } catch why {
     return why
   }
@@ -94,6 +101,7 @@ pub fn carry_out(edit family: Family, seed: Int, choice: Choice) {
       family.marry(person, suitor(family, seed, family.people[person], house))
     :carry(ids, house) => hang(edit family, ids, house)
     :redeem(piece, house) => family.take_to(piece, :shelf(house))
+    :give_away(keepsake) => family.lose(keepsake, :given_away)
   }
 }
 

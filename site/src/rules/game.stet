@@ -32,8 +32,10 @@ pub type Game {
   // What the player has arranged in this decade, and what happened by itself in the last one.
   pub readonly arranged: List<Text> = [],
   pub readonly news: List<Entry> = [],
+  // How many of the decade's choices have been used.
+  pub readonly spent: Int = 0,
 }
-  claim @arranged.size <= 4
+  claim 0 <= @spent <= 4
   claim 1760 <= @valley.family.year <= 2060
   claim match @stage {
     :prologue => @valley.family.year == 1760
@@ -60,6 +62,7 @@ spec fn is_inhabited(family: Family) -> Bool {
 
 pub fn Game.new(seed: Int) -> Game {
   claim result.valley.seed == seed and result.stage == :prologue and result.arranged.is_empty()
+  claim result.spent == 0
 
   Game { valley: Valley { seed, family: founding_family(seed) } }
 }
@@ -83,8 +86,9 @@ pub fn last_step(seed: Int, moves: [Move]) -> Int? {
 // Returns false, and changes nothing, if the move can't be made now.
 pub fn Game.play(edit self, move: Move) -> ignorable Bool {
   claim result == match move {
-    :choose(choice) =>
-      old @stage == :choosing and old @arranged.size < 4 and is_fair(old @valley.family, choice)
+    :choose(choice) => old @stage == :choosing
+      and (old @spent < 4 or choice is :give_away(_))
+      and is_fair(old @valley.family, choice)
     :wait => old @stage == :choosing
     :go_on => old @stage is :prologue | :gathering
   }
@@ -98,11 +102,12 @@ pub fn Game.play(edit self, move: Move) -> ignorable Bool {
   // The choices come back only as time passes, and time never runs past the end of a decade.
   spec began = old @valley.family.year
   claim if result and move == :wait {
-    @arranged.is_empty() and began < @valley.family.year <= began + 10
+    @arranged.is_empty() and @spent == 0 and began < @valley.family.year <= began + 10
   }
 
   claim if result and move == :go_on {
     @arranged == old @arranged
+      and @spent == old @spent
       and if began % 10 == 0 {
         @stage == :choosing and @valley == old @valley
       } else {
@@ -118,9 +123,10 @@ pub fn Game.play(edit self, move: Move) -> ignorable Bool {
   }
 
   match (@stage, move) {
-    (:choosing, :choose(choice)) if @choices_left() > 0 => @choose(choice) catch _ { return false }
+    (:choosing, :choose(choice)) if @can_afford(choice) => @choose(choice) catch _ { return false }
     (:choosing, :wait) => {
       @arranged.clear()
+      @spent = 0
       @news.clear()
       @finish_decade()
     }
@@ -140,6 +146,7 @@ spec fn is_arranged(before: Game, choice: Choice, after: Game) -> Bool {
     and entry.year == before.valley.family.year
     and after.valley.chronicle == before.valley.chronicle + [entry]
     and after.arranged == before.arranged + [entry.text]
+    and after.spent == before.spent + Int(choice is not :give_away(_))
     and after.news == before.news
     and after.stage == :choosing
 }
@@ -198,17 +205,19 @@ spec fn hung_there(before: Family, keepsake: Int, link: Link, after: Family) -> 
 pub fn Game.year(self) -> Int { @valley.family.year }
 
 pub fn Game.choices_left(self) -> Int {
-  claim result == 4 - @arranged.size
+  claim result == 4 - @spent
 
-  choices_a_decade - @arranged.size
+  choices_a_decade - @spent
 }
+
+pub fn Game.can_afford(self, choice: Choice) -> Bool { choice.cost() <= @choices_left() }
 
 pub fn Game.omen(self) -> Omen {
   omen_for(@valley.seed, min(@year(), last_year - 1) / 10 * 10)
 }
 
 fn Game.choose(edit self, choice: Choice) {
-  proved require @stage == :choosing and @arranged.size < 4
+  proved require @stage == :choosing and @can_afford(choice)
 
   claim succeeds == is_fair(old @valley.family, choice)
   claim if fails { identical(self, old self) } else { is_arranged(old self, choice, self) }
@@ -219,6 +228,7 @@ fn Game.choose(edit self, choice: Choice) {
   (topic, text) = recount(@valley, choice, along)
   @valley.note(topic, text)
   @arranged.push(text)
+  @spent += choice.cost()
 }
 
 // Time moves five years at once, because two of the comet's returns fall in the middle of a decade.
@@ -301,5 +311,9 @@ fn recount(valley: Valley, choice: Choice, along: [Person]) -> (Topic, Text) {
     }
     :redeem(piece, house) =>
       (:journey, "{valley.keepsake(piece)} was redeemed from the pawnshop to the {house.title}.")
+    :give_away(id) => {
+      :shelf(from) = links[id].stay().place else panic("it was given from a shelf")
+      (:journey, "{valley.keepsake(id)} was given away from the {from.title}.")
+    }
   }
 }

@@ -4,9 +4,9 @@
 import ./choices { Choice, Refusal, carry_out, refusal }
 import ./game { Game, Move, replay }
 import ./links { Form }
-import ./lookups { chain, keepsakes }
+import ./lookups { chain, keepsakes, knowledge }
 import ./people { House }
-import ./samples { ada, cora, dan, landmark, paces, small_family, someone }
+import ./samples { ada, brass_in_pawn, landmark, paces, small_family, someone }
 
 fn arrange(edit game: Game, choices: [Choice]) {
   for choice in choices { expect game.play(:choose(choice)) }
@@ -113,4 +113,34 @@ test "samplers that are carried out of a fire's way don't burn" {
   arrange(edit carried, [:carry([5, 6], :inn)])
   expect left.play(:wait) and carried.play(:wait)
   expect burnings(left).sorted() == [1805, 1810] and burnings(carried) == []
+}
+
+test "giving away uses no choice, and those who learned from the keepsake keep what they know" {
+  var game = family_8([:make(0), :learn(5, 4), :carry([5], :inn), :make(0)])
+  expect game.choices_left() == 0 and not game.play(:choose(:carry([5], :farm)))
+  arrange(edit game, [:give_away(5)])
+  expect game.choices_left() == 0 and shelf(game, :inn) == [] and shelf(game, :farm) == [7]
+  expect game.valley.chronicle.last()?.text
+    == "Tabitha’s sampler of the Landmark was given away from the Inn."
+  lesson = knowledge(game.valley.family, 4, :landmark) else panic("Gideon studied it")
+  expect (lesson.house, lesson.year) == (:farm, 1760)
+  expect chain(game.valley.family, lesson.id).map(it => it.id) == [0, 5, 6]
+}
+
+test "what's given away makes room, and never comes back" {
+  var game = family_8([:make(0), :give_away(5)])
+  expect game.choices_left() == 3
+  for choice in [Choice.give_away(5), :carry([5], :inn), :redeem(5, :farm), :learn(5, 4)] {
+    expect refused(game, choice) is not none
+  }
+
+  arrange(edit game, [:make(0), :make(1), :make(2)])
+  expect shelf(game, :farm) == [6, 7, 8]
+}
+
+test "only a keepsake on a shelf can be given away, and only while choosing" {
+  expect refused(replay(36, brass_in_pawn), :give_away(each(-1, 0, 6, 99))) == :not_on_shelf
+  var game = replay(36, brass_in_pawn + [:wait, :choose(:redeem(6, :farm)), :wait])
+  expect game.stage == :gathering and shelf(game, :farm) == [6]
+  expect not game.play(:choose(:give_away(6)))
 }

@@ -12,7 +12,7 @@ pub table Form | is_keepsake: Bool {
   brass        | true
 }
 
-pub type Loss = died | forgotten | replaced | burned | rotted | sold
+pub type Loss = died | forgotten | replaced | burned | rotted | sold | given_away
 pub data Ending { year: Int, loss: Loss }
 
 // Where a keepsake is kept, and the year in which it was taken there.
@@ -84,8 +84,8 @@ pub fn Link.is_known(self) -> Bool {
 pub spec fn can_be_lost(form: Form, loss: Loss) -> Bool {
   match form {
     :memory | :song => loss is :died | :forgotten | :replaced
-    :sampler => loss is :burned | :rotted
-    :brass => loss == :sold
+    :sampler => loss is :burned | :rotted | :given_away
+    :brass => loss is :sold | :given_away
   }
 }
 

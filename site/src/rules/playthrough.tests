@@ -35,6 +35,7 @@ pub table kind_of(move: Move) -> Str {
   :choose(:move_in(_, _))    => "move"
   :choose(:carry(_, _))      => "carrying"
   :choose(:redeem(_, _))     => "redeeming"
+  :choose(:give_away(_))     => "gift"
   else                       => "time"
 }
 

@@ -4,7 +4,7 @@
 import ./choices { Choice }
 import ./family { Family, has_room, is_handed_on, is_in_mind, shelved, sleepers, taken }
 import ./kin { is_parent_of }
-import ./links { Form, Link, hangs_in }
+import ./links { Ending, Form, Link, hangs_in }
 import ./people { House, Person }
 
 pub spec fn is_fair(family: Family, choice: Choice) -> Bool {
@@ -34,6 +34,7 @@ pub spec fn is_fair(family: Family, choice: Choice) -> Bool {
       and piece.ending is none
       and piece.stay().place == :pawnshop
       and may_take_in(family, [id], house)
+    :give_away(id) => family.links.get(id) is some(it) and any house: House { hangs_in(it, house) }
   }
 }
 
@@ -123,7 +124,16 @@ pub spec fn is_carried_out(before: Family, choice: Choice, after: Family) -> Boo
     :move_in(id, house) => teaches_nothing(before, after) and has_moved(before, id, house, after)
     :carry(ids, house) => are_hung(before, ids, house, after)
     :redeem(id, house) => are_hung(before, [id], house, after)
+    :give_away(id) => is_given_away(before, id, after)
   }
+}
+
+spec fn is_given_away(before: Family, id: Int, after: Family) -> Bool {
+  was = before.links.get(id) else return false
+  gift = Link { ..was, ending: Ending { year: before.year, loss: :given_away } }
+  after.links == before.links.with_item_at(id, gift)
+    and after.people == before.people
+    and after.year == before.year
 }
 
 // These keepsakes each have one more stay. Their words, their makers and every lesson are as they
@@ -183,6 +193,8 @@ pub spec fn is_reported(before: Family, choice: Choice, family: Family, text: St
     :carry(ids, house) => tells_of_carrying(before, ids, house, text)
     :redeem(id, house) =>
       text == "{name_of_keepsake(before, id)} was redeemed from the pawnshop to the {house.title}."
+    :give_away(id) => before.links.get(id)?.stay().place is some(:shelf(house))
+      and text == "{name_of_keepsake(before, id)} was given away from the {house.title}."
   }
 }
 

@@ -8,7 +8,7 @@ pub view Offer(game: Game, choice: Choice, children: view(), ...button) {
   why_not = refusal(game.valley.family, choice)
 
   <button
-    disabled={game.choices_left() == 0 or why_not is not none}
+    disabled={not game.can_afford(choice) or why_not is not none}
     on.click={session.play(:choose(choice))}
     ...
   >

@@ -10,16 +10,21 @@ import ../rules/valley { Valley }
 import ./token { Token }
 
 table fate(loss: Loss) -> Str {
-  :died      => "died"
-  :forgotten => "forgot it"
-  :replaced  => "learned other words"
-  :burned    => "burned"
-  :rotted    => "was eaten by moths"
-  :sold      => "was sold"
+  :died       => "died"
+  :forgotten  => "forgot it"
+  :replaced   => "learned other words"
+  :burned     => "burned"
+  :rotted     => "was eaten by moths"
+  :sold       => "was sold"
+  :given_away => "was given away"
 }
 
-// A sale comes at the end of its year, after any death or mishap.
-fn when_lost(link: Link) -> (Int, Bool) { (link.ending?.year else 0, link.ending?.loss == :sold) }
+// Within a year, deaths and mishaps come first, then what the player gives away, and then the
+// sales.
+fn when_lost(link: Link) -> (Int, Bool, Bool) {
+  loss = link.ending?.loss
+  (link.ending?.year else 0, loss == :sold, loss == :given_away)
+}
 
 pub view Threads(valley: Valley) {
   var shown = Instruction.landmark

@@ -1,7 +1,7 @@
 import test_tabs { css }
 import ../fixtures { open_game }
 import ../rules/game { Move, replay }
-import ../rules/samples { brass_in_pawn }
+import ../rules/samples { ada, ben, brass_in_pawn, landmark, small_family }
 
 with test_tabs
 
@@ -48,4 +48,13 @@ test "a thread that's in pawn breaks only when its brass is sold" {
   later = open_game(36, brass_in_pawn + [:wait, :wait, :go_on, :wait, :wait])
   later.click("Threads")
   expect later.texts(css(".survivors")) == ["The thread broke in 1850, when Ezra’s brass was sold."]
+}
+
+test "a thread breaks with a gift, and not with a death that came earlier in that year" {
+  var family = small_family()
+  family.hand_on(landmark, ada, :sampler)
+  family.hand_on(landmark, ben, :memory)
+  for person in [ada, ben] { family.bury(person) }
+  family.lose(5, :given_away)
+  expect family.links.max_by(when_lost)?.id == 5
 }
