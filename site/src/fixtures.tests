@@ -43,6 +43,7 @@ pub type Screen =
   | prologue
   | board
   | profile
+  | keepsake
   | threads
   | gathering
   | search
@@ -56,6 +57,7 @@ pub fn open_screen(screen: Screen) -> BrowserTab {
     :prologue => open_game(8, [])
     :board | :profile | :threads =>
       open_game(8, [:go_on, :choose(:learn(1, 3)), :choose(:make(2)), :choose(:marry(2, :mill))])
+    :keepsake => open_game(8, [:go_on, :choose(:make(0)), :choose(:make(1))])
     :gathering => open_game(8, moves_until(8, 1835))
     :search | :ending => open_game(8, playthrough(8))
     :deserted => open_game(8, idle_moves(8))
@@ -64,6 +66,7 @@ pub fn open_screen(screen: Screen) -> BrowserTab {
   }
 
   if screen is :profile | :threads { tab.click(css("#person-3")) }
+  if screen == :keepsake { tab.click(css("#keepsake-5")) }
   if screen == :threads { tab.click("Threads") }
   if screen is :search | :ending { tab.click("Take up the spade") }
   if screen == :ending {

@@ -42,7 +42,7 @@ hgroup { margin-right: auto }
 .tools { display: flex }
 .dock { display: flex; flex: none; flex-direction: column }
 
-/* On a wide screen, a person's sheet takes the place of the news. */
+/* On a wide screen, a sheet takes the place of the news. */
 @media (width > 1020px) {
   aside:has(.sheet) .middle { display: none }
   .dock:has(.sheet) { flex: 1; min-height: 0 }
@@ -67,5 +67,5 @@ hgroup { margin-right: auto }
   }
 
   .sheet { max-height: 44dvh }
-  main :global(.resident) { scroll-margin-bottom: calc(44dvh + 10rem) }
+  main :global(.resident), main :global(.hung) { scroll-margin-bottom: calc(44dvh + 10rem) }
 }

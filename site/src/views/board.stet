@@ -7,30 +7,41 @@ import ../session
 import ./archive { Archive }
 import ./decade { News, Outlook, Turn }
 import ./guide { Guide, StartOver }
-import ./houses { Houses }
+import ./heirloom { Heirloom }
+import ./houses { Houses, Pick }
 import ./ledger { Ledger }
 import ./profile { Profile }
 
+fn element_of(pick: Pick) -> Text {
+  match pick {
+    :person(id) => "person-{id}"
+    :keepsake(id) => "keepsake-{id}"
+  }
+}
+
 pub view Board(game: Game) {
-  var selected: Int? = none
+  var selected: Pick? = none
 
-  // Undo, or a move in another tab, may take the selected person away.
-  live chosen = residents(game.valley.family).first_where(person => person.id == @selected)
+  // Undo, a gift or a move in another tab may take away whoever or whatever was picked.
+  live chosen = residents(game.valley.family).first_where(it => @selected == :person(it.id))
+  live piece = game.valley.family.links.first_where(
+    it => @selected == :keepsake(it.id) and it.form.is_keepsake and it.survives()
+  )
 
-  // Their id will be given to the next newcomer.
+  // After an Undo, that id will be given to the next newcomer or link.
   task forget_selection {
-    run while @selected is not none and @chosen is none
+    run while @selected is not none and @chosen is none and @piece is none
 
     @selected = none
   }
 
-  fn toggle(person: Int) {
-    @selected = if @selected == person { none } else { person }
-    Window.scroll_into_view("person-{person}")
+  fn toggle(pick: Pick) {
+    @selected = if @selected == pick { none } else { pick }
+    Window.scroll_into_view(element_of(pick))
   }
 
   fn close_profile() {
-    if @selected is some(id) { Window.focus("person-{id}") }
+    if @selected is some(pick) { Window.focus(element_of(pick)) }
     @selected = none
   }
 
@@ -73,6 +84,10 @@ pub view Board(game: Game) {
         if @chosen is some(person) {
           <div class="sheet" key={person.id}>
             <Profile game={game} person={person} on.close={close_profile()}/>
+          </div>
+        } else if @piece is some(link) {
+          <div class="sheet" key={link.id}>
+            <Heirloom game={game} link={link} on.close={close_profile()}/>
           </div>
         }
         <Turn game={game} on.wait={wait()} on.undo={session.undo()}/>

@@ -46,9 +46,6 @@ h2 small { margin-left: .3rem; color: #f4ead2cc; font-size: .8rem }
   background: linear-gradient(#4b3024 0 0) center / 2px 100% no-repeat, linear-gradient(#4b3024 0 0) center / 100% 2px no-repeat, #2b3570;
 }
 
-.hung { display: grid; place-items: center }
-.hung > :global(*) { grid-area: 1 / 1 }
-
 .threat {
   display: flex;
   gap: .25rem;

@@ -1,16 +1,20 @@
 // The four houses, cut open to show who lives in each and what they know.
 import icons { Icon }
-import ../art/buildings { Keepsake, Roof }
+import ../art/buildings { Roof }
 import ../art/figure { Figure }
 import ../rules/choices { beds }
 import ../rules/lookups { emigrants, household, keepsakes, known_by }
 import ../rules/omens { Omen }
 import ../rules/people { House, Person, Trade }
 import ../rules/valley { Valley }
+import ./heirloom { Piece }
 import ./token { LinkToken }
 import ../rules/words { holding, in_a_list }
 
-pub view Houses(valley: Valley, omen: Omen, selected: Int?, on.select: Int) {
+// Whoever or whatever has its panel open.
+pub type Pick = person(Int) | keepsake(Int)
+
+pub view Houses(valley: Valley, omen: Omen, selected: Pick?, on.select: Pick) {
   away = emigrants(valley.family)
 
   <div class="houses">
@@ -37,7 +41,7 @@ pub view Houses(valley: Valley, omen: Omen, selected: Int?, on.select: Int) {
   }
 }
 
-view Household(valley: Valley, house: House, omen: Omen, selected: Int?, on.select: Int) {
+view Household(valley: Valley, house: House, omen: Omen, selected: Pick?, on.select: Pick) {
   people = household(valley.family, house).sorted_by(person => person.born)
 
   <section id="house-{house.name}" aria-label="The {house.title}">
@@ -48,10 +52,12 @@ view Household(valley: Valley, house: House, omen: Omen, selected: Int?, on.sele
     <div class="room" class.unlit={people.is_empty()}>
       <div class="shelf">
         for link in keepsakes(valley.family, house) {
-          label = "{valley.carrier(link)} of {holding(link)}"
-          <span class="hung" role="img" aria-label={label} data-tip={label}>
-            <Keepsake form={link.form}/><LinkToken link={link}/>
-          </span>
+          <Piece
+            valley={valley}
+            link={link}
+            is_selected={selected == :keepsake(link.id)}
+            on.select={on.select(:keepsake(link.id))}
+          />
         }
         if omen.strikes(:fever, house) {
           <span class="threat"><Icon name={icons.thermometer}/>"Fever"</span>
@@ -65,8 +71,8 @@ view Household(valley: Valley, house: House, omen: Omen, selected: Int?, on.sele
           <Resident
             valley={valley}
             person={person}
-            is_selected={selected == person.id}
-            on.select={on.select(person.id)}
+            is_selected={selected == :person(person.id)}
+            on.select={on.select(:person(person.id))}
           />
         }
         if people.is_empty() {

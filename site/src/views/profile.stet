@@ -1,5 +1,4 @@
 // The side panel for one person, with everything that the player can arrange for them.
-import icons { Icon }
 import ../art/figure { Cameo }
 import ../rules/choices { apprentice_age, companions, last_wedding_age, listening_age, telling_age }
 import ../rules/game { Game }
@@ -8,28 +7,20 @@ import ../rules/people { House, Person, adult_age }
 import ../rules/valley { Valley }
 import ./fireside { Fireside }
 import ./offer { Offer }
+import ./panel { Panel }
 import ../rules/words { in_a_list, kinship }
 
 pub view Profile(game: Game, person: Person, on.close) {
   age = person.age(game.year())
 
-  <section
-    class="profile"
-    aria-label={person.name}
-    tabindex="-1"
-    autofocus
-    on.keydown.escape={on.close()}
-  >
-    <header>
+  <Panel label={person.name} on.close={on.close()}>
+    view heading() {
       <Cameo person={person} year={game.year()}/>
       <div>
         <h3>"{person.name}, {age}"</h3>
         <small>{kinship(game.valley, person)}</small>
       </div>
-      <button class="ghost icon" aria-label="Close" on.click={on.close()}>
-        <Icon name={icons.x}/>
-      </button>
-    </header>
+    }
     <p class="character">{character(person, game.year())}{marriage(game.valley, person)}</p>
     <Fireside game={game} person={person}/>
     if person.is_child(game.year()) {
@@ -41,7 +32,7 @@ pub view Profile(game: Game, person: Person, on.close) {
     } else if person.spouse is none {
       <Suitors game={game} person={person}/>
     }
-  </section>
+  </Panel>
 }
 
 fn character(person: Person, year: Int) -> Text {

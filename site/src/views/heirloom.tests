@@ -1,0 +1,129 @@
+import test_tabs { BrowserTab, css }
+import ../fixtures { open_game, saved_text }
+import ../rules/choices { Choice }
+import ../rules/game { Move }
+
+with test_tabs
+
+// In family 8, the first thing that Tabitha makes is link 5.
+fn family_8(choices: [Choice]) -> BrowserTab {
+  open_game(8, [Move.go_on] + choices.map(it => Move.choose(it)))
+}
+
+// The ids of the keepsakes that are drawn in a house.
+fn shelf(tab: BrowserTab, house: Str) -> List<Int> {
+  ids = List
+    .filled_by(20, id => id)
+    .filter(id => tab.count(css("#house-{house} #keepsake-{id}")) > 0)
+  expect tab.count(css("#house-{house} .hung")) == ids.size
+  ids
+}
+
+const landmark = "Tabitha’s sampler of the Landmark"
+
+test "a keepsake's panel gives its words, maker and travels, and offers each possible lesson" {
+  tab = family_8([:make(0), :learn(0, 3)])
+  tab.press_in(landmark, "enter")
+  expect tab.is_focused(css(".profile")) and tab.texts(css(".profile h3")) == [landmark]
+  expect tab.texts(css("#words, #maker, #travels li"))
+    == ["Made by Tabitha in 1760", "“Begin at the old wall.”", "The Farm from 1760"]
+  expect tab.texts(css("#lessons button")) == ["Teach Gideon", "Teach Prudence"]
+  tab.click("Teach Prudence")
+  expect tab.is_visible("Prudence learned the Landmark from Tabitha’s sampler.")
+  tab.press_in(css(".profile"), "escape")
+  expect tab.count(css(".profile")) == 0 and tab.is_focused(css("#keepsake-5"))
+}
+
+test "two samplers are carried together, studied in their new house, and put back by Undo" {
+  tab = family_8([:make(0), :make(1)])
+  tab.click(css("#keepsake-5"))
+  tab.click("With Tabitha’s sampler of the Paces")
+  tab.click("To the Inn")
+  expect tab.is_visible("1 choice left") and shelf(tab, "farm") == []
+  expect tab.texts(css("#latest"))
+    == ["{landmark} and Tabitha’s sampler of the Paces were carried from the Farm to the Inn."]
+  expect tab.texts(css("#travels li")) == ["The Farm in 1760", "The Inn from 1760"]
+  expect tab.texts(css("#lessons button")) == ["Teach Amos"] and not tab.is_checked(css("#along-6"))
+  tab.click(css("#person-4"))
+  expect tab.texts(css("#lore-landmark button, #lore-paces button"))
+    == ["Ask Tabitha", "Ask Tabitha"]
+  tab.click(css("#keepsake-5"))
+  tab.click("Teach Amos")
+
+  for _ in 0..2 {
+    expect shelf(tab, "inn") == [5, 6]
+    tab.click("Threads")
+    expect tab.texts(css(".chain li"))
+      == ["Tabitha Farm, 1760", "Tabitha’s sampler Farm, 1760", "Amos Inn, 1760"]
+    tab.reload()
+  }
+
+  for _ in 0..2 { tab.click("Undo") }
+  expect shelf(tab, "farm") == [5, 6] and tab.is_visible("2 choices left")
+}
+
+test "a keepsake is given away with no choice left, and one Undo puts it back" {
+  tab = family_8([:make(0), :learn(5, 4), :carry([5], :inn), :make(0)])
+  tab.click(css("#keepsake-5"))
+  expect tab.is_disabled("Teach Amos") and tab.is_visible("No choices are left in this decade.")
+  tab.click("Give it away")
+  expect tab.count(css(".profile")) == 0
+  tab.reload()
+  expect shelf(tab, "inn") == [] and tab.is_visible("Gideon, 8, restless, knows the Landmark")
+  expect tab.texts(css("#latest")) == ["{landmark} was given away from the Inn."]
+  tab.click("Threads")
+  tab.click("Gideon")
+  expect tab.texts(css(".chain li"))
+    == ["Tabitha Farm, 1760", "Tabitha’s sampler Farm, 1760", "Gideon Farm, 1760"]
+  tab.click("Valley")
+  tab.click("Undo")
+  expect shelf(tab, "inn") == [5] and tab.is_visible("0 choices left")
+}
+
+test "a gift that opens a decade is undone by itself, and not with the ten years before" {
+  tab = open_game(3, [:go_on, :choose(:make(0)), :wait, :choose(:give_away(5))])
+  expect tab.is_visible("4 choices left")
+  tab.click("Undo")
+  expect tab.texts(css(".outlook h2")) == ["1770"] and shelf(tab, "farm") == [5]
+}
+
+test "a house that can't take a keepsake says why" {
+  tab = family_8([:make(0), :marry(2, :mill), :move_in(0, :inn)])
+  tab.click(css("#keepsake-5"))
+  expect tab.is_enabled("To the Mill") and tab.is_enabled("To the Inn")
+  expect tab.is_disabled(css("#carry-forge"))
+    and tab.has_text(css("#carry-forge"), "nobody of 18 or over")
+  expect tab.is_visible("Nobody here can learn from it.")
+
+  twin = family_8([:make(0), :carry([5], :inn), :make(0)])
+  twin.click(css("#keepsake-6"))
+  expect twin.is_disabled(css("#carry-inn"))
+    and twin.has_text(css("#carry-inn"), "one like it is there")
+}
+
+test "a load that's too big for a shelf is refused, until one is left out" {
+  moves: List<Move> = [
+    :go_on, :choose(:make(0)), :choose(:make(1)), :choose(:make(2)), :wait,
+    :choose(:carry([6, 7], :inn)), :choose(:make(3)), :choose(:make(4)),
+  ]
+  tab = open_game(8, moves)
+  tab.click("Tabitha’s sampler of the Dial")
+  tab.click("With Tabitha’s sampler of the Knock")
+  expect tab.is_disabled(css("#carry-inn")) and tab.has_text(css("#carry-inn"), "the shelf is full")
+  tab.click("With Tabitha’s sampler of the Knock")
+  tab.click("To the Inn")
+  expect shelf(tab, "inn").size == 3
+    and shelf(tab, "farm").size == 1
+    and tab.is_visible("0 choices left")
+}
+
+test "a tick or a panel that Undo has taken away doesn't come back for the next keepsake" {
+  tab = family_8([:make(0), :make(1)])
+  is_ticked = each(true, false)
+  tab.click(css(if is_ticked { "#keepsake-5" } else { "#keepsake-6" }))
+  if is_ticked { tab.click(css("#along-6")) }
+  tab.click("Undo")
+  tab.store(:local, "story", saved_text(8, [:go_on, :choose(:make(0)), :choose(:make(2))]))
+  expect shelf(tab, "farm") == [5, 6] and tab.count(css(".profile")) == Int(is_ticked)
+  if is_ticked { expect not tab.is_checked(css("#along-6")) }
+}
