@@ -2,6 +2,7 @@
 import test_tabs { BrowserTab, css, open_tab }
 import ./rules/game { Game, Move }
 import ./rules/playthrough { playthrough }
+import ./rules/samples { brass_in_pawn }
 import ./story { Story, write_save }
 
 pub fn saved_text(seed: Int, moves: [Move]) -> Text { write_save(Story { seed, moves }) }
@@ -44,6 +45,7 @@ pub type Screen =
   | board
   | profile
   | keepsake
+  | pawnshop
   | threads
   | gathering
   | search
@@ -58,6 +60,7 @@ pub fn open_screen(screen: Screen) -> BrowserTab {
     :board | :profile | :threads =>
       open_game(8, [:go_on, :choose(:learn(1, 3)), :choose(:make(2)), :choose(:marry(2, :mill))])
     :keepsake => open_game(8, [:go_on, :choose(:make(0)), :choose(:make(1))])
+    :pawnshop => open_game(36, brass_in_pawn)
     :gathering => open_game(8, moves_until(8, 1835))
     :search | :ending => open_game(8, playthrough(8))
     :deserted => open_game(8, idle_moves(8))
@@ -67,6 +70,7 @@ pub fn open_screen(screen: Screen) -> BrowserTab {
 
   if screen is :profile | :threads { tab.click(css("#person-3")) }
   if screen == :keepsake { tab.click(css("#keepsake-5")) }
+  if screen == :pawnshop { tab.click(css("#keepsake-6")) }
   if screen == :threads { tab.click("Threads") }
   if screen is :search | :ending { tab.click("Take up the spade") }
   if screen == :ending {

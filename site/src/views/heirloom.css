@@ -11,3 +11,5 @@ b, #no-choices { color: var(--alarm) }
 label { font-size: .92rem; font-weight: 400 }
 .offers { display: flex; flex-wrap: wrap; gap: .3rem; align-items: center }
 .gift { column-gap: .6rem; padding-top: .6rem; border-top: 1px solid var(--line) }
+.destinations { display: grid; gap: .3rem }
+.destinations :global(small), .gift small { font-size: .85rem }

@@ -4,6 +4,7 @@ import ../art/buildings { Keepsake }
 import ../rules/game { Game }
 import ../rules/links { Link, Stay }
 import ../rules/lookups { keepsakes, residents }
+import ../rules/pawnshop { last_decade }
 import ../rules/people { House }
 import ../rules/valley { Valley }
 import ../rules/words { keepsake_label }
@@ -59,8 +60,10 @@ pub view Heirloom(game: Game, link: Link, on.close) {
         <Offer id="give-away" game={game} choice={:give_away(link.id)}>
           <Icon name={icons.gift}/>"Give it away"
         </Offer>
-        <small>"It’s lost for good. Uses no choice."</small>
+        <small>"For good. This uses no choice."</small>
       </div>
+    } else {
+      <Redeeming game={game} link={link}/>
     }
   </Panel>
 }
@@ -105,9 +108,23 @@ view Carrying(game: Game, link: Link, from: House) {
       "With {keepsake_label(game.valley, other)}"
     </label>
   }
-  <div class="offers">
+  <div class="destinations">
     for house in House.all if house != from {
       <Offer id="carry-{house.name}" game={game} choice={:carry(load, house)}>
+        "To the {house.title}"
+      </Offer>
+    }
+  </div>
+}
+
+view Redeeming(game: Game, link: Link) {
+  <h4 class="eyebrow">"Redeem it"</h4>
+  <p id="deadline">
+    "It teaches nobody at the pawnshop. The last decade for redeeming it is {last_decade(link)}."
+  </p>
+  <div class="destinations">
+    for house in House.all {
+      <Offer id="redeem-{house.name}" game={game} choice={:redeem(link.id, house)}>
         "To the {house.title}"
       </Offer>
     }

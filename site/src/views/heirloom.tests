@@ -1,7 +1,8 @@
 import test_tabs { BrowserTab, css }
-import ../fixtures { open_game, saved_text }
+import ../fixtures { open_game, open_save, saved_text }
 import ../rules/choices { Choice }
 import ../rules/game { Move }
+import ../rules/samples { brass_in_pawn }
 
 with test_tabs
 
@@ -126,4 +127,44 @@ test "a tick or a panel that Undo has taken away doesn't come back for the next 
   tab.store(:local, "story", saved_text(8, [:go_on, :choose(:make(0)), :choose(:make(2))]))
   expect shelf(tab, "farm") == [5, 6] and tab.count(css(".profile")) == Int(is_ticked)
   if is_ticked { expect not tab.is_checked(css("#along-6")) }
+}
+
+const brass = "Ezra’s brass of the Landmark"
+
+test "a save from before the pawnshop opens, and its brass is redeemed and studied" {
+  tab = open_save(
+    `{"edition":2,"seed":36,"moves":["go_on",{"choose":{"learn":[0,3]}},{"choose":{"apprentice":[3,"forge"]}},"wait",{"choose":{"make":5}},"wait","wait","wait","wait","wait"]}`
+  )
+  expect tab.texts(css(".outlook h2")) == ["1820"] and tab.count(css(".houses .hung")) == 0
+  expect tab.texts(css("#pawnshop li")) == ["{brass} Redeem by 1850"]
+  tab.click(css(".name", text: "Edmund"))
+  expect tab.texts(css("#lore-landmark button")) == []
+  tab.click(css("#keepsake-6"))
+  expect tab.count(css("#lessons, #give-away")) == 0 and tab.has_text(css("#deadline"), "is 1850.")
+  expect tab.is_disabled(css("#redeem-mill")) and tab.has_text(css("#redeem-mill"), "nobody of 18")
+  tab.click("To the Farm")
+  expect tab.texts(css("#latest")) == ["{brass} was redeemed from the pawnshop to the Farm."]
+  tab.click("Teach Edmund")
+  expect tab.texts(css("#travels li"))
+    == ["The Forge from 1770", "The pawnshop in 1820", "The Farm from 1820"]
+
+  tab.reload()
+  expect tab.is_visible("2 choices left") and tab.count(css("#pawnshop")) == 0
+  tab.click("Threads")
+  expect tab.texts(css(".chain li"))
+    == ["Tabitha Farm, 1760", "Ezra Farm, 1760", "Ezra’s brass Forge, 1770", "Edmund Farm, 1820"]
+  tab.click("Valley")
+  for _ in 0..2 { tab.click("Undo") }
+  expect tab.count(css("#pawnshop li")) == 1 and tab.is_visible("4 choices left")
+}
+
+test "the pawnshop warns of a piece's last decade, and goes from the page once it's sold" {
+  tab = open_game(36, brass_in_pawn + [:wait, :wait, :go_on])
+  expect tab.count(css("#pawnshop li")) == 1 and tab.count(css(".urgent")) == 0
+  last = open_game(36, brass_in_pawn + [:wait, :wait, :go_on, :wait])
+  expect last.texts(css(".outlook h2, .urgent")) == ["Redeem by 1850", "1850"]
+  last.click(css("#keepsake-6"))
+  expect last.is_enabled(css("#redeem-farm"))
+  last.click("Let ten years pass")
+  expect last.texts(css(".outlook h2")) == ["1860"] and last.count(css("#pawnshop, .profile")) == 0
 }

@@ -2,7 +2,7 @@
 section { min-width: 0 }
 header { position: relative }
 
-h2 {
+header h2 {
   position: absolute;
   inset: auto 0 .35rem;
   font-size: 1.2rem;
@@ -120,6 +120,21 @@ h2 small { margin-left: .3rem; color: #f4ead2cc; font-size: .8rem }
 .trade :global(svg) { width: .8rem; height: .8rem }
 .name { color: var(--cream); font-size: .9rem; line-height: 1rem }
 .detail { color: #e3c9a0; font-size: .75rem; line-height: .95rem; white-space: nowrap }
+
+#pawnshop {
+  --token-size: 1.15rem;
+  margin: .7rem 1.2% 0;
+  padding: .45rem .8rem;
+  border: 1px solid var(--line);
+  border-radius: 8px;
+  background: var(--panel);
+}
+
+#pawnshop, #pawnshop ul { display: flex; flex-wrap: wrap; gap: .4rem 1.4rem; align-items: center }
+#pawnshop h2, #pawnshop li { display: flex; gap: .5rem; align-items: center }
+#pawnshop h2 { color: var(--gold); font-size: 1.1rem }
+#pawnshop label { gap: 0; font-size: .92rem; font-weight: 400; line-height: 1.15; cursor: pointer }
+#pawnshop .urgent { color: var(--alarm) }
 
 .away {
   --token-size: 1.1rem;

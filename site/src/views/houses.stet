@@ -5,11 +5,12 @@ import ../art/figure { Figure }
 import ../rules/choices { beds }
 import ../rules/lookups { emigrants, household, keepsakes, known_by }
 import ../rules/omens { Omen }
+import ../rules/pawnshop { in_pawn, last_decade }
 import ../rules/people { House, Person, Trade }
 import ../rules/valley { Valley }
 import ./heirloom { Piece }
 import ./token { LinkToken }
-import ../rules/words { holding, in_a_list }
+import ../rules/words { holding, in_a_list, keepsake_label }
 
 // Whoever or whatever has its panel open.
 pub type Pick = person(Int) | keepsake(Int)
@@ -28,6 +29,7 @@ pub view Houses(valley: Valley, omen: Omen, selected: Pick?, on.select: Pick) {
       />
     }
   </div>
+  <Pawnshop valley={valley} selected={selected} on.select={on.select(value)}/>
   if not away.is_empty() {
     <p class="away">
       "Far from home:"
@@ -39,6 +41,31 @@ pub view Houses(valley: Valley, omen: Omen, selected: Pick?, on.select: Pick) {
       }
     </p>
   }
+}
+
+view Pawnshop(valley: Valley, selected: Pick?, on.select: Pick) {
+  pieces = in_pawn(valley.family).sorted_by(last_decade)
+  if pieces.is_empty() { return }
+
+  <section id="pawnshop" aria-label="The pawnshop">
+    <h2><Icon name={icons.store}/>"The pawnshop"</h2>
+    <ul>
+      for link in pieces {
+        <li>
+          <Piece
+            valley={valley}
+            link={link}
+            is_selected={selected == :keepsake(link.id)}
+            on.select={on.select(:keepsake(link.id))}
+          />
+          <label for="keepsake-{link.id}">
+            "{keepsake_label(valley, link)} "
+            <small class.urgent={last_decade(link) == valley.family.year}>"Redeem by {last_decade(link)}"</small>
+          </label>
+        </li>
+      }
+    </ul>
+  </section>
 }
 
 view Household(valley: Valley, house: House, omen: Omen, selected: Pick?, on.select: Pick) {
