@@ -3,9 +3,11 @@
 import ./choices { Choice, free_beds, refusal }
 import ./family { Family }
 import ./instructions { Instruction }
-import ./lookups { known_by, residents, true_copies }
+import ./links { Link }
+import ./lookups { household, known_by, residents, true_copies }
 import ./people { House }
 import ./valley { Valley }
+import ./words { in_a_list }
 
 pub data Advice { choice: Choice, text: Text }
 
@@ -19,7 +21,7 @@ pub fn advise(valley: Valley) -> Advice? {
   newlyweds = residents(family).count(it => it.spouse is not none and it.age(family.year) < 33)
 
   // The ideas are listed from the most pressing to the least.
-  var ideas = List<Advice>()
+  var ideas = rescues(valley)
   ideas.extend(in_danger.flat_map(it => lessons(valley, it) + reunions(valley, it)))
   if newlyweds == 0 { ideas.extend(weddings(family)) }
   ideas.extend(instructions[..2].flat_map(it => lessons(valley, it) + reunions(valley, it)))
@@ -34,6 +36,44 @@ fn years_in_hand(family: Family, instruction: Instruction) -> Int {
   true_copies(family, instruction)
     .filter(link => link.is_known() and family.house_of(link) is not none)
     .sum(link => (70 - family.people[link.person].age(family.year)).clamp(0, 40))
+}
+
+// These fetch the right words of an instruction that has them only in pawn or in empty houses. The
+// houses with the most children come first.
+fn rescues(valley: Valley) -> List<Advice> {
+  family = valley.family
+  stranded = Instruction.all
+    .map(it => true_copies(family, it))
+    .filter(copies => copies.all(it => is_stranded(family, it)))
+    .flatten()
+  homes =
+    House.all.sorted_by(house => -household(family, house).count(it => it.is_child(family.year)))
+
+  var ideas = List<Advice>()
+  for link in stranded {
+    if link.shelf() is some(from) {
+      // One journey can bring all that's stranded on a shelf, if there's a house with room for it.
+      together = stranded.filter(it => it.shelf() == from).map(it => it.id)
+      for load in [together, [link.id]] {
+        names = in_a_list(load.map(id => valley.keepsake(id)))
+        ideas.extend(homes.map(home => Advice {
+          choice: :carry(load, home),
+          text: "Carry {names} from the empty {from.title} to the {home.title}",
+        }))
+      }
+    } else {
+      ideas.extend(homes.map(home => Advice {
+        choice: :redeem(link.id, home),
+        text: "Redeem {valley.keepsake(link.id)} to the {home.title}",
+      }))
+    }
+  }
+
+  ideas
+}
+
+fn is_stranded(family: Family, link: Link) -> Bool {
+  link.is_in_pawn() or (link.shelf() is some(house) and household(family, house).is_empty())
 }
 
 // The youngest learners come first.

@@ -223,7 +223,7 @@ test "they hold for a player who tries anything, in games that reach every limit
   expect seen == Set<Text>.of([
     "talk", "craft", "apprenticeship", "wedding", "move", "time", "full house", "full shelf",
     "right", "wrong", "right by a tie", "wrong by a tie", "silence", "open box", "finale",
-    "deserted", "homecoming",
+    "deserted", "homecoming", "carrying",
   ])
 }
 

@@ -40,7 +40,9 @@ pub fn holding(link: Link) -> Text {
 }
 
 // What a keepsake is, as in "Ada’s brass of the Dial (wrong)".
-pub fn keepsake_label(valley: Valley, link: Link) -> Text { "{valley.carrier(link)} of {holding(link)}" }
+pub fn keepsake_label(valley: Valley, link: Link) -> Text {
+  "{valley.carrier(link)} of {holding(link)}"
+}
 
 // Where a link came from, as in "from Ada, 1770".
 pub fn origin(valley: Valley, link: Link) -> Text {

@@ -137,6 +137,7 @@ test "a save from before the pawnshop opens, and its brass is redeemed and studi
   )
   expect tab.texts(css(".outlook h2")) == ["1820"] and tab.count(css(".houses .hung")) == 0
   expect tab.texts(css("#pawnshop li")) == ["{brass} Redeem by 1850"]
+  expect tab.texts(css("#advice")) == ["Redeem {brass} to the Farm"]
   tab.click(css(".name", text: "Edmund"))
   expect tab.texts(css("#lore-landmark button")) == []
   tab.click(css("#keepsake-6"))

@@ -45,6 +45,7 @@ pub view Houses(valley: Valley, omen: Omen, selected: Pick?, on.select: Pick) {
 
 view Pawnshop(valley: Valley, selected: Pick?, on.select: Pick) {
   pieces = in_pawn(valley.family).sorted_by(last_decade)
+
   if pieces.is_empty() { return }
 
   <section id="pawnshop" aria-label="The pawnshop">
@@ -60,7 +61,9 @@ view Pawnshop(valley: Valley, selected: Pick?, on.select: Pick) {
           />
           <label for="keepsake-{link.id}">
             "{keepsake_label(valley, link)} "
-            <small class.urgent={last_decade(link) == valley.family.year}>"Redeem by {last_decade(link)}"</small>
+            <small class.urgent={last_decade(link) == valley.family.year}>
+              "Redeem by {last_decade(link)}"
+            </small>
           </label>
         </li>
       }
