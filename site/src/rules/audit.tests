@@ -4,7 +4,7 @@ import ./family { Family }
 import ./game { Game, Move, replay }
 import ./gathering { Gathering }
 import ./instructions { Instruction, Wording }
-import ./links { Link, Loss, Place }
+import ./links { Ending, Link, Loss, Place, Stay }
 import ./lookups { chain, residents }
 import ./people { House }
 import ./playthrough { kind_of, playthrough }
@@ -27,6 +27,7 @@ fn watch(seed: Int, moves: [Move]) -> Set<Text> {
     watcher.seen.add(kind_of(move))
     watcher.note_lessons(was, move, family)
     audit_links(was, family)
+    watcher.audit_keepsakes(was, move, family)
     watcher.audit_houses(family)
     watcher.audit_chronicle(before, game)
 
@@ -76,10 +77,47 @@ fn place_of(link: Link) -> Place? {
   link.travels.last()?.place else Place.shelf(link.house)
 }
 
+// Works out from the move alone what can have become of each keepsake.
+fn Watcher.audit_keepsakes(edit self, before: Family, move: Move, after: Family) {
+  for was in before.links {
+    now = after.links[was.id]
+    expect now == Link { ..was, travels: now.travels, ending: was.ending else now.ending }
+    expect now.travels.starts_with(was.travels)
+    trips = now.travels[was.travels.size..]
+
+    match (place_of(was), move) {
+      (none, _) => expect trips == []
+      (_, :choose(:carry(ids, house))) if ids.has(was.id) => {
+        expect trips == [Stay { year: before.year, place: :shelf(house) }] and now.ending is none
+        if ids.size > 1 { @seen.add("several carried") }
+      }
+      (_, :choose(:redeem(id, house))) if id == was.id =>
+        expect trips == [Stay { year: before.year, place: :shelf(house) }] and now.ending is none
+      (_, :choose(:give_away(id))) if id == was.id => expect trips == []
+        and now.ending == Ending { year: before.year, loss: :given_away }
+      (_, :choose(_)) => expect now == was
+      (some(:pawnshop), _) => {
+        due = was.travels[was.travels.size - 1].year + 30
+        expect trips == []
+        expect now.ending
+          == if after.year > due { some(Ending { year: due, loss: :sold }) } else { none }
+        if after.year > due { @seen.add("sale") }
+      }
+      _ if was.form == :brass => {
+        expect now.ending is none and (trips == [] or trips.map(it => it.place) == [:pawnshop])
+        if now.travels.count(it => it.place == :pawnshop) > 1 { @seen.add("pawned again") }
+      }
+      else => expect trips == [] and now.ending?.loss is none | some(:burned | :rotted)
+    }
+  }
+}
+
 fn Watcher.audit_houses(edit self, family: Family) {
   for house in House.all {
     people = family.people.count(it => it.whereabouts == :home(house))
-    shelf = family.links.count(it => place_of(it) == :shelf(house))
+    hung = family.links.filter(it => place_of(it) == :shelf(house))
+    shelf = hung.size
+    expect Set.of(hung.map(it => (it.form, it.instruction, it.wording))).size == shelf
     expect people <= 6 and shelf <= 3
     if people == 6 { @seen.add("full house") }
     if shelf == 3 { @seen.add("full shelf") }
@@ -223,7 +261,8 @@ test "they hold for a player who tries anything, in games that reach every limit
   expect seen == Set<Text>.of([
     "talk", "craft", "apprenticeship", "wedding", "move", "time", "full house", "full shelf",
     "right", "wrong", "right by a tie", "wrong by a tie", "silence", "open box", "finale",
-    "deserted", "homecoming", "carrying",
+    "deserted", "homecoming", "carrying", "several carried", "redeeming", "gift", "sale",
+    "pawned again",
   ])
 }
 

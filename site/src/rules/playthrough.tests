@@ -4,7 +4,8 @@ import ./advice { advise }
 import ./choices { Choice, refusal }
 import ./family { Family }
 import ./game { Game, Move, replay }
-import ./lookups { residents }
+import ./lookups { keepsakes, residents }
+import ./pawnshop { in_pawn }
 import ./people { House }
 
 fn allowed_choices(family: Family, tries_anything: Bool) -> List<Choice> {
@@ -24,7 +25,28 @@ fn allowed_choices(family: Family, tries_anything: Bool) -> List<Choice> {
     }
   }
 
+  if tries_anything { choices.extend(keepsake_choices(family)) }
   choices.filter(choice => refusal(family, choice) is none)
+}
+
+// Every way of carrying, redeeming or giving away what there is, whether or not it's allowed.
+fn keepsake_choices(family: Family) -> List<Choice> {
+  var choices = List<Choice>()
+  for from in House.all {
+    var loads: List<List<Int>> = [[]]
+    for link in keepsakes(family, from) {
+      loads.extend(loads.map(load => load + [link.id]))
+      choices.push(:give_away(link.id))
+    }
+
+    for load in loads {
+      choices.extend(House.all.map(house => Choice.carry(load, house)))
+    }
+
+    choices.extend(in_pawn(family).map(piece => Choice.redeem(piece.id, from)))
+  }
+
+  choices
 }
 
 pub table kind_of(move: Move) -> Str {
@@ -43,15 +65,15 @@ pub table kind_of(move: Move) -> Str {
 fn any_choice(family: Family, tries_anything: Bool, edit rng: Rng) -> Choice? {
   choices = allowed_choices(family, tries_anything)
   if not tries_anything { return rng.choice(choices) }
-  kinds = ["talk", "craft", "apprenticeship", "wedding", "move"]
+  kinds = ["talk", "craft", "apprenticeship", "wedding", "move", "carrying", "redeeming", "gift"]
     .map(kind => choices.filter(it => kind_of(:choose(it)) == kind))
     .filter(it => not it.is_empty())
   rng.choice(try rng.choice(kinds))
 }
 
 // The moves of a player who follows the advice, except for a share of choices made on a whim.
-// Those include talks and moves only with `tries_anything`. The page tests rely on particular
-// stories that were found without it.
+// Those include talks, moves and what's done with keepsakes only with `tries_anything`. The page
+// tests rely on particular stories that were found without it.
 pub fn playthrough(seed: Int, whimsy: F64 = 0.0, tries_anything: Bool = false) -> List<Move> {
   var game = Game(seed), moves = List<Move>(), rng = random.new(seed)
   while game.stage is not :finale | :deserted {
@@ -74,7 +96,7 @@ pub fn playthrough(seed: Int, whimsy: F64 = 0.0, tries_anything: Bool = false) -
 }
 
 test "a player who acts only on whims makes every kind of choice" {
-  expect Set.of(playthrough(1, whimsy: 1.0, tries_anything: true).map(kind_of)).size == 6
+  expect Set.of(playthrough(1, whimsy: 1.0, tries_anything: true).map(kind_of)).size == 9
 }
 
 test "following the advice blindly wins some games, but not most" {
