@@ -2,19 +2,24 @@
 import codec
 import random { Rng }
 import sha256 { Sha256 }
-import ./choices { Choice }
+import ./choices { Choice, refusal }
 import ./family { Family }
 import ./game { Game, Move }
 import ./links { Link }
-import ./lookups { residents }
+import ./lookups { keepsakes, residents }
 import ./names { surname }
 import ./omens { omen_for }
+import ./pawnshop { in_pawn }
 import ./people { House }
 import ./playthrough { kind_of }
 
 // One for each edition, from the first. Never change one, since saved games rely on it. If the
 // stories have changed, raise `edition`, and add the new fingerprint at the end.
 const fingerprints: List<Text> = ["bff38af5bfa5edad", "56b3783391917206"]
+
+// The same for games in which keepsakes are carried, redeemed and given away. That came partway
+// through edition 2, and changed none of its stories, so these start there.
+const heirloom_fingerprints: List<Text> = ["5277ea2a68eed457"]
 
 // This player takes no advice, since better advice would change no saved story. Many of its choices
 // are refused, so a change to what's allowed shows too.
@@ -28,6 +33,31 @@ fn any_attempt(family: Family, edit rng: Rng) -> Choice {
     (3..=5, some(known)) => :make(known.id)
     (6..=15, some(known)) => :learn(known.id, person)
     else => :marry(person, house)
+  }
+}
+
+// This one also tries things with keepsakes, including those that are elsewhere or lost.
+fn any_heirloom_attempt(family: Family, edit rng: Rng) -> Choice {
+  // Full shelves are rare unless it makes things eagerly.
+  if rng.chance(0.4) and rng.choice(family.links.filter(it => it.is_known())) is some(known) {
+    return :make(known.id)
+  }
+
+  made = family.links.filter(it => it.form.is_keepsake)
+  piece = rng.choice(made.last_items(8)) else return any_attempt(family, edit rng)
+  house = House.all[rng.below(House.all.size)]
+  others = made.filter(it => it.id != piece.id and it.stay().place == piece.stay().place)
+  match rng.below(40) {
+    0 => :give_away(piece.id)
+    1..=2 => :redeem(piece.id, house)
+    3..=4 => :carry([piece.id], house)
+    5..=6 => :carry([piece.id] + others.last_items(1 + rng.below(2)).map(it => it.id), house)
+    7..=9 => :learn(piece.id, rng.choice(residents(family))?.id else panic("someone is choosing"))
+    10..=12 => {
+      fullest = House.all.max_by(it => keepsakes(family, it).size) else house
+      :redeem(rng.choice(in_pawn(family))?.id else piece.id, fullest)
+    }
+    else => any_attempt(family, edit rng)
   }
 }
 
@@ -97,4 +127,54 @@ test "the stories are those of this edition, so a change to them needs a new one
     "died", "forgotten", "replaced", "burned", "rotted", "pawned", "finale", "deserted",
   ])
   expect fingerprints[edition - 1..] == [codec.hex(hash.digest()[..8])]
+}
+
+test "so are the stories in which keepsakes are carried, redeemed and given away" {
+  set_time_limit(120s)
+  var hash = Sha256(), seen = Set<Text>()
+  for seed in 2..=9999 by 33 {
+    var game = Game(seed), rng = random.new(seed)
+    while game.play(:go_on) or game.play(:wait) {
+      // It goes on trying when no choice is left, since a gift needs none.
+      for _ in 0..30 {
+        if game.stage != :choosing { break }
+        choice = any_heirloom_attempt(game.valley.family, edit rng)
+        (kind, why_not) = (kind_of(:choose(choice)), refusal(game.valley.family, choice))
+        if game.play(:choose(choice)) {
+          seen.add(if game.choices_left() == 0 { "last {kind}" } else { kind })
+        } else if why_not is some(why) {
+          seen.add("{kind} {why.name}")
+        }
+      }
+    }
+
+    for line in retell(game) { hash.add("{line}\n") }
+    for link in game.valley.family.links {
+      for stay in link.travels {
+        hash.add(
+          "{stay.year} {if stay.place is :shelf(house) { house.name } else { "pawnshop" }}\n"
+        )
+      }
+
+      hash.add("{link.ending?.year else -1} {link.ending?.loss.name else ""}\n")
+      if link.travels.count(it => it.place == :pawnshop) > 1 { seen.add("pawned again") }
+      if not link.travels.is_empty() { seen.add("traveled, {link.ending?.loss.name else "kept"}") }
+      for i in 1..link.travels.size {
+        (was, now) = (link.travels[i - 1], link.travels[i])
+        if was.place == :pawnshop and now.year == was.year + 30 {
+          seen.add("redeemed just in time")
+        }
+      }
+    }
+  }
+
+  needed: List<Text> = [
+    "carrying", "carrying no_grown_up", "carrying one_like_it", "carrying shelf_full",
+    "carrying hangs_here", "carrying not_on_shelf", "redeeming", "redeeming no_grown_up",
+    "redeeming one_like_it", "redeeming shelf_full", "redeeming not_in_pawn", "gift", "last gift",
+    "gift not_on_shelf", "redeemed just in time", "pawned again", "traveled, sold",
+    "traveled, burned", "traveled, rotted", "traveled, given_away",
+  ]
+  expect needed.filter(it => not seen.has(it)) == []
+  expect heirloom_fingerprints[edition - 2..] == [codec.hex(hash.digest()[..8])]
 }
