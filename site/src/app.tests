@@ -34,6 +34,13 @@ test "the guide opens and closes" {
   expect not tab.is_visible("Keeping five instructions alive")
 }
 
+test "the guide explains carrying, redeeming and giving away" {
+  tab = open_game(8)
+  tab.click("How to play")
+  expect tab.texts(css(".guide b")).ends_with(["Carrying.", "Redeeming.", "Giving away."])
+  expect tab.has_text(css(".guide"), "is sold after 30 years")
+}
+
 test "each screen fits a phone" {
   set_time_limit(120s)
   tab = open_game(8, moves_until(8, each(1760, 1880, 1910)))

@@ -72,6 +72,6 @@ view Sources(game: Game, person: Person, instruction: Instruction) {
 pub table merits(form: Form) -> Str {
   :memory  => "Told exactly, but dies with its carrier. Grown listeners, dreamers and the old may forget."
   :song    => "Children in the house catch it by themselves, but may mishear. New music drives it out."
-  :sampler => "Stays in its house, where children may puzzle it out. Moths or fire can take it."
-  :brass   => "Stays in its house, where children may puzzle it out. It’s pawned in hard times."
+  :sampler => "Hangs in one house, where children may puzzle it out. Moths or fire can take it."
+  :brass   => "Hangs in one house, where children may puzzle it out. It’s pawned in hard times."
 }

@@ -1,9 +1,10 @@
 // The buttons that explain the game, and that give it up for another.
 import icons { Icon }
 import widgets/dialog
-import ../rules/choices { apprentice_age, last_wedding_age }
+import ../rules/choices { apprentice_age, last_wedding_age, shelf_size }
 import ../rules/game { choices_a_decade }
 import ../rules/links { Form }
+import ../rules/pawnshop { pawn_years }
 import ../rules/people { adult_age }
 import ../session
 import ./fireside { merits }
@@ -23,7 +24,7 @@ pub view Guide() {
   if @is_open {
     <dialog.Dialog class="guide" aria-label="The rules" on.close={@is_open = false}>
       <h2 tabindex="-1" autofocus>"Keeping five instructions alive"</h2>
-      <p>"You have {choices_a_decade} choices in each decade. Pick a person to see theirs."</p>
+      <p>"You have {choices_a_decade} choices in each decade. Pick a person or a keepsake to see theirs."</p>
       <ul>
         <li>
           <b>"Talks. "</b>
@@ -46,7 +47,21 @@ pub view Guide() {
       <ul>
         for form in Form.all { <li><b>"A {form.name}. "</b>{merits(form)}</li> }
       </ul>
-      <p>"Keepsakes don’t last long in an empty house."</p>
+      <h3 class="eyebrow">"Looking after keepsakes"</h3>
+      <ul>
+        <li>
+          <b>"Carrying. "</b>
+          "Keepsakes stay behind when people move, and don’t last long in an empty house. One choice carries any of one house’s keepsakes to another. Someone of {adult_age} or over must live there, and its shelf of {shelf_size} needs room for them all, and nothing like any of them."
+        </li>
+        <li>
+          <b>"Redeeming. "</b>
+          "Pawned brass waits at the pawnshop, where it teaches nobody, and is sold after {pawn_years} years. Until then, one choice brings one piece to a house, on the same terms."
+        </li>
+        <li>
+          <b>"Giving away. "</b>
+          "This makes room, or gets rid of wrong words, and uses no choice. The keepsake is lost for good, but those who learned from it keep what they know."
+        </li>
+      </ul>
       <p class="legend">
         <Token instruction={:paces}/>
         "known"
