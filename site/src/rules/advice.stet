@@ -1,6 +1,6 @@
 // A suggestion for a player who's stuck. It's short-sighted on purpose: it pays no heed to omens,
 // and never thinks of making a song or a keepsake.
-import ./choices { Choice, free_beds, refusal }
+import ./choices { Choice, companions, free_beds, refusal }
 import ./family { Family }
 import ./instructions { Instruction }
 import ./links { Link }
@@ -107,9 +107,10 @@ fn reunions(valley: Valley, instruction: Instruction) -> List<Advice> {
       })
 
       if link.is_known() {
+        movers = [valley.carrier(link)] + companions(family, link.person).map(it => it.name)
         ideas.push(Advice {
           choice: :move_in(link.person, here),
-          text: "Move {valley.carrier(link)} to the {here.title}, to be near {child.name}",
+          text: "Move {in_a_list(movers)} to the {here.title}, to be near {child.name}",
         })
       }
     }

@@ -1,4 +1,4 @@
-import ./samples { ada, ben, cora, dan, landmark, paces, small_family }
+import ./samples { ada, ben, cora, dan, landmark, paces, small_family, someone }
 
 test "the least safe instruction goes to the youngest who can learn it" {
   var valley = Valley { seed: 0, family: small_family() }
@@ -14,6 +14,16 @@ test "a carrier who lives alone is sent an apprentice, or else moves in with a c
   expect advise(valley)?.choice == :apprentice(cora, :forge)
   valley.family.train(cora, :farmer)
   expect advise(valley)?.choice == :move_in(ada, :farm)
+}
+
+test "the advice to move names everyone who would go" {
+  var valley = Valley { seed: 0, family: small_family() }
+  valley.family.grow_older(5)
+  valley.family.move(ada, :forge)
+  valley.family.train(cora, :farmer)
+  expect advise(valley)?.text == "Move Ada to the Farm, to be near Cora"
+  for name in ["Eve", "Fay"] { valley.family.welcome(someone(name, 1763, :forge)) }
+  expect advise(valley)?.text == "Move Ada, Eve and Fay to the Farm, to be near Cora"
 }
 
 test "with nothing left to tell, it's a wedding or nothing" {
