@@ -1,4 +1,4 @@
-.orbit { flex: 1 1 20rem; max-width: 31rem }
+.orbit { flex: 1 1 20rem; max-width: 31rem; overflow: visible }
 
 .arc {
   fill: none;

@@ -13,7 +13,9 @@ pub view Orbit(year: Int) {
   share = F64(elapsed % orbit_years) / F64(orbit_years)
   x = margin + elapsed * arc_width / orbit_years
   y = ground - 4.0 * arc_height * share * (1.0 - share)
-  heading = 180.0 + 86.0 * (share - 0.5)
+
+  // The tail never points down, where it would cover the years.
+  heading = 180.0 + 86.0 * (share - 0.5).abs()
 
   <svg class="orbit" viewBox="0 0 524 58" role="img" aria-label="The comet’s four orbits">
     for visit in 0..=return_count {

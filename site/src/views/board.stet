@@ -78,7 +78,7 @@ pub view Board(game: Game) {
     </main>
     <aside aria-label="This decade">
       <div id="outlook" class="top"><Outlook game={game}/></div>
-      <div class="middle"><News game={game}/></div>
+      <div class="middle"><News key={game.year()} game={game}/></div>
       // This takes the focus when a button in it goes away.
       <div class="dock" tabindex="-1">
         if @chosen is some(person) {

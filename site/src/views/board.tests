@@ -38,6 +38,12 @@ test "a double click spends just ten years, and they can be turned back" {
   expect tab.texts(css(".outlook h2")) == ["1760"]
 }
 
+test "the comet's tail points up and away from the year beneath it" {
+  (year, place) = each((1760, "22 38.0) rotate(223"), (1840, "150 31.0) rotate(217"))
+  tab = open_game(8, moves_until(8, year) + [:go_on])
+  expect (tab.attribute(css(".comet"), "transform") else "").starts_with("translate({place})")
+}
+
 test "two tabs share one game, which outlasts a reload" {
   first = open_game(8)
   second = open_tab("/")
@@ -70,4 +76,18 @@ test "the badges show every surviving link, and which are sung or wrong" {
   expect tab.count(css(".archive .token")) == links.size
   expect sung > 0 and tab.count(css(".archive .sung")) == sung
   expect wrong > 0 and tab.count(css(".archive .wrong")) == wrong
+}
+
+test "on a phone the first house is on the first screen, and the news unfolds above it" {
+  set_time_limit(120s)
+  year = each(1760, 1880)
+  tab = open_game(8, moves_until(8, year) + [:go_on])
+  tab.resize(390, 800)
+  house = tab.bounding_box(css("#house-farm"))
+  expect house.y + house.height <= tab.bounding_box(css(".dock")).y
+  expect not tab.is_visible(css(".news"))
+  tab.click(css("#unfold"))
+  expect tab.is_visible(css(".news"))
+  tab.click("Let ten years pass")
+  expect tab.has_text(css("#unfold"), "of news") and not tab.is_visible(css(".news"))
 }

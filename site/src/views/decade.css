@@ -3,6 +3,7 @@
 h2 { color: var(--gold); font-size: 2.2rem; line-height: 1.1 }
 .omen { color: var(--alarm) }
 .news { display: grid; gap: .7rem; padding: 1rem }
+#unfold { display: none }
 
 .turn {
   display: grid;
@@ -29,4 +30,24 @@ h2 { color: var(--gold); font-size: 2.2rem; line-height: 1.1 }
   line-height: 1.2;
   text-align: left;
   white-space: normal;
+}
+
+@media (max-width: 1020px) {
+  .outlook { padding-block: .35rem }
+  h2 { font-size: 1.6rem }
+  .turn { gap: .35rem; padding-block: .3rem .5rem }
+
+  #unfold {
+    display: flex;
+    gap: .7rem;
+    align-items: center;
+    width: 100%;
+    min-height: 2.2rem;
+    padding-inline: 1rem;
+    cursor: pointer;
+  }
+
+  #unfold :global(svg) { margin-left: auto }
+  .news { padding-top: .2rem }
+  .news h3, .news.folded { display: none }
 }

@@ -23,10 +23,28 @@ pub view Outlook(game: Game) {
   </header>
 }
 
+// On a narrow screen it's folded up at first, to leave room for the houses.
 pub view News(game: Game) {
-  <section class="news">
-    if game.year() == first_year {
-      <h3 class="eyebrow">"Where to start"</h3>
+  var is_unfolded = false
+
+  is_start = game.year() == first_year
+  title = if is_start { "Where to start" } else { "Since {game.year() - 10}" }
+
+  <button
+    id="unfold"
+    class="plain"
+    aria-expanded={@is_unfolded}
+    on.click={@is_unfolded = not @is_unfolded}
+  >
+    <span class="eyebrow">{title}</span>
+    if not is_start {
+      " " <small>{game.news.size.with_noun("piece", "pieces")} " of news"</small>
+    }
+    <Icon name={if @is_unfolded { icons.chevron_up } else { icons.chevron_down }}/>
+  </button>
+  <section class="news" class.folded={not @is_unfolded}>
+    <h3 class="eyebrow">{title}</h3>
+    if is_start {
       <p>
         "Pick anyone in a house, and choose what they tell and to whom. The badges over their heads are what they know."
       </p>
@@ -35,7 +53,6 @@ pub view News(game: Game) {
       </p>
       <p>"Children remember best, and one carrier is never enough."</p>
     } else {
-      <h3 class="eyebrow">"Since {game.year() - 10}"</h3>
       if game.news.is_empty() { <p class="muted">"Ten quiet years."</p> }
       <Entries entries={game.news}/>
     }

@@ -24,7 +24,9 @@ pub view Guide() {
   if @is_open {
     <dialog.Dialog class="guide" aria-label="The rules" on.close={@is_open = false}>
       <h2 tabindex="-1" autofocus>"Keeping five instructions alive"</h2>
-      <p>"You have {choices_a_decade} choices in each decade. Pick a person or a keepsake to see theirs."</p>
+      <p>
+        "You have {choices_a_decade} choices in each decade. Pick a person or a keepsake to see theirs."
+      </p>
       <ul>
         <li>
           <b>"Talks. "</b>

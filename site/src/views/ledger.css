@@ -49,4 +49,5 @@ p { color: var(--dim) }
   }
 
   li i { display: none }
+  .elegy { padding-block: .3rem; font-size: .85rem; line-height: 1.2 }
 }
