@@ -48,6 +48,14 @@ test "each screen fits a phone" {
   expect not tab.overflows_horizontally(css("html"))
 }
 
+test "so do a keepsake's panel and the pawnshop" {
+  set_time_limit(120s)
+  tab = open_screen(each(Screen.keepsake, Screen.pawnshop))
+  tab.resize(360, 740)
+  expect not tab.overflows_horizontally(css("html"))
+    and not tab.overflows_horizontally(css(".sheet"))
+}
+
 test "a whole game can be played, and won, from the page" {
   set_time_limit(180s)
   tab = open_game(8, [])

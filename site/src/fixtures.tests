@@ -18,6 +18,12 @@ pub fn open_game(seed: Int, moves: [Move] = [:go_on]) -> BrowserTab {
   open_save(saved_text(seed, moves))
 }
 
+// Shows a person's offers for an instruction, if they're folded away.
+pub fn unfold(tab: BrowserTab, instruction: Str) {
+  fold = css("#lore-{instruction} details:not([open]) summary")
+  if tab.count(fold) > 0 { tab.click(fold) }
+}
+
 // The moves of a player who follows the advice until a year has come.
 pub fn moves_until(seed: Int, year: Int) -> List<Move> {
   var game = Game(seed), moves = List<Move>()

@@ -1,6 +1,7 @@
 import test_tabs { BrowserTab, css, open_tab, wait }
-import ./fixtures { Screen, buttons_on, open_game, open_save, open_screen, saved_text }
+import ./fixtures { Screen, buttons_on, open_game, open_save, open_screen, saved_text, unfold }
 import ./rules/edition { edition }
+import ./rules/instructions { Instruction }
 
 with test_tabs
 
@@ -67,6 +68,10 @@ test "each kind of choice is saved and reported as it was offered, and outlasts 
   (person, button, move, report) = cases[each(0..6)]
   tab = open_game(8, [:go_on, :choose(:make(2))])
   tab.click(css("#person-{person}"))
+  if move is :choose(:learn(source, _) | :make(source)) and person == 0 {
+    unfold(tab, Instruction.all[source].name)
+  }
+
   tab.click(button)
   expect saved_story(tab) == Story { seed: 8, moves: [:go_on, :choose(:make(2)), move] }
   tab.reload()

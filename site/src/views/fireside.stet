@@ -4,18 +4,32 @@ import ../rules/choices { craft_of }
 import ../rules/game { Game }
 import ../rules/instructions { Instruction }
 import ../rules/links { Form, Link }
-import ../rules/lookups { knowledge, residents }
+import ../rules/lookups { knowledge, known_by, residents }
 import ../rules/people { Person }
 import ./offer { Offer, is_allowed }
 import ./token { LinkToken, Token }
 import ../rules/words { origin }
 
+// Someone who knows more than this would have a wall of buttons, so their offers are unfolded one
+// instruction at a time.
+const most_unfolded = 2
+
 pub view Fireside(game: Game, person: Person) {
+  known = known_by(game.valley.family, person.id)
+
   <ul>
     for instruction in Instruction.all {
       <li id="lore-{instruction.name}">
         if knowledge(game.valley.family, person.id, instruction) is some(link) {
-          <Known game={game} person={person} link={link}/>
+          if known.size > most_unfolded {
+            <details name="lore" open={link.id == known[0].id}>
+              <summary><Known game={game} link={link}/></summary>
+              <Uses game={game} person={person} link={link}/>
+            </details>
+          } else {
+            <Known game={game} link={link}/>
+            <Uses game={game} person={person} link={link}/>
+          }
         } else {
           <Unknown game={game} person={person} instruction={instruction}/>
         }
@@ -24,15 +38,18 @@ pub view Fireside(game: Game, person: Person) {
   </ul>
 }
 
-view Known(game: Game, person: Person, link: Link) {
-  listeners = residents(game.valley.family).filter(it => is_allowed(game, :learn(link.id, it.id)))
-
+view Known(game: Game, link: Link) {
   <LinkToken link={link}/>
   <p>
     "{link.instruction.title}: “{game.valley.key_word(link)}” "
     if link.wording != :original { <b>"wrong "</b> }
     <small>{origin(game.valley, link)}</small>
   </p>
+}
+
+view Uses(game: Game, person: Person, link: Link) {
+  listeners = residents(game.valley.family).filter(it => is_allowed(game, :learn(link.id, it.id)))
+
   <div class="offers" role="group" aria-label="The {link.instruction.title}">
     if link.wording != :original {
       <Sources game={game} person={person} instruction={link.instruction}/>

@@ -10,3 +10,4 @@
 .prospects :global(button) { flex-wrap: wrap; padding-block: .35rem }
 .prospects span { flex: 1 1 5rem }
 .prospects small { display: block; font-size: .8rem }
+.moves { display: flex; flex-wrap: wrap; gap: .3rem }

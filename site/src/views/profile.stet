@@ -22,14 +22,16 @@ pub view Profile(game: Game, person: Person, on.close) {
       </div>
     }
     <p class="character">{character(person, game.year())}{marriage(game.valley, person)}</p>
+    if age > last_wedding_age {
+      <Moves game={game} person={person}/>
+      <h4 class="eyebrow">"By the fire"</h4>
+    }
     <Fireside game={game} person={person}/>
     if person.is_child(game.year()) {
       if age >= apprentice_age and person.trade is none {
         <Apprenticeships game={game} person={person}/>
       }
-    } else if age > last_wedding_age {
-      <Moves game={game} person={person}/>
-    } else if person.spouse is none {
+    } else if age <= last_wedding_age and person.spouse is none {
       <Suitors game={game} person={person}/>
     }
   </Panel>
@@ -100,7 +102,7 @@ view Moves(game: Game, person: Person) {
       "{in_a_list(names)} would move with {them}."
     }
   </p>
-  <div class="prospects">
+  <div class="moves">
     for house in House.all if person.house() != house {
       <Offer id="move-{house.name}" game={game} choice={:move_in(person.id, house)}>
         "To the {house.title}"

@@ -1,5 +1,5 @@
 import test_tabs { BrowserTab, css }
-import ../fixtures { open_game, saved_text }
+import ../fixtures { open_game, saved_text, unfold }
 import ../rules/playthrough { playthrough }
 import ../rules/samples { song_at_the_inn }
 
@@ -11,10 +11,12 @@ const prudence = "#person-2"
 const ezra = "#person-3"
 
 fn offers(tab: BrowserTab, instruction: Str) -> List<Text> {
+  unfold(tab, instruction)
   tab.texts(css("#lore-{instruction} button"))
 }
 
 fn choose(tab: BrowserTab, instruction: Str, label: Str) {
+  unfold(tab, instruction)
   tab.click(css("#lore-{instruction} button", text: label))
 }
 
@@ -43,6 +45,7 @@ test "an apprentice carries an instruction to the fiddler, who makes a song of i
 
   // That was the decade's last choice.
   tab.click(css(tabitha))
+  unfold(tab, "dial")
   expect tab.is_disabled(css("#lore-dial button", text: "Tell Gideon"))
 }
 
@@ -175,4 +178,21 @@ test "the panel names who would come along, before the player chooses" {
   other = open_game(4321, song_at_the_inn)
   other.click(css(".name", text: "Amos"))
   expect other.texts(css("#companions")) == ["Judith, Nathan and Jethro would move with him."]
+}
+
+test "the founder's panel offers one instruction at a time, with Move house in sight" {
+  set_time_limit(120s)
+  tab = open_game(8)
+  (width, height) = each((1366, 768), (390, 800))
+  tab.resize(width, height)
+  tab.click(css(tabitha))
+  (sheet, move) = (tab.bounding_box(css(".sheet")), tab.bounding_box(css("#move-forge")))
+  expect sheet.y <= move.y and move.y + move.height <= sheet.y + sheet.height
+
+  tell = css("#lore-landmark button", text: "Tell Ezra")
+  expect tab.is_visible(tell) and tab.count(css("details[open]")) == 1
+  tab.press_in(css("#lore-dial summary"), "enter")
+  expect not tab.is_visible(tell)
+  tab.click("Tell Ezra")
+  expect tab.is_visible("Tabitha told Ezra the Dial.") and tab.count(css("#lore-dial [open]")) == 1
 }
