@@ -1,11 +1,11 @@
 // What the player can arrange, and when each is refused.
 import json { Json }
-import ./family { Family, sleepers }
+import ./family { Family, continues, shelved, sleepers }
 import ./links { Form, Link }
 import ./lookups { household, keepsakes, knowledge }
 import ./newcomers { suitor }
 import ./people { House, Person, Trade }
-import ./promises { goes_with, is_carried_out, is_fair }
+import ./promises { are_hung, goes_with, is_carried_out, is_fair, may_carry, may_take_in }
 
 pub const beds = 6
 pub const shelf_size = 3
@@ -83,6 +83,7 @@ pub fn carry_out(edit family: Family, seed: Int, choice: Choice) {
   claim succeeds == is_fair(old family, choice)
   claim if fails { identical(family, old family) }
   claim if succeeds { is_carried_out(old family, choice, family) }
+  claim continues(old family, family)
 
   if refusal(family, choice) is some(why) { fail why }
 
@@ -106,7 +107,16 @@ pub fn carry_out(edit family: Family, seed: Int, choice: Choice) {
 }
 
 fn hang(edit family: Family, ids: [Int], house: House) {
-  for id in ids { family.take_to(id, :shelf(house)) }
+  proved require may_carry(family, ids, house)
+
+  claim are_hung(old family, ids, house, family) and continues(old family, family)
+
+  for done, id in ids {
+    invariant are_hung(old family, ids[..done], house, family)
+    invariant shelved(family.links, house) + ids.size - done <= 3
+
+    family.take_to(id, :shelf(house))
+  }
 }
 
 fn move_house(edit family: Family, person: Int, house: House) {
@@ -183,6 +193,8 @@ fn check_move(family: Family, person: Int, house: House) {
 }
 
 fn check_carrying(family: Family, ids: [Int], house: House) {
+  claim succeeds == may_carry(family, ids, house)
+
   from = shelf_of(family, ids.first() else fail Refusal.not_on_shelf)
   for i, id in ids {
     if shelf_of(family, id) != from or ids[..i].has(id) { fail Refusal.not_on_shelf }
@@ -199,6 +211,10 @@ fn check_redeeming(family: Family, piece: Int, house: House) {
 
 // A house has to be able to take in all of these keepsakes.
 fn check_new_home(family: Family, ids: [Int], house: House) {
+  proved require every id in ids { 0 <= id < family.links.size }
+
+  claim succeeds == may_take_in(family, ids, house)
+
   if household(family, house).all(it => it.is_child(family.year)) { fail Refusal.no_grown_up }
   shelf = keepsakes(family, house)
   if ids.any(id => holds_one_like(shelf, family.links[id], family.links[id].form)) {

@@ -33,6 +33,12 @@ pub type Family {
   claim every link in @links {
     if link.ending is some(ending) { can_be_lost(link.form, ending.loss) }
   }
+  // Only keepsakes travel, and only brass is pawned. Nothing befalls it there but a sale.
+  claim every link in @links { link.travels.is_empty() or link.form is :sampler | :brass }
+  claim every link in @links { link.stay().place != :pawnshop or link.form == :brass }
+  claim every link in @links {
+    if link.ending is some(ending) { (ending.loss == :sold) == (link.stay().place == :pawnshop) }
+  }
   // The sharp never forget.
   claim every link in @links {
     if link.ending?.loss == :forgotten { @people[link.person].nature != :sharp }
@@ -258,13 +264,14 @@ pub spec fn is_in_mind(link: Link, person: Int) -> Bool {
 }
 
 // A link ends only once, so one that has ended already stays as it is.
-spec fn ended(link: Link, year: Int, loss: Loss) -> Link {
+pub spec fn ended(link: Link, year: Int, loss: Loss) -> Link {
   Link { ..link, ending: link.ending else Ending { year, loss } }
 }
 
 pub fn Family.lose(edit self, link: Int, loss: Loss) {
   proved require 0 <= link < @links.size and can_be_lost(@links[link].form, loss)
   proved require loss != :forgotten or @people[@links[link].person].nature != :sharp
+  proved require (loss == :sold) == (@links[link].stay().place == :pawnshop)
 
   claim @links == (old @links).with_item_at(link, ended(old @links[link], @year, loss))
   claim @people == old @people and @year == old @year
@@ -281,15 +288,19 @@ pub fn Family.take_to(edit self, link: Int, place: Place) {
     :pawnshop => @links[link].form == :brass
   }
 
-  claim @links == (old @links).with_item_at(link, taken(old @links[link], @year, place))
+  claim @links == (old @links).with_item_at(link, @links[link])
+  claim is_taken(old @links[link], @links[link], @year, place)
   claim @people == old @people and @year == old @year
 
   @links[link].travels.push(Stay { year: @year, place })
 }
 
-// The same keepsake, with one more stay.
-pub spec fn taken(link: Link, year: Int, place: Place) -> Link {
-  Link { ..link, travels: link.travels + [Stay { year, place }] }
+// Whether `now` is the same keepsake, with one more stay.
+pub spec fn is_taken(was: Link, now: Link, year: Int, place: Place) -> Bool {
+  now == Link { ..was, travels: now.travels }
+    and now.travels.size == was.travels.size + 1
+    and now.travels.starts_with(was.travels)
+    and now.stay() == Stay { year, place }
 }
 
 pub fn Family.bury(edit self, person: Int) {

@@ -4,6 +4,7 @@ import random
 import ./choices { Choice, carry_out, companions }
 import ./family { Family, continues, first_year }
 import ./gathering { Gathering, gather, last_year, orbit_years }
+import ./heirlooms { keeps_pawn_terms, only_pawns }
 import ./kin { has_settled_parents, parts_no_child }
 import ./links { Link, hangs_in }
 import ./lives { call_home, keeps_households, live_on, nobody_moves_in }
@@ -11,8 +12,8 @@ import ./lookups { residents }
 import ./newcomers { founding_family }
 import ./omens { Omen, omen_for }
 import ./pawnshop { sell_unredeemed }
-import ./people { Person }
-import ./promises { is_carried_out, is_fair, is_reported }
+import ./people { House, Person }
+import ./promises { is_carried_out, is_fair, is_reported, tells_of_carrying }
 import ./valley { Entry, Topic, Valley }
 import ./wear { wear_on }
 import ./words { in_a_list }
@@ -52,6 +53,7 @@ pub type Game {
   // The gathering that's on show is that of the family as it is now.
   claim if @stage is :gathering | :finale { @gatherings.last() == gather(@valley.family) }
   claim has_settled_parents(@valley.family)
+  claim keeps_pawn_terms(@valley.family)
   claim every method {
     @valley.seed == old @valley.seed and continues(old @valley.family, @valley.family)
   }
@@ -96,6 +98,7 @@ pub fn Game.play(edit self, move: Move) -> ignorable Bool {
   claim if not result { identical(self, old self) }
   claim if result and move is :choose(choice) { is_arranged(old self, choice, self) }
   claim if move is :wait | :go_on { arranges_nothing(old @valley.family, @valley.family) }
+  claim if move is :wait | :go_on { only_pawns(old @valley.family, @valley.family) }
   claim teaches_within_households(old @valley.family, @valley.family)
   claim parts_no_child(old @valley.family, @valley.family)
 
@@ -226,6 +229,11 @@ fn Game.choose(edit self, choice: Choice) {
   along = if choice is :move_in(person, _) { companions(@valley.family, person) } else { [] }
   carry_out(edit @valley.family, @valley.seed, choice)
   (topic, text) = recount(@valley, choice, along)
+  prove if choice is :carry(ids, _) {
+    @valley.family.links[ids[0]].previous_place() == (old @valley.family).links[ids[0]].stay().place
+  }
+
+  prove is_reported(old @valley.family, choice, @valley.family, text) by { cases choice }
   @valley.note(topic, text)
   @arranged.push(text)
   @spent += choice.cost()
@@ -254,6 +262,9 @@ fn pass_five_years(edit valley: Valley, omen: Omen) {
   claim arranges_nothing(old valley.family, valley.family)
   claim if has_settled_parents(old valley.family) { has_settled_parents(valley.family) }
   claim teaches_within_households(old valley.family, valley.family)
+  claim only_pawns(old valley.family, valley.family)
+  spec was_on_time = old valley.family.year % 5 == 0 and keeps_pawn_terms(old valley.family)
+  claim if was_on_time { keeps_pawn_terms(valley.family) }
 
   // These carry that rule over both halves of a decade. Nobody changes house between them, and
   // nobody learns anything in the half in which they join the family.
@@ -263,8 +274,14 @@ fn pass_five_years(edit valley: Valley, omen: Omen) {
   var rng = random.stream(valley.seed, valley.family.year)
   sell_unredeemed(edit valley.family)
   valley.family.grow_older(5)
+  prove only_pawns(old valley.family, valley.family)
+  prove if was_on_time { keeps_pawn_terms(valley.family) }
   live_on(edit valley, omen, edit rng)
+  prove only_pawns(old valley.family, valley.family)
+  prove if was_on_time { keeps_pawn_terms(valley.family) }
   wear_on(edit valley, omen, edit rng)
+  prove only_pawns(old valley.family, valley.family)
+  prove if was_on_time { keeps_pawn_terms(valley.family) }
   prove every link in valley.family.links { link.person < old valley.family.people.size }
   prove teaches_within_households(old valley.family, valley.family)
   if is_comet_year(valley.family.year) { call_home(edit valley, edit rng) }
@@ -306,8 +323,7 @@ fn recount(valley: Valley, choice: Choice, along: [Person]) -> (Topic, Text) {
     )
     :carry(ids, house) => {
       :shelf(from) = links[ids[0]].previous_place() else panic("it was carried from a shelf")
-      load = "{in_a_list(ids.map(id => valley.keepsake(id)))} {if ids.size == 1 { "was" } else { "were" }}"
-      (:journey, "{load} carried from the {from.title} to the {house.title}.")
+      (:journey, recount_carrying(valley, ids, from, house))
     }
     :redeem(piece, house) =>
       (:journey, "{valley.keepsake(piece)} was redeemed from the pawnshop to the {house.title}.")
@@ -316,4 +332,14 @@ fn recount(valley: Valley, choice: Choice, along: [Person]) -> (Topic, Text) {
       (:journey, "{valley.keepsake(id)} was given away from the {from.title}.")
     }
   }
+}
+
+fn recount_carrying(valley: Valley, ids: [Int], from: House, to: House) -> Text {
+  require ids.size > 0 and every id in ids { 0 <= id < valley.family.links.size }
+
+  claim tells_of_carrying(valley.family, ids, from, to, result)
+
+  names = ids.map(id => valley.keepsake(id))
+  verb = if ids.size == 1 { "was" } else { "were" }
+  "{in_a_list(names)} {verb} carried from the {from.title} to the {to.title}."
 }

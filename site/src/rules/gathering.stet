@@ -140,6 +140,10 @@ pub proof fn only_those_present_open_the_box(family: Family, instruction: Instru
       link.instruction == instruction and link.wording == :original and is_present(family, link)
     }
   }
+
+  prove if gather(family).opens_box() { pool(family, instruction).is_right() } by {
+    cases instruction
+  }
 }
 
 // A family that brings all five instructions, and no wrong words, is never turned away.

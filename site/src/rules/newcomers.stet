@@ -12,6 +12,7 @@ pub fn founding_family(seed: Int) -> Family {
   claim has_settled_parents(result)
   claim result.links.size == 5
   claim every link in result.links { link.source is none and link.ending is none }
+  claim every link in result.links { link.travels.is_empty() }
 
   var rng = random.new(seed)
   woman = stranger([], :female, first_year - 42, :farm, edit rng)

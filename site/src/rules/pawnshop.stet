@@ -1,5 +1,5 @@
 // Where pawned brass waits until it's redeemed or sold.
-import ./family { Family }
+import ./family { Family, ended }
 import ./gathering { last_year }
 import ./links { Link }
 
@@ -14,10 +14,25 @@ pub fn last_decade(piece: Link) -> Int {
 
 // This is done as a year ends, since a piece can still be redeemed in the year of its sale.
 pub fn sell_unredeemed(edit family: Family) {
+  claim family.people == old family.people and family.year == old family.year
+  claim family.links.size == old family.links.size
+  claim every id, was in old family.links { family.links[id] == sold_if_due(was, family.year) }
+
   for id in 0..family.links.size {
+    invariant family.people == old family.people and family.year == old family.year
+    invariant family.links.size == old family.links.size
+    invariant every at, was in old family.links {
+      family.links[at] == if at < id { sold_if_due(was, family.year) } else { was }
+    }
+
     piece = family.links[id]
     if piece.is_in_pawn() and family.year - piece.stay().year >= pawn_years {
       family.lose(id, :sold)
     }
   }
+}
+
+spec fn sold_if_due(link: Link, year: Int) -> Link {
+  is_due = link.stay().place == :pawnshop and year >= link.stay().year + 30
+  if is_due { ended(link, year, :sold) } else { link }
 }

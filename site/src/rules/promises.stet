@@ -2,7 +2,7 @@
 // written from README.md and the guide. It shares none of that code's constants or helpers, so that
 // a slip there isn't made here too.
 import ./choices { Choice }
-import ./family { Family, has_room, is_handed_on, is_in_mind, shelved, sleepers, taken }
+import ./family { Family, has_room, is_handed_on, is_in_mind, is_taken, shelved, sleepers }
 import ./kin { is_parent_of }
 import ./links { Ending, Form, Link, hangs_in }
 import ./people { House, Person }
@@ -38,7 +38,7 @@ pub spec fn is_fair(family: Family, choice: Choice) -> Bool {
   }
 }
 
-spec fn may_carry(family: Family, ids: [Int], house: House) -> Bool {
+pub spec fn may_carry(family: Family, ids: [Int], house: House) -> Bool {
   ids.size > 0
     and (every i, id in ids { not ids[..i].has(id) })
     and (any from: House {
@@ -47,7 +47,7 @@ spec fn may_carry(family: Family, ids: [Int], house: House) -> Bool {
     and may_take_in(family, ids, house)
 }
 
-spec fn may_take_in(family: Family, ids: [Int], house: House) -> Bool {
+pub spec fn may_take_in(family: Family, ids: [Int], house: House) -> Bool {
   (any it in family.people {
     it.whereabouts == :home(house) and family.year - it.born >= 18
   })
@@ -143,7 +143,8 @@ pub spec fn are_hung(before: Family, ids: [Int], house: House, after: Family) ->
     and after.year == before.year
     and after.links.size == before.links.size
     and every id, was in before.links {
-      after.links[id] == if ids.has(id) { taken(was, before.year, :shelf(house)) } else { was }
+      now = after.links[id]
+      if ids.has(id) { is_taken(was, now, before.year, :shelf(house)) } else { now == was }
     }
 }
 
@@ -190,30 +191,33 @@ pub spec fn is_reported(before: Family, choice: Choice, family: Family, text: St
       and person.spouse is some(spouse)
       and text == "{person.name} married {family.people[spouse].name} at the {house.title}."
     :move_in(id, house) => tells_of_move(before, id, house, text)
-    :carry(ids, house) => tells_of_carrying(before, ids, house, text)
+    :carry(ids, house) => ids.size > 0
+      and before.links.get(ids[0])?.stay().place is some(:shelf(from))
+      and tells_of_carrying(family, ids, from, house, text)
     :redeem(id, house) =>
-      text == "{name_of_keepsake(before, id)} was redeemed from the pawnshop to the {house.title}."
+      text == "{name_of_keepsake(family, id)} was redeemed from the pawnshop to the {house.title}."
     :give_away(id) => before.links.get(id)?.stay().place is some(:shelf(house))
-      and text == "{name_of_keepsake(before, id)} was given away from the {house.title}."
+      and text == "{name_of_keepsake(family, id)} was given away from the {house.title}."
   }
 }
 
-spec fn tells_of_carrying(before: Family, ids: [Int], house: House, text: Str) -> Bool {
+pub spec fn tells_of_carrying(
+  family: Family,
+  ids: [Int],
+  from: House,
+  to: House,
+  text: Str,
+) -> Bool {
+  opaque
   if ids.is_empty() { return false }
-  first = before.links.get(ids[0]) else return false
-  :shelf(from) = first.stay().place else return false
-  names = ids.map(id => name_of_keepsake(before, id))
+  names = ids.map(id => name_of_keepsake(family, id))
   last = names.size - 1
-  load = if last == 0 {
-    "{names[0]} was"
-  } else {
-    "{names[..last].join(", ")} and {names[last]} were"
-  }
-
-  text == "{load} carried from the {from.title} to the {house.title}."
+  load = if last == 0 { names[0] } else { "{names[..last].join(", ")} and {names[last]}" }
+  verb = if last == 0 { "was" } else { "were" }
+  text == "{load} {verb} carried from the {from.title} to the {to.title}."
 }
 
-spec fn name_of_keepsake(family: Family, id: Int) -> Text {
+pub spec fn name_of_keepsake(family: Family, id: Int) -> Text {
   link = family.links.get(id) else return ""
   "{family.people[link.person].name}’s {link.form.name} of the {link.instruction.title}"
 }

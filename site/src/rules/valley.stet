@@ -1,6 +1,7 @@
 // A family, together with the record of what has happened to it.
 import ./family { Family, continues }
 import ./links { Link }
+import ./promises { name_of_keepsake }
 
 pub type Topic = birth | wedding | journey | death | learning | mishap
 pub data Entry { year: Int, topic: Topic, text: Text }
@@ -27,8 +28,12 @@ pub fn Valley.carrier(self, link: Link) -> Text {
 
 // A keepsake's full name, as in "Agnes’s sampler of the Dial".
 pub fn Valley.keepsake(self, id: Int) -> Text {
+  require 0 <= id < @family.links.size
+
+  claim result == name_of_keepsake(@family, id)
+
   link = @family.links[id]
-  "{@carrier(link)} of the {link.instruction.title}"
+  "{@name(link.person)}’s {link.form.name} of the {link.instruction.title}"
 }
 
 pub fn Valley.key_word(self, link: Link) -> Text { link.instruction.key_word(link.wording, @seed) }

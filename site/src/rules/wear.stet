@@ -2,7 +2,7 @@
 // people forget, songs drift, samplers burn or rot, and brass is pawned.
 import random { Rng }
 import ./choices { listening_age }
-import ./family { Family, continues, is_handed_on }
+import ./family { Family, continues, is_handed_on, is_taken }
 import ./links { Link, hangs_in }
 import ./lookups { household, knowledge }
 import ./omens { Omen }
@@ -13,12 +13,27 @@ type Mishap = forgotten | burned | rotted | pawned
 
 pub fn wear_on(edit valley: Valley, omen: Omen, edit rng: Rng) {
   claim goes_on(old valley, valley) and valley.family.people == old valley.family.people
+  claim only_wears(old valley.family, valley.family)
   claim every id in old valley.family.links.size..valley.family.links.size {
     is_overheard(valley.family, valley.family.links[id])
   }
 
   wear_out(edit valley, omen, edit rng)
   spread(edit valley, edit rng)
+}
+
+// Each link that there was is as it was, or has just met with a mishap. What's in pawn is safe.
+spec fn only_wears(before: Family, after: Family) -> Bool {
+  before.links.size <= after.links.size and every id, was in before.links {
+    now = after.links[id]
+    now == was
+      or (was.ending is none and was.stay().place != :pawnshop and is_worn(was, now, after.year))
+  }
+}
+
+spec fn is_worn(was: Link, now: Link, year: Int) -> Bool {
+  if was.form == :brass { return is_taken(was, now, year, :pawnshop) }
+  now.travels == was.travels and now.ending?.loss is some(:forgotten | :burned | :rotted)
 }
 
 // All that anyone learns unbidden is what a child picks up from a song or a keepsake, which is
@@ -36,6 +51,7 @@ spec fn is_overheard(family: Family, link: Link) -> Bool {
 
   is_at_hand
     and from.ending is none
+    and link.travels.is_empty()
     and link.year == family.year
     and child.whereabouts == :home(link.house)
     and 5 <= family.year - child.born <= 17
@@ -44,13 +60,18 @@ spec fn is_overheard(family: Family, link: Link) -> Bool {
 fn wear_out(edit valley: Valley, omen: Omen, edit rng: Rng) {
   claim goes_on(old valley, valley) and valley.family.people == old valley.family.people
   claim valley.family.links.size == old valley.family.links.size
+  claim only_wears(old valley.family, valley.family)
 
-  for link in valley.family.links.filter(it => it.survives() and not it.is_in_pawn()) {
-    invariant goes_on(old valley, valley)
+  for id in 0..valley.family.links.size {
+    invariant goes_on(old valley, valley) and only_wears(old valley.family, valley.family)
+    invariant every later in id..valley.family.links.size {
+      valley.family.links[later] == old valley.family.links[later]
+    }
 
+    link = valley.family.links[id]
+    if not link.survives() or link.is_in_pawn() { continue }
     (mishap, risk) = peril(valley, link, omen)
     if rng.chance(risk) {
-      prove valley.family.links[link.id].person == link.person
       prove not identical(risk, 0.0)
       match mishap {
         :forgotten => valley.family.lose(link.id, :forgotten)
