@@ -19,8 +19,6 @@ pub fn sell_unredeemed(edit family: Family) {
   claim every id, was in old family.links { family.links[id] == sold_if_due(was, family.year) }
 
   for id in 0..family.links.size {
-    invariant family.people == old family.people and family.year == old family.year
-    invariant family.links.size == old family.links.size
     invariant every at, was in old family.links {
       family.links[at] == if at < id { sold_if_due(was, family.year) } else { was }
     }

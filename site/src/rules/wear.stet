@@ -64,9 +64,6 @@ fn wear_out(edit valley: Valley, omen: Omen, edit rng: Rng) {
 
   for id in 0..valley.family.links.size {
     invariant goes_on(old valley, valley) and only_wears(old valley.family, valley.family)
-    invariant every later in id..valley.family.links.size {
-      valley.family.links[later] == old valley.family.links[later]
-    }
 
     link = valley.family.links[id]
     if not link.survives() or link.is_in_pawn() { continue }
