@@ -262,14 +262,15 @@ fn pass_five_years(edit valley: Valley, omen: Omen) {
   claim arranges_nothing(old valley.family, valley.family)
   claim if has_settled_parents(old valley.family) { has_settled_parents(valley.family) }
   claim teaches_within_households(old valley.family, valley.family)
-  claim only_pawns(old valley.family, valley.family)
-  spec was_on_time = old valley.family.year % 5 == 0 and keeps_pawn_terms(old valley.family)
-  claim if was_on_time { keeps_pawn_terms(valley.family) }
 
   // These carry that rule over both halves of a decade. Nobody changes house between them, and
   // nobody learns anything in the half in which they join the family.
   claim is_comet_year(valley.family.year) or nobody_moves_in(old valley.family, valley.family)
   claim every link in valley.family.links { link.person < old valley.family.people.size }
+
+  claim only_pawns(old valley.family, valley.family)
+  spec was_on_time = old valley.family.year % 5 == 0 and keeps_pawn_terms(old valley.family)
+  claim if was_on_time { keeps_pawn_terms(valley.family) }
 
   var rng = random.stream(valley.seed, valley.family.year)
   sell_unredeemed(edit valley.family)

@@ -49,6 +49,14 @@ pub view Guide() {
       <ul>
         for form in Form.all { <li><b>"A {form.name}. "</b>{merits(form)}</li> }
       </ul>
+      <p class="legend">
+        <Token instruction={:paces}/>
+        "known"
+        <Token instruction={:paces} is_sung={true}/>
+        "sung"
+        <Token instruction={:paces} is_wrong={true}/>
+        "wrong words"
+      </p>
       <h3 class="eyebrow">"Looking after keepsakes"</h3>
       <ul>
         <li>
@@ -64,14 +72,6 @@ pub view Guide() {
           "This makes room, or gets rid of wrong words, and uses no choice. The keepsake is lost for good, but those who learned from it keep what they know."
         </li>
       </ul>
-      <p class="legend">
-        <Token instruction={:paces}/>
-        "known"
-        <Token instruction={:paces} is_sung={true}/>
-        "sung"
-        <Token instruction={:paces} is_wrong={true}/>
-        "wrong words"
-      </p>
       <h3 class="eyebrow">"When the comet returns"</h3>
       <p>
         "Everyone in the valley says what they know, and the most voices win, right or wrong. Keepsakes don’t speak, so someone has to have studied them. A talk can put wrong words right."

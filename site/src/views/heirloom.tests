@@ -1,7 +1,8 @@
 import test_tabs { BrowserTab, css }
 import ../fixtures { open_game, open_save, saved_text }
 import ../rules/choices { Choice }
-import ../rules/game { Move }
+import ../rules/game { Game, Move }
+import ../rules/playthrough { playthrough }
 import ../rules/samples { brass_in_pawn }
 
 with test_tabs
@@ -127,6 +128,24 @@ test "a tick or a panel that Undo has taken away doesn't come back for the next 
   tab.store(:local, "story", saved_text(8, [:go_on, :choose(:make(0)), :choose(:make(2))]))
   expect shelf(tab, "farm") == [5, 6] and tab.count(css(".profile")) == Int(is_ticked)
   if is_ticked { expect not tab.is_checked(css("#along-6")) }
+}
+
+test "a keepsake with wrong words gives those words, and says that they're wrong" {
+  for seed in 1..40 {
+    var game = Game(seed)
+    moves = playthrough(seed, whimsy: 0.3)
+    for i, move in moves {
+      game.play(move)
+      link = game.valley.family.links.last() else continue
+      if not link.form.is_keepsake or link.wording == :original { continue }
+      tab = open_game(seed, moves[..i + 1])
+      tab.click(css("#keepsake-{link.id}"))
+      expect tab.texts(css("#words")) == ["“{link.instruction.sentence(link.wording, seed)}” wrong"]
+      return
+    }
+  }
+
+  panic("some family makes a keepsake of wrong words")
 }
 
 const brass = "Ezra’s brass of the Landmark"
