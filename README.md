@@ -2,7 +2,7 @@
 
 In 1760 a woman buries a box under a comet, and leaves five instructions for opening it on the fourth return, in 2060. You guide her descendants through the thirty decades between.
 
-Each decade gives you four choices. Pick a person, and arrange a fireside talk, an apprenticeship, a wedding or a move, or have them make a song or a keepsake. Then let ten years pass. People forget, leave and die. Songs spread by themselves, but their words drift. Samplers burn or rot, and brass is pawned. At each return the family sits for a portrait and pools what it knows, and the Threads tab traces any instruction back to the founder.
+Each decade gives you four choices. Pick a person, and arrange a fireside talk, an apprenticeship, a wedding or a move, or have them make a song or a keepsake. Or pick a keepsake, and carry it, redeem it or give it away. Then let ten years pass. People forget, leave and die. Songs spread by themselves, but their words drift. Samplers burn or rot, and brass is pawned. At each return the family sits for a portrait and pools what it knows, and the Threads tab traces any instruction back to the founder.
 
 The game is saved in your browser, and you can take back choices and decades. It asks before giving up a family, and a click in a tab that has fallen behind another only brings it up to date. A family's number always gives the same family, and the same choices then give the same story.
 
@@ -19,28 +19,30 @@ The proofs reach as far as `Game.play`, which makes every move for the page.
 
 **A person learns only from a living teller or a surviving object in the same household.** Whatever a move teaches, and whichever code does it, the learner and the teller or keepsake were in one house when the move began, or were born or married into it meanwhile. They're still there when it ends, unless five more years have passed since the lesson. Just one of the family's methods, `hand_on`, can teach anyone anything. It does so exactly when the teller or the keepsake is in the learner's house, and then changes nothing else but the learner's earlier version. Unless the player arranges it, all that anyone learns is what a child picks up from a song or a keepsake. The dead know nothing, and a death ends only that person's own memories and songs.
 
-**Every surviving instruction traces back to the founder through named carriers.** Every memory, song and keepsake is the founder's own or came from an earlier one of the same instruction, the right words come only from the right words, and `chain` follows those links back to her. Nothing is handed on after it has been lost. No move rewrites a link, or brings back one that has ended.
+**Every surviving instruction traces back to the founder through named carriers.** Every memory, song and keepsake is the founder's own or came from an earlier one of the same instruction, the right words come only from the right words, and `chain` follows those links back to her. Nothing is handed on after it has been lost. No move rewrites a link, beyond ending it or adding to a keepsake's travels, or brings back one that has ended.
 
 **The gathering acts only on what those present know.** Each return that finds anyone in the valley has one gathering, which is that of the family at that moment and never changes afterward. It hears exactly the memories and songs of the people there, one vote each, and settles on words that one of them has and that no others outnumber. A tie goes to whoever learned their words first. The box opens exactly when it's 2060 and they've settled on the right words for all five.
 
 **Children stay with their parents.** Moving house never parts a parent from a child under 18 who lived with them and has no trade. Nor does anything else, until the child is apprenticed or comes of age, or one of them dies. A couple share a house for as long as both live.
 
-**The years can do only so much.** A memory or a song ends only by death, forgetting or being replaced, a sampler only burns or rots, and brass is only pawned. The sharp never forget. Unless the player moves them, the married, farmers and those under 28 or over 40 leave their house only by dying. Nobody is born to a trade, and only the living are moved, married or buried.
+**A keepsake is in one place at a time, and teaches only where it hangs.** So brass in pawn teaches nobody. Carrying and redeeming add one stay to each keepsake that goes, and change nothing else: no words, no maker and no past lesson. No move rewrites where a keepsake has been, and one that's lost never moves again. Only brass is pawned, and nothing befalls it there but a sale. Unless it's redeemed, it's sold as its thirtieth year there ends, neither sooner nor later.
 
-**A choice does what it says.** It's accepted exactly when the rules below allow it and one of the decade's four is left. It then makes that change to the family and no other, and its report names the right people, instruction and house. A move that's refused changes nothing.
+**The years can do only so much.** A memory or a song ends only by death, forgetting or being replaced, a sampler only burns or rots, and brass is only pawned and then sold. They carry nothing, redeem nothing and give nothing away. The sharp never forget. Unless the player moves them, the married, farmers and those under 28 or over 40 leave their house only by dying. Nobody is born to a trade, and only the living are moved, married or buried.
+
+**A choice does what it says.** It's accepted exactly when the rules below allow it and one of the decade's four is left, though giving away needs none and uses none. It then makes that change to the family and no other, and its report names the right people, keepsakes, instruction and houses. A move that's refused changes nothing.
 
 **The limits hold.** No house ever has more than six people or three keepsakes. Nobody learns before 5, gives a talk before 10 or makes a keepsake before 18. People marry once, and to someone of the other sex. The choices come back only as time passes, and the game ends early only if the valley is empty.
 
 ## Where the proofs stop
 
-- **The years** are proved to stay within those rules, which they also would if nothing ever happened. That people are born, leave, come home and die, that things are lost and songs are caught, and the odds of each, are only tested. So are the comings and goings of single people from 28 to 40, who comes home, which couple a baby is recorded under, the news and the chronicle, apart from the entries for choices and for what a child picks up.
-- **The page** is only tested: which move a button sends, saving, which saves are opened, replaying, undo, two tabs at once, the advice, which chain is traced, and that the screens and scenes show what the game holds. The artwork was checked by eye.
+- **The years** are proved to stay within those rules, which they also would if nothing ever happened. That people are born, leave, come home and die, that things are lost and songs are caught, and the odds of each, are only tested. So are which house's fire or neglect threatens a keepsake, the comings and goings of single people from 28 to 40, who comes home, which couple a baby is recorded under, the news and the chronicle, apart from the entries for choices and for what a child picks up.
+- **The page** is only tested: which move a button sends, saving, which saves are opened, replaying, undo, two tabs at once, the advice, what an instruction's card says, a piece's last decade for redeeming, which chain is traced, and that the screens and scenes show what the game holds. The artwork was checked by eye.
 - **The tables of names and trades** are shared by the claims and the code. So the titles in a report, the instructions' words and the trade that each house teaches are only tested.
 - **A claim says nothing about a call that panics.** That no move does is only tested.
 
-site/src/rules/audit.tests also plays whole games, with every kind of choice made on a whim. After each move it checks the new links, the beds, the shelves and the chronicle, and it works out each gathering's verdicts afresh.
+site/src/rules/audit.tests also plays whole games, with every kind of choice made on a whim. After each move it checks the new links, each keepsake, the beds, the shelves and the chronicle, and it works out each gathering's verdicts afresh.
 
-site/src/rules/edition.tests plays 303 families to the end, and compares their stories with the edition's fingerprint. It would miss a change that touched none of them.
+site/src/rules/edition.tests plays 303 families to the end, and compares their stories with the edition's fingerprint. Another 303, which also carry, redeem and give away keepsakes, have a fingerprint of their own. It would miss a change that touched none of them.
 
 The page tests press the buttons on each screen in turn. None may change a game that its tab hasn't shown, take back more than a step without asking, or drop the focus. Add a new screen to `Screen`, in site/src/fixtures.tests.
 
@@ -57,6 +59,8 @@ The page tests press the buttons on each screen in turn. None may change a game 
 - People marry once, from 18 to 40, and their suitors are grown newcomers of the other sex. Suitors may be up to 44, and another wedding may rename those on offer.
 - Someone over 40 can move house. They bring a living spouse, and each child of the couple who is under 18, has no trade, and lives in the house being left. It makes no difference which parent was picked, or whether the other has died. Everyone else stays.
 - A move is one choice, and needs a bed for everyone who goes, or else nobody moves. The person's panel names who would come along, and the report and the chronicle name everyone who went.
+- The advice to move names everyone who would go.
+- Someone who knows three instructions or more shows the offers for one at a time. On a narrow screen, each decade's news is folded until it's pressed.
 - The game goes on after an instruction is lost, and ends early only if nobody is left in the valley.
 
 ## Keepsakes
@@ -77,6 +81,7 @@ Pick a keepsake for its panel, which gives its words, its maker and everywhere i
 A saved story opens exactly as it was left, or the page says that it can't.
 
 - A save records which edition of the rules it was played under. One from another edition, earlier or later, isn't replayed.
+- Carrying, the pawnshop and giving away changed no saved story, so they're part of edition 2. Brass that an older save lost to pawn is at the pawnshop, if its 30 years aren't up.
 - A save with no edition opens and plays on, unless a move in it left behind a child who would now come along. That counts as another edition. One that opens is given its edition at the next move or Undo. Its events are the same, but a couple's move is now reported under both their names.
 - The page says whether a save couldn't be read or was played under other rules. The save stays untouched, across reloads and in every tab, until the player presses "Begin again".
 - That leads to the opening screen, with the same family for another edition's save, and a new family for an unreadable one. The browser keeps the unreadable text under "story.unread".
@@ -84,9 +89,9 @@ A saved story opens exactly as it was left, or the page says that it can't.
 
 ## The code
 
-- site/src/rules has the game, with no vars or views. Start with family.stet and gathering.stet. promises.stet and kin.stet say what the moves are proved to do, so keep them apart from the code that they check.
+- site/src/rules has the game, with no vars or views. Start with family.stet and gathering.stet. promises.stet, kin.stet and heirlooms.stet say what the moves are proved to do, so keep them apart from the code that they check.
 - site/src/session.stet saves a seed and a list of moves, and replays them. story.stet has the format, and decides whether a save can be opened.
-- A change to a choice, to the odds or to the order in which dice are rolled changes the stories, in the page tests and the audit too. Raise the number in site/src/rules/edition.stet, and add its fingerprint to edition.tests, which fails until you do.
+- A change to a choice, to the odds or to the order in which dice are rolled changes the stories, in the page tests and the audit too. Raise the number in site/src/rules/edition.stet, and add both its fingerprints to edition.tests, which fails until you do.
 - site/src/views has the screens, and site/src/art has the SVG drawings.
 
-The page uses Stet's look, icons, dialog, tabs, tooltips and extra/zoomable. It leaves out three parts that might have fitted. extra/undo keeps copies in memory, whereas the saved moves can still be undone after a reload. extra/tree_view has no time axis for the threads. Toasts would cover the turn's buttons, so the latest choice is shown beside them.
+The page uses Stet's look, icons, dialog, tabs, tooltips and extra/zoomable. It leaves out four parts that might have fitted. extra/undo keeps copies in memory, whereas the saved moves can still be undone after a reload. extra/tree_view has no time axis for the threads. Toasts would cover the turn's buttons, so the latest choice is shown beside them. widgets/menus would hide every offer in a crowded panel, and close after each talk, so that panel uses the browser's own accordion.
