@@ -2,7 +2,7 @@
 
 In 1760 a woman buries a box under a comet, and leaves five instructions for opening it on the fourth return, in 2060. You guide her descendants through the thirty decades between.
 
-Each decade gives you four choices. Pick a person, and arrange a fireside talk, an apprenticeship, a wedding or a move, or have them make a song or a keepsake. Or pick a keepsake, and carry it, redeem it or give it away. Then let ten years pass. People forget, leave and die. Songs spread by themselves, but their words drift. Samplers burn or rot, and brass is pawned. At each return the family sits for a portrait and pools what it knows, and the Threads tab traces any instruction back to the founder.
+Each decade gives you four choices. Pick a person, and arrange a fireside talk, an apprenticeship, a wedding or a move, or have them make a song or a keepsake. Or pick a keepsake, and carry it, redeem it or give it away. Then let ten years pass. People forget, leave and die. Songs spread by themselves, but their words drift. Samplers burn or rot, and brass is pawned. At each return the family sits for a portrait and pools what it knows, and at the first three the children can get one instruction by heart. The Threads tab traces any instruction back to the founder.
 
 The game is saved in your browser, and you can take back choices and decades. It asks before giving up a family, and a click in a tab that has fallen behind another only brings it up to date. A family's number always gives the same family, and the same choices then give the same story.
 
@@ -48,7 +48,7 @@ The page tests press the buttons on each screen in turn. None may change a game 
 
 ## Where the brief was silent
 
-- "In the same household" applies to tellers as well as objects. So a gathering teaches nobody anything.
+- "In the same household" applies to tellers as well as objects, and on the hill as well as at home. So nobody learns anything just by being at a gathering.
 - A keepsake has no voice at a gathering. Someone has to have studied it.
 - The family can't tell which words are right. The most voices win, and a tie goes to whoever has known their version longest. Making a song of it doesn't restart that time, but forgetting and relearning it does.
 - Those who leave the valley aren't present, though the comet draws some of them home.
@@ -76,12 +76,24 @@ Pick a keepsake for its panel, which gives its words, its maker and everywhere i
 - Each of the three is reported, chronicled and saved, and one Undo takes it back.
 - When an instruction's only right words are in pawn or in empty houses, the advice offers to fetch them before anything else, if that's allowed. That isn't so while someone who has left the valley has them too.
 
+## The lesson at a return
+
+**A question for the owner: should a child be able to learn on the hill from someone of another house?** The ticket for the lesson doesn't mention houses, but the brief says that a person learns only within their household. The brief's rule is kept, and all of the ticket's cases agree with it. So a child isn't named in an offer if nobody at home can teach them, and an older teller from another house is passed over.
+
+- In 1835, 1910 and 1985, the scene offers a lesson beside each instruction that the family has settled on. The player may take one, or none. It uses no choice, and there's none in 2060.
+- It's for the children of 5 to 17 who don't have the agreed words. They learn them exactly, right or wrong, as a memory, in place of any other words of theirs.
+- Each child's teller is someone of 10 or over, from the child's own house, who said or sang those words. Of several it's the eldest, and of two the same age, the one whom the scene names first.
+- An offer names the children who would learn, and there's no offer where none would.
+- Once it's taken, the scene says who taught whom, and the offers go. Who said what, the verdicts, the tally and the portrait stay as they were.
+- The chronicle and Threads show each child's lesson as a talk, in the year of the return. Like any talk that the player arranges, it isn't in the news.
+- It's saved, and is one step to take back, by Undo in the scene or by turning back time afterward. Either leads to the same gathering, with its offers.
+
 ## Saved stories
 
 A saved story opens exactly as it was left, or the page says that it can't.
 
 - A save records which edition of the rules it was played under. One from another edition, earlier or later, isn't replayed.
-- Carrying, the pawnshop and giving away changed no saved story, so they're part of edition 2. Brass that an older save lost to pawn is at the pawnshop, if its 30 years aren't up.
+- Carrying, the pawnshop, giving away and the lesson at a return changed no saved story, so they're part of edition 2. Brass that an older save lost to pawn is at the pawnshop, if its 30 years aren't up.
 - A save with no edition opens and plays on, unless a move in it left behind a child who would now come along. That counts as another edition. One that opens is given its edition at the next move or Undo. Its events are the same, but a couple's move is now reported under both their names.
 - The page says whether a save couldn't be read or was played under other rules. The save stays untouched, across reloads and in every tab, until the player presses "Begin again".
 - That leads to the opening screen, with the same family for another edition's save, and a new family for an unreadable one. The browser keeps the unreadable text under "story.unread".
