@@ -1,0 +1,25 @@
+// The lesson at a return, in which the children get the agreed words of one instruction by heart.
+import ./choices { refusal }
+import ./family { Family }
+import ./gathering { Verdict }
+import ./links { Link }
+import ./people { Person }
+
+// One child's part in a lesson. `source` is the id of the teller's link.
+pub data Talk { source: Int, child: Int }
+
+// Who would learn the agreed words, and from whom.
+pub fn talks_on(family: Family, verdict: Verdict) -> List<Talk> {
+  family.people.filter_map(child => Talk {
+    source: try teller_for(family, verdict, child)?.id,
+    child: child.id,
+  })
+}
+
+// Each child's lesson has to be allowed as a talk, so the teller is always from their own house.
+fn teller_for(family: Family, verdict: Verdict, child: Person) -> Link? {
+  if not child.is_child(family.year) { return none }
+  verdict.voices
+    .filter(it => it.wording == verdict.agreed and refusal(family, :learn(it.id, child.id)) is none)
+    .min_by(it => family.people[it.person].born)
+}
