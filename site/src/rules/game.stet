@@ -5,7 +5,9 @@ import ./choices { Choice, carry_out, companions }
 import ./family { Family, continues, first_year }
 import ./gathering { Gathering, gather, last_year, orbit_years }
 import ./heirlooms { keeps_pawn_terms, only_pawns }
+import ./instructions { Instruction }
 import ./kin { has_settled_parents, parts_no_child }
+import ./lesson { Talk, talks_on }
 import ./links { Link, hangs_in }
 import ./lives { call_home, keeps_households, live_on, nobody_moves_in }
 import ./lookups { residents }
@@ -13,15 +15,16 @@ import ./newcomers { founding_family }
 import ./omens { Omen, omen_for }
 import ./pawnshop { sell_unredeemed }
 import ./people { House, Person }
-import ./promises { is_carried_out, is_fair, is_reported, tells_of_carrying }
+import ./promises { has_a_pupil, is_carried_out, is_fair, is_reported, tells_of_carrying }
 import ./valley { Entry, Topic, Valley }
 import ./wear { wear_on }
 import ./words { in_a_list }
 
 pub const choices_a_decade = 4
 
-// `go_on` leaves the prologue or a gathering, and `wait` ends the decade's choosing.
-pub type Move = choose(Choice) | wait | go_on
+// `go_on` leaves the prologue or a gathering, and `wait` ends the decade's choosing. `teach` takes
+// the lesson at a gathering.
+pub type Move = choose(Choice) | wait | go_on | teach(Instruction)
 pub Move is Json
 
 pub type Stage = prologue | choosing | gathering | finale | deserted
@@ -35,6 +38,8 @@ pub type Game {
   pub readonly news: List<Entry> = [],
   // How many of the decade's choices have been used.
   pub readonly spent: Int = 0,
+  // Who has taught whom at the gathering that's on show.
+  pub readonly lesson: List<Talk> = [],
 }
   claim 0 <= @spent <= 4
   claim 1760 <= @valley.family.year <= 2060
@@ -50,8 +55,11 @@ pub type Game {
   // Each return that anyone was there to see has had one gathering.
   claim @gatherings.size == (@valley.family.year - Int(@stage == :deserted) - 1760) / 75
   claim every i, gathering in @gatherings { gathering.year == 1835 + 75 * i }
-  // The gathering that's on show is that of the family as it is now.
-  claim if @stage is :gathering | :finale { @gatherings.last() == gather(@valley.family) }
+  // Until its lesson, the gathering that's on show is that of the family as it is now.
+  claim if @stage is :gathering | :finale and @lesson.is_empty() {
+    @gatherings.last() == gather(@valley.family)
+  }
+  claim @lesson.is_empty() or @stage == :gathering
   claim has_settled_parents(@valley.family)
   claim keeps_pawn_terms(@valley.family)
   claim every method {
@@ -75,7 +83,7 @@ pub fn replay(seed: Int, moves: [Move]) -> Game {
   game
 }
 
-// The position of the last choice or wait that a replay accepts.
+// The position of the last choice, wait or lesson that a replay accepts.
 pub fn last_step(seed: Int, moves: [Move]) -> Int? {
   var game = Game(seed), last: Int? = none
   for i, move in moves {
@@ -93,6 +101,9 @@ pub fn Game.play(edit self, move: Move) -> ignorable Bool {
       and is_fair(old @valley.family, choice)
     :wait => old @stage == :choosing
     :go_on => old @stage is :prologue | :gathering
+    :teach(instruction) => old @stage == :gathering
+      and old @lesson.is_empty()
+      and has_a_pupil(old @valley.family, gather(old @valley.family).verdicts[Int(instruction)])
   }
 
   claim if not result { identical(self, old self) }
@@ -119,7 +130,7 @@ pub fn Game.play(edit self, move: Move) -> ignorable Bool {
   }
 
   // A gathering is recorded as it's held, and is never changed afterward.
-  claim if result and @stage is :gathering | :finale {
+  claim if result and move is not :teach(_) and @stage is :gathering | :finale {
     @gatherings == old @gatherings + [gather(@valley.family)]
   } else {
     @gatherings == old @gatherings
@@ -133,8 +144,17 @@ pub fn Game.play(edit self, move: Move) -> ignorable Bool {
       @news.clear()
       @finish_decade()
     }
-    (:gathering, :go_on) if @year() % 10 != 0 => @finish_decade()
-    (:prologue | :gathering, :go_on) => @stage = :choosing
+    (:prologue, :go_on) => @stage = :choosing
+    (:gathering, :go_on) => {
+      @lesson.clear()
+      if @year() % 10 == 0 { @stage = :choosing } else { @finish_decade() }
+    }
+    (:gathering, :teach(instruction)) => {
+      talks = @offer(instruction)
+      if talks.is_empty() { return false }
+      give_lesson(edit @valley, talks)
+      @lesson = talks
+    }
     else => return false
   }
 
@@ -215,6 +235,12 @@ pub fn Game.choices_left(self) -> Int {
 
 pub fn Game.can_afford(self, choice: Choice) -> Bool { choice.cost() <= @choices_left() }
 
+// Who would learn this instruction from whom, if a lesson can be taken now.
+pub fn Game.offer(self, instruction: Instruction) -> List<Talk> {
+  if @stage != :gathering or not @lesson.is_empty() { return [] }
+  talks_on(@valley.family, @gatherings[@gatherings.size - 1].verdicts[Int(instruction)])
+}
+
 pub fn Game.omen(self) -> Omen {
   omen_for(@valley.seed, min(@year(), last_year - 1) / 10 * 10)
 }
@@ -237,6 +263,14 @@ fn Game.choose(edit self, choice: Choice) {
   @valley.note(topic, text)
   @arranged.push(text)
   @spent += choice.cost()
+}
+
+fn give_lesson(edit valley: Valley, talks: [Talk]) {
+  for talk in talks {
+    valley.family.hand_on(talk.source, talk.child, :memory)
+    (topic, text) = recount(valley, :learn(talk.source, talk.child), [])
+    valley.note(topic, text)
+  }
 }
 
 // Time moves five years at once, because two of the comet's returns fall in the middle of a decade.

@@ -1,5 +1,9 @@
+import ../fixtures { moves_until }
+import ./game { Game, replay }
 import ./gathering { gather }
-import ./samples { ada, ben, cora, dan, landmark, small_family, someone }
+import ./instructions { Instruction }
+import ./lookups { knowledge }
+import ./samples { ada, ben, cora, dan, landmark, small_family, someone, song_until_1835 }
 
 // Each teller and child, if the family gathered now and had a lesson on the Landmark.
 fn pairs(family: Family) -> List<Text> {
@@ -65,4 +69,51 @@ test "the absent and the dead neither teach nor learn, and a keepsake teaches no
   person = each(ada, cora)
   if each(true, false) { family.bury(person) } else { family.move(person, none) }
   expect pairs(family) == []
+}
+
+fn expect_no_lesson(game: Game) {
+  for instruction in Instruction.all {
+    var tried = copy game
+    expect game.offer(instruction) == [] and not tried.play(:teach(instruction)) and tried == game
+  }
+}
+
+test "a return has one lesson, which uses no choice and leaves the gathering as it was" {
+  before = replay(47, moves_until(47, 1835))
+  var game = copy before
+  expect game.play(:teach(:paces))
+  expect game.gatherings == before.gatherings and game.stage == :gathering
+  expect game.valley.chronicle[before.valley.chronicle.size..].map(it => "{it.year} {it.text}")
+    == ["1835 Samuel told Walter the Paces.", "1835 Samuel told Selina the Paces."]
+  expect_no_lesson(game)
+
+  expect game.play(:go_on) and (game.year(), game.choices_left()) == (1840, 4)
+  expect not game.news.any(it => it.text.contains(" told "))
+  expect_no_lesson(game)
+}
+
+test "the agreed words become a memory, in place of a child's song" {
+  var game = replay(614, song_until_1835)
+  expect not game.play(:teach(:paces)) and game.play(:teach(:landmark))
+  family = game.valley.family
+  expect game.lesson.map(it => game.valley.name(it.child)) == ["Walter", "Alfred"]
+  for talk in game.lesson {
+    link = knowledge(family, talk.child, :landmark) else panic("they have just learned it")
+    expect link.form == :memory and game.valley.key_word(link) == "wall"
+    expect link.source == talk.source and game.valley.carrier(family.links[talk.source]) == "Phoebe"
+    expect family.links
+        .filter(it => it.person == talk.child and it.form == :song)
+        .map(it => it.ending?.loss)
+      == [:replaced]
+  }
+}
+
+test "there's no lesson before the box is buried, or in 2060" {
+  expect_no_lesson(Game(8))
+
+  // Family 8 has a child who could have learned something at the last return.
+  game = replay(8, moves_until(8, 2060))
+  expect game.stage == :finale
+  expect game.gatherings[3].verdicts.any(it => not talks_on(game.valley.family, it).is_empty())
+  expect_no_lesson(game)
 }

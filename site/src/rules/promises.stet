@@ -3,6 +3,7 @@
 // a slip there isn't made here too.
 import ./choices { Choice }
 import ./family { Family, has_room, is_handed_on, is_in_mind, is_taken, shelved, sleepers }
+import ./gathering { Verdict }
 import ./kin { is_parent_of }
 import ./links { Ending, Form, Link, hangs_in }
 import ./people { House, Person }
@@ -74,6 +75,21 @@ spec fn may_learn(family: Family, source: Int, person: Int) -> Bool {
     and family.year - learner.born >= 5
     and is_at_hand
     and not knows_it
+}
+
+// Whether this voice at a gathering could teach this person in its lesson.
+pub spec fn may_teach(family: Family, verdict: Verdict, voice: Link, child: Person) -> Bool {
+  verdict.agreed == voice.wording
+    and family.year - child.born <= 17
+    and may_learn(family, voice.id, child.id)
+}
+
+pub spec fn is_pupil(family: Family, verdict: Verdict, child: Person) -> Bool {
+  any voice in verdict.voices { may_teach(family, verdict, voice, child) }
+}
+
+pub spec fn has_a_pupil(family: Family, verdict: Verdict) -> Bool {
+  any child in family.people { is_pupil(family, verdict, child) }
 }
 
 spec fn may_make(family: Family, source: Int) -> Bool {

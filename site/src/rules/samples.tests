@@ -37,3 +37,10 @@ pub const brass_in_pawn: List<Move> = [
   :go_on, :choose(:learn(0, 3)), :choose(:apprentice(3, :forge)), :wait, :choose(:make(5)), :wait,
   :wait, :wait, :wait, :wait,
 ]
+
+// Families 614 and 1077 up to the return of 1835. All that's left is a song of the Landmark, which
+// is sung at the Inn in three versions.
+pub const song_until_1835: List<Move> = [
+  :go_on, :choose(:learn(0, 3)), :choose(:apprentice(3, :inn)), :wait, :choose(:make(5)),
+  :choose(:marry(3, :inn)), :wait, :wait, :wait, :wait, :wait, :wait, :wait,
+]
