@@ -24,7 +24,7 @@ view Stage(game: Game) {
     (:prologue, _) => <Prologue valley={game.valley}/>
     (:choosing, _) => <Board key={game.valley.seed} game={game}/>
     (:gathering, some(gathering)) => {
-      <Reunion valley={game.valley} gathering={gathering}>
+      <Reunion game={game} gathering={gathering}>
         <button class="primary" on.click={session.play(:go_on)}>"Go down the hill"</button>
       </Reunion>
     }

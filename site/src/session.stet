@@ -74,7 +74,7 @@ pub fn play(move: Move) {
   save(@slot.value, Story { ..story, moves: story.moves + [move] })
 }
 
-// Takes back the last choice, or the last ten years together with any gathering in them.
+// Takes back the last choice or lesson, or the last ten years together with any gathering in them.
 pub fn undo() {
   :story(story) = @found else return
   last = last_step(story.seed, story.moves) else return

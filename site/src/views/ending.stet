@@ -44,7 +44,7 @@ pub view Finale(game: Game, gathering: Gathering) {
       on.next={@step = step + 1}
     />
   } else {
-    <Reunion valley={game.valley} gathering={gathering}>
+    <Reunion game={game} gathering={gathering}>
       <button class="primary" on.click={@step = 0}>"Take up the spade"</button>
     </Reunion>
   }

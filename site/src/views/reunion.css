@@ -9,6 +9,9 @@
   padding: 1.5rem;
 }
 
+/* The list gets shorter when the offers go, which would move a portrait that was centered. */
+.reunion:has(:global(.lesson)) { align-content: start }
+
 header { grid-column: 1 / -1; text-align: center }
 h1 { font-size: 2.6rem; font-style: italic }
 section { display: grid; gap: 1rem; align-content: start }

@@ -1,17 +1,20 @@
 // The scene at each return: a portrait, and then the living say what they know.
 import ../art/figure { Cameo }
 import ../art/portrait { Portrait }
+import ../rules/game { Game }
 import ../rules/gathering { Gathering, Verdict }
-import ../rules/instructions { Wording }
+import ../rules/instructions { Instruction, Wording }
 import ../rules/links { Link, founder }
 import ../rules/valley { Valley }
+import ./lesson { Lesson }
 import ./token { Token }
 import ../rules/words { in_a_list }
 
 const ordinals = ["first", "second", "third", "fourth"]
 
 // The children are the way on from the scene.
-pub view Reunion(valley: Valley, gathering: Gathering, children: view()) {
+pub view Reunion(game: Game, gathering: Gathering, children: view()) {
+  valley = game.valley
   right = gathering.verdicts.count(verdict => verdict.is_right())
   eldest = gathering.guests.min_by(guest => guest.born) else return
 
@@ -25,6 +28,11 @@ pub view Reunion(valley: Valley, gathering: Gathering, children: view()) {
       <p class="muted">
         "The family climbs the hill with lanterns. {eldest.name}, the eldest, asks what it was that {valley.name(founder)} said."
       </p>
+      if Instruction.all.any(it => not game.offer(it).is_empty()) {
+        <p id="invitation" class="muted">
+          "The children can get one instruction by heart, from those of their own house."
+        </p>
+      }
       <ol>
         for i, verdict in gathering.verdicts {
           <li
@@ -33,6 +41,7 @@ pub view Reunion(valley: Valley, gathering: Gathering, children: view()) {
             style.animation-delay="{i * 350}ms"
           >
             <Testimony valley={valley} verdict={verdict} year={gathering.year}/>
+            <Lesson game={game} instruction={verdict.instruction}/>
           </li>
         }
       </ol>
