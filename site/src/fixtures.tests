@@ -2,7 +2,7 @@
 import test_tabs { BrowserTab, css, open_tab }
 import ./rules/game { Game, Move }
 import ./rules/playthrough { playthrough }
-import ./rules/samples { brass_in_pawn }
+import ./rules/samples { brass_in_pawn, song_until_1835 }
 import ./story { Story, write_save }
 
 pub fn saved_text(seed: Int, moves: [Move]) -> Text { write_save(Story { seed, moves }) }
@@ -54,6 +54,8 @@ pub type Screen =
   | pawnshop
   | threads
   | gathering
+  | offer
+  | lesson
   | search
   | ending
   | deserted
@@ -68,6 +70,8 @@ pub fn open_screen(screen: Screen) -> BrowserTab {
     :keepsake => open_game(8, [:go_on, :choose(:make(0)), :choose(:make(1))])
     :pawnshop => open_game(36, brass_in_pawn)
     :gathering => open_game(8, moves_until(8, 1835))
+    :offer => open_game(614, song_until_1835)
+    :lesson => open_game(614, song_until_1835 + [:teach(:landmark)])
     :search | :ending => open_game(8, playthrough(8))
     :deserted => open_game(8, idle_moves(8))
     :unreadable => open_save("not a story")

@@ -1,7 +1,10 @@
 import test_tabs { BrowserTab, css, open_tab, wait }
-import ./fixtures { Screen, buttons_on, open_game, open_save, open_screen, saved_text, unfold }
+import ./fixtures {
+  Screen, buttons_on, moves_until, open_game, open_save, open_screen, saved_text, unfold,
+}
 import ./rules/edition { edition }
 import ./rules/instructions { Instruction }
+import ./rules/samples { song_until_1835 }
 
 with test_tabs
 
@@ -142,20 +145,44 @@ test "Undo isn't spent on an impossible move in a saved game" {
   expect tab.texts(css("#choices-left")) == ["4 choices left"]
 }
 
-test "Undo takes back the last step that counted, whatever else was saved" (moves: List<Move>) {
-  set_time_limit(120s)
-  saved = opening + moves
-  var game = replay(8, []), undone = copy game
+fn expect_one_step_undone(seed: Int, saved: [Move]) {
+  var game = replay(seed, []), undone = copy game
   for move in saved {
     before = copy game
     if game.play(move) and move != :go_on { undone = before }
   }
 
-  // A gathering has no Undo.
-  if game.stage != :choosing { return }
-  tab = open_game(8, saved)
-  tab.click(css(".budget button"))
-  expect replay(8, saved_story(tab)?.moves else panic("the save has gone")) == undone
+  // A gathering has no Undo until its lesson is taken.
+  if game.stage != :choosing and game.lesson.is_empty() { return }
+  tab = open_game(seed, saved)
+  tab.click(css(".budget button, .lesson button"))
+  expect replay(seed, saved_story(tab)?.moves else panic("the save has gone")) == undone
+}
+
+test "Undo takes back the last step that counted, whatever else was saved" (moves: List<Move>) {
+  set_time_limit(120s)
+  expect_one_step_undone(8, opening + moves)
+}
+
+test "a lesson is one such step, and a second one in a save is skipped" {
+  afterward: List<List<Move>> = [
+    [],
+    [:teach(:landmark)],
+    [:teach(:dial), :wait],
+    [:go_on],
+    [:go_on, :teach(:landmark)],
+  ]
+  expect_one_step_undone(614, song_until_1835 + [:teach(:landmark)] + afterward[each(0..5)])
+}
+
+test "two tabs at one gathering can't each take a lesson" {
+  tab = open_game(47, moves_until(47, 1835))
+  newer = Story { seed: 47, moves: moves_until(47, 1835) + [:teach(:dial)] }
+  tab.store(:local, "story", write_save(newer), is_heard: false)
+  tab.click("Teach Walter the Knock")
+  expect saved_story(tab) == newer
+  expect tab.is_visible("Samuel taught Walter and Selina the Dial.")
+    and tab.count(css(".offer")) == 0
 }
 
 const unreadable_notice = "Your saved story can’t be read."
