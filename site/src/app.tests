@@ -41,6 +41,14 @@ test "the guide explains carrying, redeeming and giving away" {
   expect tab.has_text(css(".guide"), "is sold after 30 years")
 }
 
+test "the guide explains the lesson at a return" {
+  tab = open_game(8)
+  tab.click("How to play")
+  for words in ["one instruction for the children to get by heart", "5 to 17", "their own house"] {
+    expect tab.has_text(css(".guide"), words)
+  }
+}
+
 test "each screen fits a phone" {
   set_time_limit(120s)
   tab = open_game(8, moves_until(8, each(1760, 1880, 1910)))

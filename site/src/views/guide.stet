@@ -1,7 +1,7 @@
 // The buttons that explain the game, and that give it up for another.
 import icons { Icon }
 import widgets/dialog
-import ../rules/choices { apprentice_age, last_wedding_age, shelf_size }
+import ../rules/choices { apprentice_age, last_wedding_age, listening_age, shelf_size, telling_age }
 import ../rules/game { choices_a_decade }
 import ../rules/links { Form }
 import ../rules/pawnshop { pawn_years }
@@ -75,6 +75,9 @@ pub view Guide() {
       <h3 class="eyebrow">"When the comet returns"</h3>
       <p>
         "Everyone in the valley says what they know, and the most voices win, right or wrong. Keepsakes don’t speak, so someone has to have studied them. A talk can put wrong words right."
+      </p>
+      <p>
+        "At each of the first three returns, you may pick one instruction for the children to get by heart. It uses no choice. Those of {listening_age} to {adult_age - 1} learn the agreed words, right or wrong, in place of any others. Each learns from the eldest in their own house who said or sang them, and who must be {telling_age} or over."
       </p>
       <button class="primary" on.click={@is_open = false}>"Back to the valley"</button>
     </dialog.Dialog>
