@@ -2,11 +2,11 @@
 import ../story { Seed }
 import ./family { Family }
 import ./game { Game, Move, replay }
-import ./gathering { Gathering }
+import ./gathering { Gathering, Verdict, gather }
 import ./instructions { Instruction, Wording }
 import ./links { Ending, Link, Loss, Place, Stay }
 import ./lookups { chain, residents }
-import ./people { House }
+import ./people { House, Person }
 import ./playthrough { kind_of, playthrough }
 import ./valley { Entry, Topic }
 
@@ -19,7 +19,7 @@ type Watcher {
 
 fn watch(seed: Int, moves: [Move]) -> Set<Text> {
   var game = Game(seed), watcher = Watcher { lessons: Instruction.all.map(it => (0, it)) }
-  var news_from = 0
+  var news = List<Entry>()
   for move in moves {
     before = copy game
     expect game.play(move)
@@ -31,8 +31,15 @@ fn watch(seed: Int, moves: [Move]) -> Set<Text> {
     watcher.audit_houses(family)
     watcher.audit_chronicle(before, game)
 
-    if move == :wait { news_from = before.valley.chronicle.size }
-    if move is not :choose(_) { expect game.news == game.valley.chronicle[news_from..] }
+    if move is :teach(instruction) { watcher.audit_lesson(before, instruction, game) }
+    watcher.audit_offers(game, move)
+
+    if move == :wait { news.clear() }
+    if move is :wait | :go_on {
+      news.extend(game.valley.chronicle[before.valley.chronicle.size..])
+    }
+
+    expect game.news == news
 
     is_return = family.year != was.year and family.year is 1835 | 1910 | 1985 | 2060
     held = game.gatherings[before.gatherings.size..]
@@ -95,7 +102,7 @@ fn Watcher.audit_keepsakes(edit self, before: Family, move: Move, after: Family)
         expect trips == [Stay { year: before.year, place: :shelf(house) }] and now.ending is none
       (_, :choose(:give_away(id))) if id == was.id => expect trips == []
         and now.ending == Ending { year: before.year, loss: :given_away }
-      (_, :choose(_)) => expect now == was
+      (_, :choose(_) | :teach(_)) => expect now == was
       (some(:pawnshop), _) => {
         due = was.travels[was.travels.size - 1].year + 30
         expect trips == []
@@ -242,6 +249,76 @@ fn Watcher.audit_gathering(edit self, family: Family, gathering: Gathering) {
   if gathering.opens_box() { @seen.add("open box") }
 }
 
+// Works out afresh each child who would get an instruction by heart, with their teller's link.
+fn pupils_of(family: Family, verdict: Verdict) -> List<(Person, Link)> {
+  var pupils = List<(Person, Link)>()
+  for child in residents(family) {
+    if not (5 <= family.year - child.born <= 17) { continue }
+    if words_of(family, child.id, verdict.instruction) == verdict.agreed { continue }
+    var eldest: Link? = none, eldest_age = 9
+    for voice in verdict.voices {
+      teller = family.people[voice.person]
+      age = family.year - teller.born
+      if voice.wording == verdict.agreed and teller.house() == child.house() and age > eldest_age {
+        eldest = voice
+        eldest_age = age
+      }
+    }
+
+    if eldest is some(voice) { pupils.push((child, voice)) }
+  }
+
+  pupils
+}
+
+// Lessons are offered just as the family arrives at one of the first three returns.
+fn Watcher.audit_offers(edit self, game: Game, move: Move) {
+  is_open = game.stage == :gathering and move is not :teach(_)
+  for i, instruction in Instruction.all {
+    pupils = if is_open {
+      pupils_of(game.valley.family, gather(game.valley.family).verdicts[i])
+    } else {
+      []
+    }
+
+    expect game.offer(instruction).map(it => (it.child, it.source))
+      == pupils.map(it => (it.0.id, it.1.id))
+    if Set.of(pupils.map(it => it.1.id)).size > 1 { @seen.add("several tellers") }
+  }
+}
+
+fn Watcher.audit_lesson(edit self, before: Game, instruction: Instruction, after: Game) {
+  (was, now) = (before.valley.family, after.valley.family)
+  var links = copy was.links, chronicle = copy before.valley.chronicle
+  for (child, voice) in pupils_of(was, gather(was).verdicts[Int(instruction)]) {
+    for edit link in links {
+      if link.is_known() and (link.person, link.instruction) == (child.id, instruction) {
+        link.ending = Ending { year: was.year, loss: :replaced }
+      }
+    }
+
+    links.push(Link {
+      ..voice,
+      id: links.size,
+      form: :memory,
+      person: child.id,
+      source: voice.id,
+      year: was.year,
+      house: child.house() else panic("they're in the valley"),
+    })
+
+    text = "{was.people[voice.person].name} told {child.name} the {instruction.title}."
+    chronicle.push(Entry { year: was.year, topic: :learning, text })
+    if voice.wording != :original { @seen.add("wrong lesson") }
+  }
+
+  expect now.links == links and now.people == was.people and after.valley.chronicle == chronicle
+  expect after.lesson == before.offer(instruction) and after.spent == before.spent
+
+  // Even if they were all asked again, they'd settle on the same words.
+  expect gather(now).verdicts.map(it => it.agreed) == gather(was).verdicts.map(it => it.agreed)
+}
+
 test "the rules hold through whole games" {
   seed = each(0..12)
   _ = watch(seed, playthrough(seed, whimsy: 0.3))
@@ -262,7 +339,7 @@ test "they hold for a player who tries anything, in games that reach every limit
     "talk", "craft", "apprenticeship", "wedding", "move", "time", "full house", "full shelf",
     "right", "wrong", "right by a tie", "wrong by a tie", "silence", "open box", "finale",
     "deserted", "homecoming", "carrying", "several carried", "redeeming", "gift", "sale",
-    "pawned again",
+    "pawned again", "lesson", "wrong lesson", "several tellers",
   ])
 }
 

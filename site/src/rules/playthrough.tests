@@ -4,6 +4,7 @@ import ./advice { advise }
 import ./choices { Choice, refusal }
 import ./family { Family }
 import ./game { Game, Move, replay }
+import ./instructions { Instruction }
 import ./lookups { keepsakes, residents }
 import ./pawnshop { in_pawn }
 import ./people { House }
@@ -58,6 +59,7 @@ pub table kind_of(move: Move) -> Str {
   :choose(:carry(_, _))      => "carrying"
   :choose(:redeem(_, _))     => "redeeming"
   :choose(:give_away(_))     => "gift"
+  :teach(_)                  => "lesson"
   else                       => "time"
 }
 
@@ -72,8 +74,8 @@ fn any_choice(family: Family, tries_anything: Bool, edit rng: Rng) -> Choice? {
 }
 
 // The moves of a player who follows the advice, except for a share of choices made on a whim.
-// Those include talks, moves and what's done with keepsakes only with `tries_anything`. The page
-// tests rely on particular stories that were found without it.
+// Those include talks, moves and what's done with keepsakes only with `tries_anything`, which also
+// takes most of the lessons. The page tests rely on particular stories that were found without it.
 pub fn playthrough(seed: Int, whimsy: F64 = 0.0, tries_anything: Bool = false) -> List<Move> {
   var game = Game(seed), moves = List<Move>(), rng = random.new(seed)
   while game.stage is not :finale | :deserted {
@@ -88,6 +90,11 @@ pub fn playthrough(seed: Int, whimsy: F64 = 0.0, tries_anything: Bool = false) -
       if (whim else advise(game.valley)?.choice) is some(choice) { move = :choose(choice) }
     }
 
+    offered = Instruction.all.filter(it => not game.offer(it).is_empty())
+    if tries_anything and rng.choice(offered) is some(instruction) and rng.chance(0.8) {
+      move = :teach(instruction)
+    }
+
     expect game.play(move)
     moves.push(move)
   }
@@ -95,8 +102,8 @@ pub fn playthrough(seed: Int, whimsy: F64 = 0.0, tries_anything: Bool = false) -
   moves
 }
 
-test "a player who acts only on whims makes every kind of choice" {
-  expect Set.of(playthrough(1, whimsy: 1.0, tries_anything: true).map(kind_of)).size == 9
+test "a player who acts only on whims makes every kind of choice, and takes a lesson" {
+  expect Set.of(playthrough(1, whimsy: 1.0, tries_anything: true).map(kind_of)).size == 10
 }
 
 test "following the advice blindly wins some games, but not most" {
