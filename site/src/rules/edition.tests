@@ -5,8 +5,9 @@ import sha256 { Sha256 }
 import ./choices { Choice, refusal }
 import ./family { Family }
 import ./game { Game, Move }
+import ./instructions { Instruction }
 import ./links { Link }
-import ./lookups { keepsakes, residents }
+import ./lookups { keepsakes, knowledge, residents }
 import ./names { surname }
 import ./omens { omen_for }
 import ./pawnshop { in_pawn }
@@ -20,6 +21,9 @@ const fingerprints: List<Text> = ["bff38af5bfa5edad", "56b3783391917206"]
 // The same for games in which keepsakes are carried, redeemed and given away. That came partway
 // through edition 2, and changed none of its stories, so these start there.
 const heirloom_fingerprints: List<Text> = ["5277ea2a68eed457"]
+
+// The same for games in which the children have lessons at the returns, which came later still.
+const lesson_fingerprints: List<Text> = ["8702d3d5700aed5a"]
 
 // This player takes no advice, since better advice would change no saved story. Many of its choices
 // are refused, so a change to what's allowed shows too.
@@ -177,4 +181,89 @@ test "so are the stories in which keepsakes are carried, redeemed and given away
   ]
   expect needed.filter(it => not seen.has(it)) == []
   expect heirloom_fingerprints[edition - 2..] == [codec.hex(hash.digest()[..8])]
+}
+
+// This one has the young learn and sing, so that there's something to teach at the returns.
+fn any_teaching_attempt(family: Family, edit rng: Rng) -> Choice {
+  person = rng.choice(residents(family).filter(it => it.age(family.year) <= 40))
+    else return any_attempt(family, edit rng)
+  link =
+    rng.choice(family.links.filter(it => it.is_known())) else return any_attempt(family, edit rng)
+  match rng.below(12) {
+    0 => :apprentice(person.id, :inn)
+    1 => :make(link.id)
+    2..=4 => :marry(person.id, House.all[rng.below(House.all.size)])
+    else => :learn(link.id, person.id)
+  }
+}
+
+// Which of a lesson's rules would have a say, if it were taken now.
+fn rules_in_play(game: Game, instruction: Instruction) -> List<Text> {
+  family = game.valley.family
+  verdict = game.gatherings[game.gatherings.size - 1].verdicts[Int(instruction)]
+  tellers =
+    verdict.voices.filter(it => it.wording == verdict.agreed).map(it => family.people[it.person])
+  var rules = List<Text>()
+  for child in residents(family).filter(it => it.age(family.year) <= 18) {
+    words = knowledge(family, child.id, instruction)?.wording
+    if tellers.is_empty() or words == verdict.agreed { continue }
+    ages = tellers.filter(it => it.house() == child.house()).map(it => it.age(family.year))
+    eldest = ages.max() else {
+      rules.push("nobody at home")
+      continue
+    }
+
+    rules.extend(["child of {child.age(family.year)}", "teller of {eldest}"])
+    if ages.count(it => it == eldest) > 1 { rules.push("tellers of one age") }
+    if ages[0] != eldest { rules.push("eldest named later") }
+    if tellers.any(it => it.age(family.year) > eldest) { rules.push("elder elsewhere") }
+    if words is not none { rules.push("other words") }
+    if verdict.agreed != :original { rules.push("wrong words") }
+  }
+
+  rules
+}
+
+test "so are the stories in which the children have lessons at the returns" {
+  set_time_limit(120s)
+  var hash = Sha256(), seen = Set<Text>()
+  for seed in 3..=9999 by 33 {
+    var game = Game(seed), rng = random.new(seed)
+    while game.play(:go_on) or game.play(:wait) {
+      // Each lesson that it could take is tried on a copy, and then a second one after it.
+      if game.stage is :gathering | :finale {
+        for instruction in Instruction.all {
+          seen.extend(rules_in_play(game, instruction))
+          var tried = copy game
+          is_taken = tried.play(:teach(instruction))
+          for other in Instruction.all { tried.play(:teach(other)) }
+          if is_taken { seen.add("lesson in {game.year()}") }
+          hash.add("{is_taken}\n")
+          for it in tried.valley.family.links[game.valley.family.links.size..] {
+            hash.add("{it.person} {it.source else -1}\n")
+          }
+        }
+
+        for _ in 0..4 {
+          game.play(:teach(Instruction.all[rng.below(Instruction.all.size)]))
+        }
+      }
+
+      for _ in 0..40 {
+        if game.stage != :choosing or game.choices_left() == 0 { break }
+        game.play(:choose(any_teaching_attempt(game.valley.family, edit rng)))
+      }
+    }
+
+    seen.add(game.stage.name)
+    for line in retell(game) { hash.add("{line}\n") }
+  }
+
+  needed: List<Text> = [
+    "lesson in 1835", "lesson in 1910", "lesson in 1985", "finale", "child of 4", "child of 5",
+    "child of 17", "child of 18", "teller of 9", "teller of 10", "tellers of one age",
+    "eldest named later", "nobody at home", "elder elsewhere", "other words", "wrong words",
+  ]
+  expect needed.filter(it => not seen.has(it)) == []
+  expect lesson_fingerprints[edition - 2..] == [codec.hex(hash.digest()[..8])]
 }
