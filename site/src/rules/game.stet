@@ -2,8 +2,8 @@
 import json { Json }
 import random
 import ./choices { Choice, carry_out, companions }
-import ./family { Family, continues, first_year }
-import ./gathering { Gathering, gather, last_year, orbit_years }
+import ./family { Family, continues, first_year, is_in_mind }
+import ./gathering { Gathering, Verdict, gather, last_year, orbit_years }
 import ./heirlooms { keeps_pawn_terms, only_pawns }
 import ./instructions { Instruction }
 import ./kin { has_settled_parents, parts_no_child }
@@ -15,8 +15,11 @@ import ./newcomers { founding_family }
 import ./omens { Omen, omen_for }
 import ./pawnshop { sell_unredeemed }
 import ./people { House, Person }
-import ./promises { has_a_pupil, is_carried_out, is_fair, is_reported, tells_of_carrying }
-import ./valley { Entry, Topic, Valley }
+import ./promises {
+  has_a_pupil, is_carried_out, is_fair, is_lesson_on, is_reported, is_taught, may_learn,
+  says_the_same, tells_of_carrying, tells_of_lesson,
+}
+import ./valley { Entry, Topic, Valley, goes_on }
 import ./wear { wear_on }
 import ./words { in_a_list }
 
@@ -101,13 +104,17 @@ pub fn Game.play(edit self, move: Move) -> ignorable Bool {
       and is_fair(old @valley.family, choice)
     :wait => old @stage == :choosing
     :go_on => old @stage is :prologue | :gathering
-    :teach(instruction) => old @stage == :gathering
-      and old @lesson.is_empty()
-      and has_a_pupil(old @valley.family, gather(old @valley.family).verdicts[Int(instruction)])
+    :teach(instruction) => is_on_offer(old self, instruction)
   }
 
   claim if not result { identical(self, old self) }
   claim if result and move is :choose(choice) { is_arranged(old self, choice, self) }
+  claim if result and move is :teach(instruction) { has_had_lesson(old self, instruction, self) }
+  claim if move is :teach(instruction) {
+    only_corrects_children(old @valley.family, instruction, @valley.family)
+  }
+
+  claim if result and move is not :teach(_) { @lesson.is_empty() }
   claim if move is :wait | :go_on { arranges_nothing(old @valley.family, @valley.family) }
   claim if move is :wait | :go_on { only_pawns(old @valley.family, @valley.family) }
   claim teaches_within_households(old @valley.family, @valley.family)
@@ -144,17 +151,12 @@ pub fn Game.play(edit self, move: Move) -> ignorable Bool {
       @news.clear()
       @finish_decade()
     }
-    (:prologue, :go_on) => @stage = :choosing
-    (:gathering, :go_on) => {
+    (:gathering, :go_on) if @year() % 10 != 0 => @finish_decade()
+    (:prologue | :gathering, :go_on) => {
       @lesson.clear()
-      if @year() % 10 == 0 { @stage = :choosing } else { @finish_decade() }
+      @stage = :choosing
     }
-    (:gathering, :teach(instruction)) => {
-      talks = @offer(instruction)
-      if talks.is_empty() { return false }
-      give_lesson(edit @valley, talks)
-      @lesson = talks
-    }
+    (:gathering, :teach(instruction)) => return @teach(instruction)
     else => return false
   }
 
@@ -172,6 +174,56 @@ spec fn is_arranged(before: Game, choice: Choice, after: Game) -> Bool {
     and after.spent == before.spent + Int(choice is not :give_away(_))
     and after.news == before.news
     and after.stage == :choosing
+}
+
+// A return has one lesson at most, and none in which nobody would learn.
+spec fn is_on_offer(game: Game, instruction: Instruction) -> Bool {
+  family = game.valley.family
+  game.stage == :gathering
+    and game.lesson.is_empty()
+    and has_a_pupil(family, verdict_on(family, instruction))
+}
+
+spec fn verdict_on(family: Family, instruction: Instruction) -> Verdict {
+  gather(family).verdicts[Int(instruction)]
+}
+
+// The children have been taught, the chronicle says so, and no choice has been used.
+spec fn has_had_lesson(before: Game, instruction: Instruction, after: Game) -> Bool {
+  family = before.valley.family
+  not after.lesson.is_empty()
+    and is_lesson_on(family, verdict_on(family, instruction), after.lesson)
+    and is_taught(family, after.lesson, after.valley.family)
+    and is_chronicled(before.valley, after.lesson, after.valley)
+    and after.spent == before.spent
+    and after.arranged == before.arranged
+    and after.news == before.news
+    and after.stage == :gathering
+}
+
+// A lesson touches just the instruction that was picked. It takes nothing from a grown-up or a
+// shelf, and a child who loses some words has been given others.
+spec fn only_corrects_children(before: Family, instruction: Instruction, after: Family) -> Bool {
+  before.links.size <= after.links.size and every id, now in after.links {
+    if before.links.get(id) != now {
+      now.instruction == instruction
+        and now.form is :memory | :song
+        and after.year - after.people[now.person].born < 18
+        and any kept in after.links {
+          is_in_mind(kept, now.person) and kept.instruction == instruction
+        }
+    }
+  }
+}
+
+spec fn is_chronicled(before: Valley, talks: [Talk], after: Valley) -> Bool {
+  after.chronicle.size == before.chronicle.size + talks.size
+    and after.chronicle.starts_with(before.chronicle)
+    and every i, talk in talks {
+      entry = after.chronicle[before.chronicle.size + i]
+      entry.year == before.family.year
+        and tells_of_lesson(before.family, talk.source, talk.child, entry.text)
+    }
 }
 
 // Left to themselves, people give no talks, make nothing and take up no trade. Children only pick
@@ -237,6 +289,10 @@ pub fn Game.can_afford(self, choice: Choice) -> Bool { choice.cost() <= @choices
 
 // Who would learn this instruction from whom, if a lesson can be taken now.
 pub fn Game.offer(self, instruction: Instruction) -> List<Talk> {
+  claim result.is_empty() != is_on_offer(self, instruction)
+  claim result.is_empty()
+    or is_lesson_on(@valley.family, verdict_on(@valley.family, instruction), result)
+
   if @stage != :gathering or not @lesson.is_empty() { return [] }
   talks_on(@valley.family, @gatherings[@gatherings.size - 1].verdicts[Int(instruction)])
 }
@@ -265,8 +321,39 @@ fn Game.choose(edit self, choice: Choice) {
   @spent += choice.cost()
 }
 
+fn Game.teach(edit self, instruction: Instruction) -> Bool {
+  claim result == is_on_offer(old self, instruction)
+  claim if result { has_had_lesson(old self, instruction, self) } else { identical(self, old self) }
+  claim @gatherings == old @gatherings
+  claim teaches_within_households(old @valley.family, @valley.family)
+  claim only_corrects_children(old @valley.family, instruction, @valley.family)
+
+  talks = @offer(instruction)
+  if talks.is_empty() { return false }
+  give_lesson(edit @valley, talks)
+  @lesson = talks
+  true
+}
+
 fn give_lesson(edit valley: Valley, talks: [Talk]) {
-  for talk in talks {
+  proved require every talk in talks { may_learn(valley.family, talk.source, talk.child) }
+
+  // Every teller has the same words, so none of them is a pupil too.
+  proved require every i, talk in talks {
+    every earlier in talks[..i] {
+      earlier.child != talk.child
+        and says_the_same(valley.family.links[earlier.source], valley.family.links[talk.source])
+    }
+  }
+
+  claim goes_on(old valley, valley) and is_taught(old valley.family, talks, valley.family)
+  claim is_chronicled(old valley, talks, valley)
+
+  for done, talk in talks {
+    invariant goes_on(old valley, valley)
+      and is_taught(old valley.family, talks[..done], valley.family)
+    invariant is_chronicled(old valley, talks[..done], valley)
+
     valley.family.hand_on(talk.source, talk.child, :memory)
     (topic, text) = recount(valley, :learn(talk.source, talk.child), [])
     valley.note(topic, text)
@@ -279,6 +366,7 @@ fn Game.finish_decade(edit self) {
   proved require @stage is :choosing | :gathering
 
   omen = @omen()
+  @lesson.clear()
   recorded = @valley.chronicle.size
   pass_five_years(edit @valley, omen)
   if stage_of(@valley.family) == :choosing and @valley.family.year % 10 != 0 {

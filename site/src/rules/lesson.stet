@@ -4,12 +4,17 @@ import ./family { Family }
 import ./gathering { Verdict }
 import ./links { Link }
 import ./people { Person }
+import ./promises { is_first_teller, is_lesson_on, is_pupil }
 
 // One child's part in a lesson. `source` is the id of the teller's link.
 pub data Talk { source: Int, child: Int }
 
 // Who would learn the agreed words, and from whom.
 pub fn talks_on(family: Family, verdict: Verdict) -> List<Talk> {
+  proved require every voice in verdict.voices { family.links.get(voice.id) == voice }
+
+  claim is_lesson_on(family, verdict, result)
+
   family.people.filter_map(child => Talk {
     source: try teller_for(family, verdict, child)?.id,
     child: child.id,
@@ -18,6 +23,11 @@ pub fn talks_on(family: Family, verdict: Verdict) -> List<Talk> {
 
 // Each child's lesson has to be allowed as a talk, so the teller is always from their own house.
 fn teller_for(family: Family, verdict: Verdict, child: Person) -> Link? {
+  proved require every voice in verdict.voices { family.links.get(voice.id) == voice }
+
+  claim (result is not none) == is_pupil(family, verdict, child)
+  claim if result is some(voice) { is_first_teller(family, verdict, voice.id, child) }
+
   if not child.is_child(family.year) { return none }
   verdict.voices
     .filter(it => it.wording == verdict.agreed and refusal(family, :learn(it.id, child.id)) is none)
