@@ -47,7 +47,9 @@ fn label_for(valley: Valley, link: Link) -> Text {
 pub view Weave(valley: Valley, instruction: Instruction, traced: [Link]) {
   today = valley.family.year
   strands = lay_out(valley, instruction)
-  height = max((strands.map(strand => strand.y).max() else top) + 24, 200)
+
+  // A lesson in 1910 ends the last lane just where the zoom buttons are, so they get a lane too.
+  height = max((strands.map(strand => strand.y).max() else top) + lane_height + 24, 200)
 
   <svg
     class="weave"
