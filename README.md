@@ -21,7 +21,9 @@ The proofs reach as far as `Game.play`, which makes every move for the page.
 
 **Every surviving instruction traces back to the founder through named carriers.** Every memory, song and keepsake is the founder's own or came from an earlier one of the same instruction, the right words come only from the right words, and `chain` follows those links back to her. Nothing is handed on after it has been lost. No move rewrites a link, beyond ending it or adding to a keepsake's travels, or brings back one that has ended.
 
-**The gathering acts only on what those present know.** Each return that finds anyone in the valley has one gathering, which is that of the family at that moment and never changes afterward. It hears exactly the memories and songs of the people there, one vote each, and settles on words that one of them has and that no others outnumber. A tie goes to whoever learned their words first. The box opens exactly when it's 2060 and they've settled on the right words for all five.
+**The gathering acts only on what those present know.** Each return that finds anyone in the valley has one gathering, which is that of the family as it arrives and never changes afterward, even if a lesson follows. It hears exactly the memories and songs of the people there, one vote each, and settles on words that one of them has and that no others outnumber. A tie goes to whoever learned their words first. The box opens exactly when it's 2060 and they've settled on the right words for all five.
+
+**A return has one lesson at most, and it never changes what that gathering settled on.** A lesson is offered and accepted exactly when it's the return of 1835, 1910 or 1985, none has been taken there, and some child could learn. It teaches each child that the rules below name just once, from the teller that they name, and the chronicle has a talk for each. It uses no choice, and changes nothing else in the family but those children's other words for that instruction.
 
 **Children stay with their parents.** Moving house never parts a parent from a child under 18 who lived with them and has no trade. Nor does anything else, until the child is apprenticed or comes of age, or one of them dies. A couple share a house for as long as both live.
 
@@ -35,14 +37,15 @@ The proofs reach as far as `Game.play`, which makes every move for the page.
 
 ## Where the proofs stop
 
-- **The years** are proved to stay within those rules, which they also would if nothing ever happened. That people are born, leave, come home and die, that things are lost and songs are caught, and the odds of each, are only tested. So are which house's fire or neglect threatens a keepsake, the comings and goings of single people from 28 to 40, who comes home, which couple a baby is recorded under, the news and the chronicle, apart from the entries for choices and for what a child picks up.
-- **The page** is only tested: which move a button sends, saving, which saves are opened, replaying, undo, two tabs at once, the advice, what an instruction's card says, a piece's last decade for redeeming, which chain is traced, and that the screens and scenes show what the game holds. The artwork was checked by eye.
+- **The years** are proved to stay within those rules, which they also would if nothing ever happened. That people are born, leave, come home and die, that things are lost and songs are caught, and the odds of each, are only tested. So are which house's fire or neglect threatens a keepsake, the comings and goings of single people from 28 to 40, who comes home, which couple a baby is recorded under, the news and the chronicle, apart from the entries for choices, for lessons and for what a child picks up.
+- **The page** is only tested: which move a button sends, saving, which saves are opened, replaying, undo, two tabs at once, the advice, what an instruction's card says, a piece's last decade for redeeming, which chain is traced, the words of a lesson's offer and of who taught whom, that the scene names the voices in the gathering's order, and that the screens and scenes show what the game holds. The artwork was checked by eye.
+- **That old saves tell the same story,** and that a game with no lesson goes as it did, are only tested, by the fingerprints below.
 - **The tables of names and trades** are shared by the claims and the code. So the titles in a report, the instructions' words and the trade that each house teaches are only tested.
 - **A claim says nothing about a call that panics.** That no move does is only tested.
 
-site/src/rules/audit.tests also plays whole games, with every kind of choice made on a whim. After each move it checks the new links, each keepsake, the beds, the shelves and the chronicle, and it works out each gathering's verdicts afresh.
+site/src/rules/audit.tests also plays whole games, with every kind of choice made on a whim. After each move it checks the new links, each keepsake, the beds, the shelves and the chronicle, and it works out each gathering's verdicts, offers and lesson afresh.
 
-site/src/rules/edition.tests plays 303 families to the end, and compares their stories with the edition's fingerprint. Another 303, which also carry, redeem and give away keepsakes, have a fingerprint of their own. It would miss a change that touched none of them.
+site/src/rules/edition.tests plays 303 families to the end, and compares their stories with the edition's fingerprint. Another 303, which also carry, redeem and give away keepsakes, have a fingerprint of their own, and so do 303 that take lessons at the returns. It would miss a change that touched none of them.
 
 The page tests press the buttons on each screen in turn. None may change a game that its tab hasn't shown, take back more than a step without asking, or drop the focus. Add a new screen to `Screen`, in site/src/fixtures.tests.
 
@@ -78,7 +81,7 @@ Pick a keepsake for its panel, which gives its words, its maker and everywhere i
 
 ## The lesson at a return
 
-**A question for the owner: should a child be able to learn on the hill from someone of another house?** The ticket for the lesson doesn't mention houses, but the brief says that a person learns only within their household. The brief's rule is kept, and all of the ticket's cases agree with it. So a child isn't named in an offer if nobody at home can teach them, and an older teller from another house is passed over.
+**A question for the owner: should a child be able to learn on the hill from someone of another house?** The ticket for the lesson doesn't mention houses, but the brief says that a person learns only within their household. The brief's rule is kept, and all of the ticket's cases agree with it. So a child isn't named in an offer if nobody at home can teach them, and an older teller from another house is passed over. With families 1 to 300 played by the advice, that leaves some child out of an offer at about two returns in three.
 
 - In 1835, 1910 and 1985, the scene offers a lesson beside each instruction that the family has settled on. The player may take one, or none. It uses no choice, and there's none in 2060.
 - It's for the children of 5 to 17 who don't have the agreed words. They learn them exactly, right or wrong, as a memory, in place of any other words of theirs.
@@ -103,7 +106,7 @@ A saved story opens exactly as it was left, or the page says that it can't.
 
 - site/src/rules has the game, with no vars or views. Start with family.stet and gathering.stet. promises.stet, kin.stet and heirlooms.stet say what the moves are proved to do, so keep them apart from the code that they check.
 - site/src/session.stet saves a seed and a list of moves, and replays them. story.stet has the format, and decides whether a save can be opened.
-- A change to a choice, to the odds or to the order in which dice are rolled changes the stories, in the page tests and the audit too. Raise the number in site/src/rules/edition.stet, and add both its fingerprints to edition.tests, which fails until you do.
+- A change to a choice, to the odds or to the order in which dice are rolled changes the stories, in the page tests and the audit too. Raise the number in site/src/rules/edition.stet, and add all three of its fingerprints to edition.tests, which fails until you do.
 - site/src/views has the screens, and site/src/art has the SVG drawings.
 
 The page uses Stet's look, icons, dialog, tabs, tooltips and extra/zoomable. It leaves out four parts that might have fitted. extra/undo keeps copies in memory, whereas the saved moves can still be undone after a reload. extra/tree_view has no time axis for the threads. Toasts would cover the turn's buttons, so the latest choice is shown beside them. widgets/menus would hide every offer in a crowded panel, and close after each talk, so that panel uses the browser's own accordion.

@@ -24,6 +24,16 @@ test "the portrait has everyone in the valley, and each says just what they know
   }
 }
 
+// A lesson goes by this order when two tellers are the same age.
+test "the scene names the voices in the gathering's order, and not by age" with test_tabs {
+  moves = moves_until(8, 1835)
+  game = replay(8, moves)
+  expect game.gatherings[0].verdicts[0].voices.map(it => game.valley.carrier(it))
+    == ["Keziah", "Reuben", "Isaac", "Giles"]
+  expect open_game(8, moves).texts(css("#verdict-landmark small"))
+    == ["say Keziah, Reuben, Isaac and Giles."]
+}
+
 test "a return in mid-decade leads on to its end, and turning back undoes both" with test_tabs {
   tab = open_game(8, moves_until(8, 1835))
   tab.click("Go down the hill")
