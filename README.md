@@ -15,33 +15,36 @@ It's written in Stet, whose pages are experimental. It has been tried only in Ch
 
 ## What's proved
 
-The proofs reach as far as `Game.play`, which makes every move for the page.
+These hold for every family and every move. They're proved of the game's rules, up to `Game.play`, which makes each move for the page. The next section says what's only tested.
 
-**A person learns only from a living teller or a surviving object in the same household.** Whatever a move teaches, and whichever code does it, the learner and the teller or keepsake were in one house when the move began, or were born or married into it meanwhile. They're still there when it ends, unless five more years have passed since the lesson. Just one of the family's methods, `hand_on`, can teach anyone anything. It does so exactly when the teller or the keepsake is in the learner's house, and then changes nothing else but the learner's earlier version. Unless the player arranges it, all that anyone learns is what a child picks up from a song or a keepsake. The dead know nothing, and a death ends only that person's own memories and songs.
+**A person learns only from a living teller or a surviving object in the same household.** That's so by the fire, on the hill and as the years pass. Learning changes nothing else in the family, except that new words replace the learner's old ones. Unless the player arranges it, all that anyone learns is what a child picks up from a song or a keepsake. The dead know nothing, and a death ends only that person's own memories and songs.
 
-**Every surviving instruction traces back to the founder through named carriers.** Every memory, song and keepsake is the founder's own or came from an earlier one of the same instruction, the right words come only from the right words, and `chain` follows those links back to her. Nothing is handed on after it has been lost. No move rewrites a link, beyond ending it or adding to a keepsake's travels, or brings back one that has ended.
+**Every surviving instruction traces back to the founder through named carriers.** Every memory, song and keepsake is the founder's own, or came from an earlier one of the same instruction. The right words come only from the right words. Nothing that's been lost is handed on or comes back, and no move rewrites who learned what from whom.
 
-**The gathering acts only on what those present know.** Each return that finds anyone in the valley has one gathering, which is that of the family as it arrives and never changes afterward, even if a lesson follows. It hears exactly the memories and songs of the people there, one vote each, and settles on words that one of them has and that no others outnumber. A tie goes to whoever learned their words first. The box opens exactly when it's 2060 and they've settled on the right words for all five.
+**The gathering acts only on what those present know.** Each return that finds anyone in the valley has one gathering, which never changes afterward. Everyone there has one vote on each instruction that they remember or sing, and nobody else has any. The words with the most votes win, and a tie goes to whoever learned their words first. The box opens exactly when it's 2060 and they've settled on the right words for all five.
 
-**A return has one lesson at most, and it never changes what that gathering settled on.** A lesson is offered and accepted exactly when it's the return of 1835, 1910 or 1985, none has been taken there, and some child could learn. It teaches each child that the rules below name just once, from the teller that they name, and the chronicle has a talk for each. It uses no choice, and changes nothing else in the family but those children's other words for that instruction.
+**A return has one lesson at most, and it never changes what that gathering settled on.** A lesson is offered, and can be taken, exactly when it's the return of 1835, 1910 or 1985, none has been taken there, and some child could learn from someone of their own house. Who learns, and from whom, is as "The lesson at a return" says below, and each child's talk is written in the chronicle. It uses no choice, and changes nothing in the family but those children's words for that instruction.
 
-**Children stay with their parents.** Moving house never parts a parent from a child under 18 who lived with them and has no trade. Nor does anything else, until the child is apprenticed or comes of age, or one of them dies. A couple share a house for as long as both live.
+**Children stay with their parents.** A child who lives with a parent goes on doing so, even through a move, until the child is apprenticed or turns 18, or one of them dies. A couple share a house for as long as both live.
 
-**A keepsake is in one place at a time, and teaches only where it hangs.** So brass in pawn teaches nobody. Carrying and redeeming add one stay to each keepsake that goes, and change nothing else: no words, no maker and no past lesson. No move rewrites where a keepsake has been, and one that's lost never moves again. Only brass is pawned, and nothing befalls it there but a sale. Unless it's redeemed, it's sold as its thirtieth year there ends, neither sooner nor later.
+**A keepsake is in one place at a time, and teaches only where it hangs.** So brass in pawn teaches nobody. Carrying or redeeming a keepsake changes where it is, and nothing else. No move rewrites where it has been, and one that's lost never moves again. Only brass is pawned, and nothing befalls it there but a sale. Unless it's redeemed, it's sold as its thirtieth year there ends, neither sooner nor later.
 
-**The years can do only so much.** A memory or a song ends only by death, forgetting or being replaced, a sampler only burns or rots, and brass is only pawned and then sold. They carry nothing, redeem nothing and give nothing away. The sharp never forget. Unless the player moves them, the married, farmers and those under 28 or over 40 leave their house only by dying. Nobody is born to a trade, and only the living are moved, married or buried.
+**The years can do only so much.** A memory or a song ends only by death, forgetting or being replaced, and the sharp never forget. Left to itself, a sampler can only burn or rot, and brass can only be pawned and then sold. Nothing is carried, redeemed or given away unless the player chooses it. The married, farmers and those under 28 or over 40 stay in their house until they die or the player moves them. Nobody is born to a trade, and only the living are moved, married or buried.
 
-**A choice does what it says.** It's accepted exactly when the rules below allow it and one of the decade's four is left, though giving away needs none and uses none. It then makes that change to the family and no other, and its report names the right people, keepsakes, instruction and houses. A move that's refused changes nothing.
+**A choice does what it says.** It's accepted exactly when the rules below allow it and one of the decade's four is left, though giving away needs none and uses none. It then makes that change to the family and no other, and its report names the right people, keepsakes, instruction and houses. A move that's refused changes nothing. A wedding is proved to bring a grown newcomer to the chosen house, but that it's the suitor who was shown is only tested.
 
 **The limits hold.** No house ever has more than six people or three keepsakes. Nobody learns before 5, gives a talk before 10 or makes a keepsake before 18. People marry once, and to someone of the other sex. The choices come back only as time passes, and the game ends early only if the valley is empty.
 
 ## Where the proofs stop
 
-- **The years** are proved to stay within those rules, which they also would if nothing ever happened. That people are born, leave, come home and die, that things are lost and songs are caught, and the odds of each, are only tested. So are which house's fire or neglect threatens a keepsake, the comings and goings of single people from 28 to 40, who comes home, which couple a baby is recorded under, the news and the chronicle, apart from the entries for choices, for lessons and for what a child picks up.
-- **The page** is only tested: which move a button sends, saving, which saves are opened, replaying, undo, two tabs at once, the advice, what an instruction's card says, a piece's last decade for redeeming, which chain is traced, the words of a lesson's offer and of who taught whom, that the scene names the voices in the gathering's order, and that the screens and scenes show what the game holds. The artwork was checked by eye.
-- **That old saves tell the same story,** and that a game with no lesson goes as it did, are only tested, by the fingerprints below.
-- **The tables of names and trades** are shared by the claims and the code. So the titles in a report, the instructions' words and the trade that each house teaches are only tested.
-- **A claim says nothing about a call that panics.** That no move does is only tested.
+All of these are only tested.
+
+- **What the years bring.** The rules above would also hold if nothing ever happened. So it isn't proved that people are born, leave, come home and die, that things are lost and songs are caught, or at what odds. Nor is which keepsakes a fire or an empty house threatens, what becomes of single people from 28 to 40, or which couple a baby is recorded under.
+- **The chronicle and the news.** The entry for a choice or a lesson is proved right as it's written. That it stays in the chronicle isn't proved, and nor is the record of what the years bring.
+- **The page:** which move a button makes, saving and opening a story, Undo, two tabs at once, the advice, and all that the screens show. That includes an instruction's card, a piece's last decade for redeeming, which thread is traced, the names in a lesson's offer and report, and the order in which a scene names its speakers. The artwork was checked by eye.
+- **That old saves tell the same story,** and that a game with no lesson goes as it did. The fingerprints below test those.
+- **The tables of names and trades,** which the claims share with the code: the titles in a report, the instructions' words and the trade that each house teaches.
+- **That no move panics.** A claim says nothing about one that does.
 
 site/src/rules/audit.tests also plays whole games, with every kind of choice made on a whim. After each move it checks the new links, each keepsake, the beds, the shelves and the chronicle, and it works out each gathering's verdicts, offers and lesson afresh.
 
