@@ -26,6 +26,24 @@ test "the advice does what it says, and Undo takes it back" {
   expect tab.is_visible("Gideon, 8, restless, knows nothing") and tab.is_visible("4 choices left")
 }
 
+test "a double click takes just the advice that was showing, but Undo answers every press" {
+  set_time_limit(120s)
+  tab = open_game(8)
+  tab.resize(each(1280, 390), 800)
+  tab.double_click(css("#advice"))
+  expect tab.texts(css("#choices-left, #latest, #advice")) == [
+    "3 choices left",
+    "Tabitha told Gideon the Landmark.",
+    "Have Gideon learn the Paces from Tabitha",
+  ]
+
+  wait(1s)
+  tab.click(css("#advice"))
+  expect tab.texts(css("#choices-left")) == ["2 choices left"]
+  tab.double_click("Undo")
+  expect tab.texts(css("#choices-left")) == ["4 choices left"]
+}
+
 test "a double click spends just ten years, and they can be turned back" {
   tab = open_game(8)
   tab.double_click("Let ten years pass")
