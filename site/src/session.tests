@@ -139,6 +139,25 @@ test "no button on any screen takes back more than one step without asking" {
   }
 }
 
+// A second move would be one that the player hadn't seen on offer. This presses by Enter, which
+// needs no layout, and so reaches the same button again whenever it outlasts its first press.
+test "no button on any screen makes two moves when it's pressed twice in a moment" {
+  set_time_limit(120s)
+  screen = each(Screen.all)
+  var doubled_by = List<Text>()
+  for button in buttons_on(screen) {
+    tab = open_screen(screen)
+    before = saved_story(tab)?.moves.size else 0
+    tab.press_in(button, "enter")
+    wait(300ms)
+    tab.press("enter")
+    if (saved_story(tab)?.moves.size else 0) > before + 1 { doubled_by.push(button) }
+    tab.close()
+  }
+
+  expect doubled_by == []
+}
+
 test "Undo isn't spent on an impossible move in a saved game" {
   tab = open_game(8, opening + [:choose(:make(-3))])
   tab.click("Undo")
