@@ -50,7 +50,7 @@ site/src/rules/audit.tests also plays whole games, with every kind of choice mad
 
 site/src/rules/edition.tests plays 303 families to the end, and compares their stories with the edition's fingerprint. Another 303, which also carry, redeem and give away keepsakes, have a fingerprint of their own, and so do 303 that take lessons at the returns. It would miss a change that touched none of them.
 
-The page tests press the buttons on each screen in turn. None may change a game that its tab hasn't shown, take back more than a step without asking, or drop the focus. Add a new screen to `Screen`, in site/src/fixtures.tests.
+The page tests press the buttons on each screen in turn. None may change a game that its tab hasn't shown, make two moves when it's pressed twice in a moment, take back more than a step without asking, or drop the focus. Add a new screen to `Screen`, in site/src/fixtures.tests.
 
 ## Where the brief was silent
 
@@ -66,6 +66,7 @@ The page tests press the buttons on each screen in turn. None may change a game 
 - Someone over 40 can move house. They bring a living spouse, and each child of the couple who is under 18, has no trade, and lives in the house being left. It makes no difference which parent was picked, or whether the other has died. Everyone else stays.
 - A move is one choice, and needs a bed for everyone who goes, or else nobody moves. The person's panel names who would come along, and the report and the chronicle name everyone who went.
 - The advice to move names everyone who would go.
+- A double click on the advice takes only the advice that was showing, since the button ignores presses for 0.6 seconds afterward. Undo answers every press.
 - Someone who knows three instructions or more shows the offers for one at a time. On a narrow screen, each decade's news is folded until it's pressed.
 - The game goes on after an instruction is lost, and ends early only if nobody is left in the valley.
 

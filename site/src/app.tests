@@ -70,7 +70,11 @@ test "a whole game can be played, and won, from the page" {
   tab.click("Bury the box")
   var returns = 0
   for _ in 0..30 {
-    while tab.count(css("#advice")) > 0 { tab.click(css("#advice")) }
+    while tab.count(css("#advice")) > 0 {
+      tab.click(css("#advice"))
+      wait(1s)
+    }
+
     tab.click("Let ten years pass")
     wait(1s)
     if tab.is_visible("Go down the hill") {

@@ -44,6 +44,16 @@ test "a double click takes just the advice that was showing, but Undo answers ev
   expect tab.texts(css("#choices-left")) == ["4 choices left"]
 }
 
+test "a slow double tap takes one piece of advice too, and Undo needn't wait for it" {
+  tab = open_game(8)
+  tab.tap(css("#advice"))
+  wait(500ms)
+  tab.tap(css("#advice"))
+  expect tab.texts(css("#choices-left")) == ["3 choices left"]
+  tab.tap("Undo")
+  expect tab.texts(css("#choices-left")) == ["4 choices left"]
+}
+
 test "a double click spends just ten years, and they can be turned back" {
   tab = open_game(8)
   tab.double_click("Let ten years pass")
@@ -68,6 +78,7 @@ test "two tabs share one game, which outlasts a reload" {
   for _ in 0..2 {
     first.click(css("#advice"))
     second.click(css("#advice"))
+    wait(1s)
   }
 
   first.reload()

@@ -1,6 +1,7 @@
 // The parts of the side panel that are about the decade, and not about one person.
 import icons { Icon }
 import ../rules/advice { advise }
+import ../rules/choices { Choice }
 import ../rules/family { first_year }
 import ../rules/game { Game, choices_a_decade }
 import ../rules/gathering { orbit_years }
@@ -60,6 +61,15 @@ pub view News(game: Game) {
 }
 
 pub view Turn(game: Game, on.wait, on.undo) {
+  action take_advice(choice: Choice) {
+    skip if running
+
+    session.play(:choose(choice))
+
+    // The pause keeps a double click from taking the next advice unseen.
+    await sleep(600ms)
+  }
+
   left = game.choices_left()
 
   <footer class="turn">
@@ -81,7 +91,7 @@ pub view Turn(game: Game, on.wait, on.undo) {
     </div>
     <p id="latest" role="status">{game.arranged.last() else ""}</p>
     if left > 0 and advise(game.valley) is some(advice) {
-      <button id="advice" on.click={session.play(:choose(advice.choice))}>
+      <button id="advice" on.click={take_advice(advice.choice)}>
         <Icon name={icons.lightbulb}/>{advice.text}
       </button>
     }
