@@ -1,5 +1,5 @@
 import test_tabs { css }
-import ../fixtures { open_game }
+import ../fixtures { moves_until, open_game, open_save }
 import ../rules/game { Move, replay }
 import ../rules/samples { ada, ben, brass_in_pawn, landmark, small_family }
 
@@ -39,6 +39,31 @@ test "a broken thread ends where its last carrier did" {
   tab.click("Threads")
   expect tab.texts(css(".survivors")) == ["The thread broke in {year}, when Tabitha died."]
   expect tab.attribute(css("#strand-0 line"), "x2") == "{24 + 10 * (year - 1760)}"
+}
+
+test "a thread ends with someone who forgot it after its other carrier died in that year" {
+  tab = open_save(
+    `{"edition":2,"seed":9,"moves":["go_on",{"choose":{"learn":[0,2]}},"wait","wait","wait"]}`
+  )
+  tab.click("Threads")
+  expect tab.texts(css(".outlook h2")) == ["1790"]
+  expect tab.texts(css(".survivors")) == ["The thread broke in 1785, when Silas forgot it."]
+  expect tab.texts(css(".chain li")) == ["Agnes Farm, 1760", "Silas Farm, 1760"]
+  expect tab.texts(css("text.traced")) == ["Agnes", "Silas"]
+  tab.click("The Paces")
+  expect tab.texts(css(".survivors")) == ["The thread broke in 1785, when Agnes died."]
+}
+
+test "of the losses in one year it's the last in the chronicle, whoever learned first" {
+  (seed, year, instruction, ending) = each(
+    (291, 1790, "The Knock", "1790, when Barnaby died"),
+    (197, 1790, "The Knock", "1785, when Nathan forgot it"),
+    (99, 1830, "The Landmark", "1825, when Gideon died"),
+  )
+  tab = open_game(seed, moves_until(seed, year))
+  tab.click("Threads")
+  tab.click(instruction)
+  expect tab.texts(css(".survivors")) == ["The thread broke in {ending}."]
 }
 
 test "a thread that's in pawn breaks only when its brass is sold" {
