@@ -5,7 +5,7 @@ import ./game { Game, Move, replay }
 import ./gathering { Gathering, Verdict, gather }
 import ./instructions { Instruction, Wording }
 import ./links { Ending, Link, Loss, Place, Stay }
-import ./lookups { chain, residents }
+import ./lookups { chain, last_lost, residents }
 import ./people { House, Person }
 import ./playthrough { kind_of, playthrough }
 import ./valley { Entry, Topic }
@@ -30,6 +30,7 @@ fn watch(seed: Int, moves: [Move]) -> Set<Text> {
     watcher.audit_keepsakes(was, move, family)
     watcher.audit_houses(family)
     watcher.audit_chronicle(before, game)
+    watcher.audit_threads(before, game)
 
     if move is :teach(instruction) { watcher.audit_lesson(before, instruction, game) }
     watcher.audit_offers(game, move)
@@ -203,6 +204,48 @@ fn pawnings(game: Game) -> Int {
   game.valley.family.links.sum(link => link.travels.count(it => it.place == :pawnshop))
 }
 
+// A thread ends with the loss that the chronicle tells of last, and goes on ending there.
+fn Watcher.audit_threads(edit self, before: Game, after: Game) {
+  (was, now) = (before.valley.family, after.valley.family)
+  for instruction in Instruction.all {
+    links = now.links.filter(it => it.instruction == instruction)
+    if links.any(it => it.ending is none) { continue }
+    blamed = last_lost(now, instruction) else panic("a broken thread has lost something")
+    just_lost = links.filter(it => it.id >= was.links.size or was.links[it.id].ending is none)
+    if just_lost.is_empty() {
+      expect blamed == last_lost(was, instruction)
+      continue
+    }
+
+    expect just_lost.has(blamed)
+    expect when_told(after, blamed) == just_lost.map(it => when_told(after, it)).max()
+    if just_lost.count(it => it.ending?.year == blamed.ending?.year) > 1 {
+      @seen.add("last losses in one year")
+    }
+  }
+}
+
+// The year of a loss, and its place in the chronicle. A sale has none, and ends its year.
+fn when_told(game: Game, link: Link) -> (Int, Int) {
+  valley = game.valley
+  ending = link.ending else panic("it has been lost")
+  (carrier, title) = (valley.carrier(link), link.instruction.title)
+  opening = match ending.loss {
+    :died => "{carrier} died"
+    :forgotten => "{carrier} forgot the {title}"
+    :burned => "Fire took {carrier} of the {title}"
+    :rotted => "Moths ate {carrier} of the {title}"
+    :given_away => "{carrier} of the {title} was given away"
+    :sold => return (ending.year, valley.chronicle.size)
+    :replaced => panic("a move that gives someone new words breaks no thread")
+  }
+
+  place = valley.chronicle.find_last_where(
+    it => it.year == ending.year and it.text.starts_with(opening) and it.text.contains(title)
+  )
+  (ending.year, place else panic("the chronicle tells of every other loss"))
+}
+
 fn words_of(family: Family, person: Int, instruction: Instruction) -> Wording? {
   family.links.first_where(
     it => (it.person, it.instruction, it.ending) == (person, instruction, none)
@@ -339,7 +382,7 @@ test "they hold for a player who tries anything, in games that reach every limit
     "talk", "craft", "apprenticeship", "wedding", "move", "time", "full house", "full shelf",
     "right", "wrong", "right by a tie", "wrong by a tie", "silence", "open box", "finale",
     "deserted", "homecoming", "carrying", "several carried", "redeeming", "gift", "sale",
-    "pawned again", "lesson", "wrong lesson", "several tellers",
+    "pawned again", "lesson", "wrong lesson", "several tellers", "last losses in one year",
   ])
 }
 

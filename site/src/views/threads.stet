@@ -4,8 +4,8 @@ import ../art/buildings { Keepsake }
 import ../art/figure { Cameo }
 import ../art/weave { Weave }
 import ../rules/instructions { Instruction }
-import ../rules/links { Link, Loss }
-import ../rules/lookups { chain }
+import ../rules/links { Loss }
+import ../rules/lookups { chain, last_lost }
 import ../rules/valley { Valley }
 import ./token { Token }
 
@@ -17,13 +17,6 @@ table fate(loss: Loss) -> Str {
   :rotted     => "was eaten by moths"
   :sold       => "was sold"
   :given_away => "was given away"
-}
-
-// Within a year, deaths and mishaps come first, then what the player gives away, and then the
-// sales.
-fn when_lost(link: Link) -> (Int, Bool, Bool) {
-  loss = link.ending?.loss
-  (link.ending?.year else 0, loss == :sold, loss == :given_away)
 }
 
 pub view Threads(valley: Valley) {
@@ -44,10 +37,12 @@ pub view Threads(valley: Valley) {
 view Thread(valley: Valley, instruction: Instruction) {
   var picked: Int? = none
 
-  links = valley.family.links.filter(link => link.instruction == instruction)
-  survivors = links.filter(link => link.survives())
-  last_lost = links.max_by(when_lost) else return
-  end = survivors.first_where(link => link.id == @picked) else survivors.last() else last_lost
+  survivors =
+    valley.family.links.filter(link => link.instruction == instruction and link.survives())
+  end = survivors.first_where(link => link.id == @picked)
+    else survivors.last()
+    else last_lost(valley.family, instruction)
+    else return
   traced = chain(valley.family, end.id)
 
   <Zoomable label="The thread of the {instruction.title}">

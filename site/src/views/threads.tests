@@ -1,6 +1,7 @@
 import test_tabs { css }
 import ../fixtures { moves_until, open_game, open_save }
 import ../rules/game { Move, replay }
+import ../rules/links { Form }
 import ../rules/samples { ada, ben, brass_in_pawn, landmark, small_family }
 
 with test_tabs
@@ -81,5 +82,14 @@ test "a thread breaks with a gift, and not with a death that came earlier in tha
   family.hand_on(landmark, ben, :memory)
   for person in [ada, ben] { family.bury(person) }
   family.lose(5, :given_away)
-  expect family.links.max_by(when_lost)?.id == 5
+  expect last_lost(family, :landmark)?.id == 5
+}
+
+test "of two gifts in one year it breaks with the second, whichever was made first" {
+  var family = small_family()
+  for form in [Form.sampler, Form.brass] { family.hand_on(landmark, ada, form) }
+  family.bury(ada)
+  gifts = each([5, 6], [6, 5])
+  for id in gifts { family.lose(id, :given_away) }
+  expect last_lost(family, :landmark)?.id == gifts[1]
 }
