@@ -11,6 +11,9 @@ pub type Family {
   pub readonly year: Int,
   pub readonly people: List<Person>,
   pub readonly links: List<Link>,
+  // The ids of the links that have ended, in the order in which they did. Their years can't tell
+  // that, since several often end in one.
+  pub readonly losses: List<Int> = [],
 }
   claim @people.size > founder
   claim every id, person in @people { person.id == id }
@@ -206,6 +209,7 @@ pub fn Family.hand_on(
     for edit link in @links {
       if link.is_known() and link.person == person and link.instruction == instruction {
         link.ending = Ending { year: @year, loss: :replaced }
+        @losses.push(link.id)
       }
     }
   }
@@ -276,7 +280,10 @@ pub fn Family.lose(edit self, link: Int, loss: Loss) {
   claim @links == (old @links).with_item_at(link, ended(old @links[link], @year, loss))
   claim @people == old @people and @year == old @year
 
-  if @links[link].survives() { @links[link].ending = Ending { year: @year, loss } }
+  if @links[link].survives() {
+    @links[link].ending = Ending { year: @year, loss }
+    @losses.push(link)
+  }
 }
 
 // Takes a keepsake somewhere else.
@@ -317,6 +324,7 @@ pub fn Family.bury(edit self, person: Int) {
   for edit link in @links {
     if link.is_known() and link.person == person {
       link.ending = Ending { year: @year, loss: :died }
+      @losses.push(link.id)
     }
   }
 

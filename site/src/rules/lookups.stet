@@ -47,14 +47,7 @@ pub fn true_copies(family: Family, instruction: Instruction) -> List<Link> {
 
 // The link of this instruction that was lost most recently, which is where a broken thread ends.
 pub fn last_lost(family: Family, instruction: Instruction) -> Link? {
-  family.links.filter(link => link.instruction == instruction).max_by(when_lost)
-}
-
-// Within a year, deaths and mishaps come first, then what the player gives away, and then the
-// sales.
-fn when_lost(link: Link) -> (Int, Bool, Bool) {
-  loss = link.ending?.loss
-  (link.ending?.year else 0, loss == :sold, loss == :given_away)
+  family.links[try family.losses.last_where(id => family.links[id].instruction == instruction)]
 }
 
 // The links by which an instruction came down from the founder to this one, oldest first.
