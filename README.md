@@ -21,6 +21,8 @@ These hold for every family and every move. They're proved of the game's rules, 
 
 **Every surviving instruction traces back to the founder through named carriers.** Every memory, song and keepsake is the founder's own, or came from an earlier one of the same instruction. The right words come only from the right words. Nothing that's been lost is handed on or comes back, and no move rewrites who learned what from whom.
 
+**Nobody is blamed for a broken thread who lost it while another carrier still had it.** Every loss is recorded once, as it happens, and a thread's last carrier is the latest in that record. That the chronicle tells of the losses in the same order, and that Threads shows that carrier, are only tested.
+
 **The gathering acts only on what those present know.** Each return that finds anyone in the valley has one gathering, which never changes afterward. Everyone there has one vote on each instruction that they remember or sing, and nobody else has any. The words with the most votes win, and a tie goes to whoever learned their words first. The box opens exactly when it's 2060 and they've settled on the right words for all five.
 
 **A return has one lesson at most, and it never changes what that gathering settled on.** A lesson is offered, and can be taken, exactly when it's the return of 1835, 1910 or 1985, none has been taken there, and some child could learn from someone of their own house. Who learns, and from whom, is as "The lesson at a return" says below, and each child's talk is written in the chronicle. It uses no choice, and changes nothing in the family but those children's words for that instruction.
@@ -46,7 +48,7 @@ All of these are only tested.
 - **The tables of names and trades,** which the claims share with the code: the titles in a report, the instructions' words and the trade that each house teaches.
 - **That no move panics.** A claim says nothing about one that does.
 
-site/src/rules/audit.tests also plays whole games, with every kind of choice made on a whim. After each move it checks the new links, each keepsake, the beds, the shelves and the chronicle, and it works out each gathering's verdicts, offers and lesson afresh.
+site/src/rules/audit.tests also plays whole games, with every kind of choice made on a whim. After each move it checks the new links, each keepsake, the beds, the shelves, the chronicle and where each broken thread ends, and it works out each gathering's verdicts, offers and lesson afresh.
 
 site/src/rules/edition.tests plays 303 families to the end, and compares their stories with the edition's fingerprint. Another 303, which also carry, redeem and give away keepsakes, have a fingerprint of their own, and so do 303 that take lessons at the returns. It would miss a change that touched none of them.
 

@@ -36,6 +36,12 @@ pub type Family {
   claim every link in @links {
     if link.ending is some(ending) { can_be_lost(link.form, ending.loss) }
   }
+  // The losses are just the links that have ended, once each.
+  claim every id in @losses { 0 <= id < @links.size and @links[id].ending is not none }
+  claim every link in @links { link.ending is none or @losses.has(link.id) }
+  claim every later in 0..@losses.size {
+    every earlier in 0..later { @losses[earlier] != @losses[later] }
+  }
   // Only keepsakes travel, and only brass is pawned. Nothing befalls it there but a sale.
   claim every link in @links { link.travels.is_empty() or link.form is :sampler | :brass }
   claim every link in @links { link.stay().place != :pawnshop or link.form == :brass }
@@ -84,6 +90,7 @@ pub spec fn continues(earlier: Family, later: Family) -> Bool {
     and earlier.links.size <= later.links.size
     and (every id, was in earlier.people { is_same_person(was, later.people[id]) })
     and (every id, was in earlier.links { is_same_link(was, later.links[id]) })
+    and later.losses.starts_with(earlier.losses)
 }
 
 // A keepsake that survives may travel on, and is still the same keepsake.

@@ -1,5 +1,5 @@
 // Questions about a family that the rules and the page both ask.
-import ./family { Family, is_in_mind, shelved, sleepers }
+import ./family { Family, continues, is_in_mind, shelved, sleepers }
 import ./instructions { Instruction }
 import ./links { Link, founder }
 import ./people { House, Person }
@@ -48,6 +48,18 @@ pub fn true_copies(family: Family, instruction: Instruction) -> List<Link> {
 // The link of this instruction that was lost most recently, which is where a broken thread ends.
 pub fn last_lost(family: Family, instruction: Instruction) -> Link? {
   family.links[try family.losses.last_where(id => family.links[id].instruction == instruction)]
+}
+
+// No carrier is blamed who had lost an instruction while another still had it.
+pub proof fn nobody_outlasts_the_last_lost(earlier: Family, later: Family, link: Int) {
+  require continues(earlier, later) and 0 <= link < earlier.links.size
+  require earlier.links[link].ending is none and later.links[link].ending is not none
+
+  spec instruction = earlier.links[link].instruction
+  claim last_lost(later, instruction) is some(last)
+    and last.instruction == instruction
+    and last.ending is not none
+    and (last.id >= earlier.links.size or earlier.links[last.id].ending is none)
 }
 
 // The links by which an instruction came down from the founder to this one, oldest first.
