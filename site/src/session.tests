@@ -1,4 +1,4 @@
-import test_tabs { BrowserTab, css, open_tab, wait }
+import test_tabs { BrowserTab, css, open_tab, role, wait }
 import ./fixtures {
   Screen, buttons_on, moves_until, open_game, open_save, open_screen, saved_text, unfold,
 }
@@ -226,6 +226,42 @@ test "a cut-off save brings a notice, until the player begins again" {
   expect tab.is_visible("Bury the box") and family != "8"
   tab.reload()
   expect not tab.is_visible(unreadable_notice) and tab.value("Family no.") == family
+}
+
+const cannot_keep = "The old text can’t be kept."
+
+// Fills the 5 MiB that Chromium gives a site, apart from this many characters.
+fn leave_room(tab: BrowserTab, room: Int) {
+  tab.store(:local, "filler", "")
+  used = tab.stored_keys(:local).sum(key => key.size + (tab.stored(:local, key)?.size else 0))
+  tab.store(:local, "filler", "f".repeat(5 * 1024 * 1024 - used - room))
+}
+
+test "an unreadable save that there's no room to keep is given up only if the player agrees" {
+  set_time_limit(120s)
+  text = "x".repeat(3000)
+  tab = open_save(text)
+  tab.resize(390, 800)
+  leave_room(tab, 500)
+  tab.click("Begin again")
+  expect tab.has_text(role(:dialog), cannot_keep) and tab.stored(:local, "story") == text
+  tab.click("Cancel")
+  tab.reload()
+  expect tab.texts(css("h1")) == [unreadable_notice] and tab.stored(:local, "story") == text
+
+  tab.click("Begin again")
+  tab.click("Give it up")
+  tab.reload()
+  expect tab.is_visible("Bury the box") and tab.stored(:local, "story.unread") is none
+}
+
+test "with room to spare it's kept with no question, in place of an earlier one" {
+  text = "x".repeat(3000)
+  tab = open_save(text)
+  tab.store(:local, "story.unread", "an earlier one")
+  tab.click("Begin again")
+  expect tab.is_visible("Bury the box") and not tab.has_text(css("body"), cannot_keep)
+  expect tab.stored(:local, "story.unread") == text
 }
 
 test "a save from a later edition isn't replayed, and begins again with the same family" {
