@@ -4,11 +4,21 @@ import widgets/tooltips
 import ./rules/game { Game }
 import ./rules/gathering { Gathering }
 import ./session
+import ./story { read_save }
 import ./views/board { Board }
 import ./views/ending { Deserted, Finale }
 import ./views/notice { Notice }
 import ./views/prologue { Prologue }
 import ./views/reunion { Reunion }
+
+// A save that can't be read is replaced only once it has been kept, or the player has agreed.
+claim before session.save(seen, _) {
+  read_save(seen) != :unreadable
+    or Storage.set(:local, "story.unread", seen) returned true
+    or dialog.confirm returned true
+}
+
+claim never uses Storage.set except [session.save, session.begin_again]
 
 view Page() {
   if session.current is some(game) { <Stage game={game}/> } else { <Notice/> }
