@@ -37,13 +37,15 @@ These hold for every family and every move. They're proved of the game's rules, 
 
 **The limits hold.** No house ever has more than six people or three keepsakes. Nobody learns before 5, gives a talk before 10 or makes a keepsake before 18. People marry once, and to someone of the other sex. The choices come back only as time passes, and the game ends early only if the valley is empty.
 
+One more is proved of the page itself, for every button. **An unreadable save is replaced only after the browser has stored a copy, or the player has agreed to a question.** What the question says, that agreeing lets the player go on, and that a tab replaces only the text that it has seen, are only tested.
+
 ## Where the proofs stop
 
 All of these are only tested.
 
 - **What the years bring.** The rules above would also hold if nothing ever happened. So it isn't proved that people are born, leave, come home and die, that things are lost and songs are caught, or at what odds. Nor is which keepsakes a fire or an empty house threatens, what becomes of single people from 28 to 40, or which couple a baby is recorded under.
 - **The chronicle and the news.** The entry for a choice or a lesson is proved right as it's written. That it stays in the chronicle isn't proved, and nor is the record of what the years bring.
-- **The page:** which move a button makes, saving and opening a story, Undo, two tabs at once, the advice, and all that the screens show. That includes an instruction's card, a piece's last decade for redeeming, which thread is traced, the names in a lesson's offer and report, and the order in which a scene names its speakers. The artwork was checked by eye.
+- **The page:** which move a button makes, the rest of saving and opening a story, Undo, two tabs at once, the advice, and all that the screens show. That includes an instruction's card, a piece's last decade for redeeming, which thread is traced, the names in a lesson's offer and report, and the order in which a scene names its speakers. The artwork was checked by eye.
 - **That old saves tell the same story,** and that a game with no lesson goes as it did. The fingerprints below test those.
 - **The tables of names and trades,** which the claims share with the code: the titles in a report, the instructions' words and the trade that each house teaches.
 - **That no move panics.** A claim says nothing about one that does.
@@ -106,7 +108,8 @@ A saved story opens exactly as it was left, or the page says that it can't.
 - Carrying, the pawnshop, giving away and the lesson at a return changed no saved story, so they're part of edition 2. Brass that an older save lost to pawn is at the pawnshop, if its 30 years aren't up.
 - A save with no edition opens and plays on, unless a move in it left behind a child who would now come along. That counts as another edition. One that opens is given its edition at the next move or Undo. Its events are the same, but a couple's move is now reported under both their names.
 - The page says whether a save couldn't be read or was played under other rules. The save stays untouched, across reloads and in every tab, until the player presses "Begin again".
-- That leads to the opening screen, with the same family for another edition's save, and a new family for an unreadable one. The browser keeps the unreadable text under "story.unread".
+- That leads to the opening screen, with the same family for another edition's save, and a new family for an unreadable one.
+- The browser keeps the unreadable text under "story.unread". If there's no room for it, the page says so and asks, and the save is untouched until the player agrees. They can then play on, and if there's no room for the new story either, the page says that it isn't being saved.
 - An impossible move in a save is skipped.
 
 ## The code

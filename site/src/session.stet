@@ -57,13 +57,27 @@ pub action start_over() {
 }
 
 // Gives up a save that can't be opened.
-pub fn begin_again() {
-  match @found {
-    :other_rules(seed) => save(@slot.value, Story { seed })
+pub action begin_again() {
+  skip if running
+
+  // A tab that's behind mustn't keep its old text in place of a later one.
+  seen = copy @slot.value
+  @slot.read_again()
+  if @slot.value != seen { return }
+
+  match read_save(seen) {
+    :other_rules(seed) => save(seen, Story { seed })
     :unreadable => {
       // Someone may yet mend it by hand, but a full browser shouldn't keep the player from playing.
-      _ = Storage.set(:local, "story.unread", @slot.value)
-      save(@slot.value, Story { seed: any_seed() })
+      if Storage.set(:local, "story.unread", seen)
+          or await dialog.confirm(
+            "The old text can’t be kept.",
+            detail: "This browser has no room for a copy of your saved story. Give it up for good, and begin again?",
+            accept: "Give it up",
+            is_destructive: true,
+          ) {
+        save(seen, Story { seed: any_seed() })
+      }
     }
     :story(_) => {}
   }

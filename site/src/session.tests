@@ -264,6 +264,37 @@ test "with room to spare it's kept with no question, in place of an earlier one"
   expect tab.stored(:local, "story.unread") == text
 }
 
+test "a player who agrees can play on, even with no room for the new story" {
+  set_time_limit(120s)
+  tab = open_save(each("", "x"))
+  leave_room(tab, 0)
+  for button in ["Begin again", "Give it up", "Bury the box"] { tab.click(button) }
+  tab.click(css("#advice"))
+  tab.hide()
+  tab.show()
+  expect tab.texts(css("#choices-left")) == ["3 choices left"]
+  expect tab.has_text(role(:alert), "couldn't be saved")
+}
+
+test "agreeing to give up one save doesn't give up another that was stored meanwhile" {
+  tab = open_save("not a story")
+  tab.set_storage_full(true)
+  tab.click("Begin again")
+  tab.set_storage_full(false)
+  newer = each(saved_text(9, opening), "nor is this")
+  tab.store(:local, "story", newer, is_heard: each(true, false))
+  tab.click("Give it up")
+  expect tab.stored(:local, "story") == newer
+}
+
+test "a tab that's behind doesn't keep its unreadable save in place of a later one" {
+  tab = open_save("not a story")
+  tab.store(:local, "story.unread", "a later one", is_heard: false)
+  tab.store(:local, "story", saved_text(9, opening), is_heard: false)
+  tab.click("Begin again")
+  expect tab.stored(:local, "story.unread") == "a later one" and tab.is_visible("3 choices left")
+}
+
 test "a save from a later edition isn't replayed, and begins again with the same family" {
   tab = open_to_notice(`{"edition":99,"seed":8,"moves":["go_on","wait"]}`, other_rules_notice)
   tab.click("Begin again")
