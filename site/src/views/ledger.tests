@@ -1,5 +1,5 @@
 import test_tabs { css }
-import ../fixtures { open_game }
+import ../fixtures { moves_until, open_game }
 import ../rules/samples { ada, ben, brass_in_pawn, cora, paces, small_family }
 
 test "the ledger counts knowers and keepsakes" with test_tabs {
@@ -13,6 +13,22 @@ test "the page says so when the founder dies with everything untold" with test_t
   tab = open_game(8, [:go_on, :wait, :wait, :wait, :wait, :wait])
   expect tab.texts(css(".ledger p")).all(text => text == "Lost for good")
   expect tab.has_text(css(".elegy"), "the Landmark, the Paces, the Stone, the Dial and the Knock")
+}
+
+const some_are_left = "You can turn back time, or see how much of the rest gets through."
+const none_is_left = "All five are lost. You can turn back time, or follow the family to its end."
+
+test "with all five lost the page speaks of no rest, and the years still pass" with test_tabs {
+  tab = open_game(9, [:go_on, :choose(:learn(0, 2)), :wait, :wait, :wait])
+  expect tab.has_text(css(".elegy"), none_is_left) and not tab.has_text(css("body"), "the rest")
+  tab.click("Let ten years pass")
+  expect tab.texts(css(".outlook h2")) == ["1800"]
+}
+
+test "with one lost it offers the rest" with test_tabs {
+  expect open_game(291, moves_until(291, 1790)).texts(css(".elegy")) == [
+    "Nobody and nothing has the Knock right any more, so the box will stay shut. {some_are_left}",
+  ]
 }
 
 test "the absent and the mistaken are counted apart, and only the absent keep hope alive" {
