@@ -1,5 +1,6 @@
 import test_tabs { css }
 import ../fixtures { moves_until, open_game }
+import ../rules/game { Move }
 import ../rules/samples { ada, ben, brass_in_pawn, cora, paces, small_family }
 
 test "the ledger counts knowers and keepsakes" with test_tabs {
@@ -29,6 +30,17 @@ test "with one lost it offers the rest" with test_tabs {
   expect open_game(291, moves_until(291, 1790)).texts(css(".elegy")) == [
     "Nobody and nothing has the Knock right any more, so the box will stay shut. {some_are_left}",
   ]
+}
+
+test "however many are lost, it offers the rest just when a card shows some" with test_tabs {
+  told = each(0..=4)
+
+  // Agnes tells her youngest this many, and dies in 1785.
+  talks = List.filled_by(told, link => Move.choose(:learn(link, 4)))
+  tab = open_game(9, [Move.go_on] + talks + List.filled(3, Move.wait))
+  expect tab.count(css(".ledger p", text: "Lost for good")) == 5 - told
+  expect tab.has_text(css(".elegy"), some_are_left) == (told > 0)
+  expect tab.has_text(css(".elegy"), none_is_left) == (told == 0)
 }
 
 test "the absent and the mistaken are counted apart, and only the absent keep hope alive" {
