@@ -73,7 +73,7 @@ The page tests press the buttons on each screen in turn. None may change a game 
 - A double click on the advice takes only the advice that was showing, since the button ignores presses for 0.6 seconds afterward. Undo answers every press.
 - A broken thread ends with the loss that came last, in the chronicle's order, and traces that carrier. A sale is the last thing in its year, and of two sales the later is of the piece that was pawned second.
 - Someone who knows three instructions or more shows the offers for one at a time. On a narrow screen, each decade's news is folded until it's pressed.
-- The game goes on after an instruction is lost, and ends early only if nobody is left in the valley.
+- The game goes on after an instruction is lost, and ends early only if nobody is left in the valley. With all five lost, the page says so, and that the player can turn back time or follow the family to its end.
 
 ## Keepsakes
 

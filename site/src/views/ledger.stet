@@ -21,7 +21,11 @@ pub view Ledger(valley: Valley) {
   if not lost.is_empty() {
     <p class="elegy" role="status">
       "Nobody and nothing has {in_a_list(lost.map(it => "the {it.title}"))} right any more, so the box will stay shut. "
-      "You can turn back time, or see how much of the rest gets through."
+      if lost.size == Instruction.all.size {
+        "All five are lost. You can turn back time, or follow the family to its end."
+      } else {
+        "You can turn back time, or see how much of the rest gets through."
+      }
     </p>
   }
 }
