@@ -137,8 +137,24 @@ test "there's no offer when the only child is 4, or in 2060" {
   year = each(1835, 2060)
   tab = open_game(8, moves_until(8, year))
   expect tab.is_visible("The family has 5 of the 5 right.")
-  expect tab.count(css(".lesson, #invitation")) == 0
+  expect tab.count(css(".lesson, #invitation, #left-out")) == 0
   expect tab.has_text(css("figcaption"), "Jemima, 4") == (year == 1835)
+}
+
+test "a return with no offer names the children whom nobody at home can teach" {
+  (seed, names) = each((5, "Harriet"), (7, "Eliza, Emma and Matilda"))
+  tab = open_game(seed, moves_until(seed, 1835))
+  expect offers(tab) == []
+  expect tab.texts(css("#left-out")) == [
+    "There’s no lesson for {names}: children go without when nobody of their own house can teach them.",
+  ]
+}
+
+test "a return that has offers names nobody as left out, even once they have gone" {
+  tab = open_game(13, moves_until(13, 1835))
+  expect offers(tab).size == 5 and tab.count(css("#left-out")) == 0
+  tab.click("Teach Matilda the Landmark")
+  expect offers(tab) == [] and tab.count(css("#left-out")) == 0
 }
 
 test "each teller has a sentence, with their own pupils" {
