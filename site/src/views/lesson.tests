@@ -1,8 +1,10 @@
 // The lesson at a return, as the ticket's cases give it.
 import test_tabs { BrowserTab, css, wait }
-import ../fixtures { moves_until, open_game, open_save }
+import ../fixtures { moves_until, open_game, open_save, saved_text }
+import ../rules/game { Move }
 import ../rules/gathering { gather }
 import ../rules/lesson { talks_on }
+import ../rules/playthrough { playthrough }
 import ../rules/samples { ben, landmark, small_family, someone }
 
 with test_tabs
@@ -155,6 +157,61 @@ test "a return that has offers names nobody as left out, even once they have gon
   expect offers(tab).size == 5 and tab.count(css("#left-out")) == 0
   tab.click("Teach Matilda the Landmark")
   expect offers(tab) == [] and tab.count(css("#left-out")) == 0
+}
+
+// The children of 5 to 17 at the latest gathering who didn't say some words that it agreed on.
+fn children_lacking_words(game: Game) -> List<Text> {
+  gathering = game.gatherings[game.gatherings.size - 1]
+  gathering.guests
+    .filter(guest => 5 <= gathering.year - guest.born <= 17)
+    .filter(
+      child => gathering.verdicts.any(
+        verdict => verdict.agreed is some(words)
+          and not verdict.voices.any(it => (it.person, it.wording) == (child.id, words))
+      )
+    )
+    .map(child => child.name)
+}
+
+test "in whole games, the children who lack agreed words are named just where no lesson is offered" {
+  set_time_limit(120s)
+  tab = open_game(1)
+  var seen = Set<Text>()
+  for seed in 1..=12 {
+    var game = Game(seed), moves = List<Move>()
+    for move in playthrough(seed, whimsy: 0.3, tries_anything: true) {
+      game.play(move)
+      moves.push(move)
+      if game.stage is not :gathering | :finale { continue }
+      tab.store(:local, "story", saved_text(seed, moves))
+      expect tab.texts(css(".reunion .eyebrow")) == ["{game.year()}"]
+      lacking = children_lacking_words(game)
+      scene_is = if game.stage == :finale {
+        "last"
+      } else if move is :teach(_) {
+        "taught"
+      } else if offers(tab).is_empty() {
+        "silent"
+      } else {
+        "offering"
+      }
+
+      named: List<Text> = if scene_is == "silent" and not lacking.is_empty() {
+        ["There’s no lesson for {in_a_list(lacking)}"]
+      } else {
+        []
+      }
+
+      expect tab.texts(css("#left-out")).map(it => Text(it.cut(':').0)) == named
+      seen.add(if lacking.is_empty() { scene_is } else { "{scene_is}, some lacking" })
+    }
+  }
+
+  for scene_is in ["last", "taught", "silent", "offering"] {
+    expect seen.has("{scene_is}, some lacking")
+  }
+
+  expect seen.has("silent")
 }
 
 test "each teller has a sentence, with their own pupils" {
