@@ -96,6 +96,7 @@ Pick a keepsake for its panel, which gives its words, its maker and everywhere i
 - It's for the children of 5 to 17 who don't have the agreed words. They learn them exactly, right or wrong, as a memory, in place of any other words of theirs.
 - Each child's teller is someone of 10 or over, from the child's own house, who said or sang those words. Of several it's the eldest, and of two the same age, the one whom the scene names first.
 - An offer names the children who would learn, and there's no offer where none would.
+- If one of those three returns has no offer at all, though some child of 5 to 17 there lacks words that were agreed, one line names each such child, and says that nobody of their own house can teach them. A return that has any offer has no such line, even once its lesson is taken.
 - Once it's taken, the scene says who taught whom, and the offers go. Who said what, the verdicts, the tally and the portrait stay as they were.
 - The chronicle and Threads show each child's lesson as a talk, in the year of the return. Like any talk that the player arranges, it isn't in the news.
 - It's saved, and is one step to take back, by Undo in the scene or by turning back time afterward. Either leads to the same gathering, with its offers.

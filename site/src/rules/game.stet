@@ -7,7 +7,7 @@ import ./gathering { Gathering, Verdict, gather, last_year, orbit_years }
 import ./heirlooms { keeps_pawn_terms, only_pawns }
 import ./instructions { Instruction }
 import ./kin { has_settled_parents, parts_no_child }
-import ./lesson { Talk, talks_on }
+import ./lesson { Talk, lacking_words, talks_on }
 import ./links { Link, hangs_in }
 import ./lives { call_home, keeps_households, live_on, nobody_moves_in }
 import ./lookups { residents }
@@ -295,6 +295,14 @@ pub fn Game.offer(self, instruction: Instruction) -> List<Talk> {
 
   if @stage != :gathering or not @lesson.is_empty() { return [] }
   talks_on(@valley.family, @gatherings[@gatherings.size - 1].verdicts[Int(instruction)])
+}
+
+pub fn Game.has_offer(self) -> Bool { Instruction.all.any(it => not @offer(it).is_empty()) }
+
+// The children who would have had a lesson, at a return where nobody at home can teach any of them.
+pub fn Game.left_out(self) -> List<Person> {
+  if @stage != :gathering or not @lesson.is_empty() or @has_offer() { return [] }
+  lacking_words(@gatherings[@gatherings.size - 1])
 }
 
 pub fn Game.omen(self) -> Omen {

@@ -1,7 +1,7 @@
 // The lesson at a return, in which the children get the agreed words of one instruction by heart.
-import ./choices { refusal }
+import ./choices { listening_age, refusal }
 import ./family { Family }
-import ./gathering { Verdict }
+import ./gathering { Gathering, Verdict }
 import ./links { Link }
 import ./people { Person }
 import ./promises { is_first_teller, is_lesson_on, is_pupil }
@@ -32,4 +32,18 @@ fn teller_for(family: Family, verdict: Verdict, child: Person) -> Link? {
   verdict.voices
     .filter(it => it.wording == verdict.agreed and refusal(family, :learn(it.id, child.id)) is none)
     .min_by(it => family.people[it.person].born)
+}
+
+// The children at a gathering who are old enough for a lesson, and lack some words that it agreed.
+pub fn lacking_words(gathering: Gathering) -> List<Person> {
+  gathering.guests.filter(
+    guest => guest.is_child(gathering.year)
+      and guest.age(gathering.year) >= listening_age
+      and gathering.verdicts.any(verdict => lacks(verdict, guest))
+  )
+}
+
+fn lacks(verdict: Verdict, guest: Person) -> Bool {
+  agreed = verdict.agreed else return false
+  not verdict.voices.any(voice => voice.person == guest.id and voice.wording == agreed)
 }

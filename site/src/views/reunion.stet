@@ -3,7 +3,7 @@ import ../art/figure { Cameo }
 import ../art/portrait { Portrait }
 import ../rules/game { Game }
 import ../rules/gathering { Gathering, Verdict }
-import ../rules/instructions { Instruction, Wording }
+import ../rules/instructions { Wording }
 import ../rules/links { Link, founder }
 import ../rules/valley { Valley }
 import ./lesson { Lesson }
@@ -17,6 +17,7 @@ pub view Reunion(game: Game, gathering: Gathering, children: view()) {
   valley = game.valley
   right = gathering.verdicts.count(verdict => verdict.is_right())
   eldest = gathering.guests.min_by(guest => guest.born) else return
+  left_out: List<Text> = game.left_out().map(child => child.name)
 
   <main class="reunion">
     <header tabindex="-1" autofocus>
@@ -28,9 +29,13 @@ pub view Reunion(game: Game, gathering: Gathering, children: view()) {
       <p class="muted">
         "The family climbs the hill with lanterns. {eldest.name}, the eldest, asks what it was that {valley.name(founder)} said."
       </p>
-      if Instruction.all.any(it => not game.offer(it).is_empty()) {
+      if game.has_offer() {
         <p id="invitation" class="muted">
           "The children can get one instruction by heart, from those of their own house."
+        </p>
+      } else if not left_out.is_empty() {
+        <p id="left-out" class="muted">
+          "There’s no lesson for {in_a_list(left_out)}: children go without when nobody of their own house can teach them."
         </p>
       }
       <ol>
