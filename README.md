@@ -25,7 +25,7 @@ These hold for every family and every move. They're proved of the game's rules, 
 
 **The gathering acts only on what those present know.** Each return that finds anyone in the valley has one gathering, which never changes afterward. Everyone there has one vote on each instruction that they remember or sing, and nobody else has any. The words with the most votes win, and a tie goes to whoever learned their words first. The box opens exactly when it's 2060 and they've settled on the right words for all five.
 
-**A return has one lesson at most, and it never changes what that gathering settled on.** A lesson is offered, and can be taken, exactly when it's the return of 1835, 1910 or 1985, none has been taken there, and some child could learn from someone of their own house. Who learns, and from whom, is as "The lesson at a return" says below, and each child's talk is written in the chronicle. It uses no choice, and changes nothing in the family but those children's words for that instruction.
+**A return has one lesson at most, and it never changes what that gathering settled on.** A lesson is offered, and can be taken, exactly when it's the return of 1835, 1910 or 1985, none has been taken there, and some child could learn from someone of their own house. Who learns, and from whom, is as "The lesson at a return" says below, and each child's talk is written in the chronicle. It uses no choice, and changes nothing in the family but those children's words for that instruction. The children who count as left out are exactly those of 5 to 17 who lack agreed words at one of those returns, when it has had no offer, and nobody could teach any of them.
 
 **Children stay with their parents.** A child who lives with a parent goes on doing so, even through a move, until the child is apprenticed or turns 18, or one of them dies. A couple share a house for as long as both live.
 
@@ -45,7 +45,7 @@ All of these are only tested.
 
 - **What the years bring.** The rules above would also hold if nothing ever happened. So it isn't proved that people are born, leave, come home and die, that things are lost and songs are caught, or at what odds. Nor is which keepsakes a fire or an empty house threatens, what becomes of single people from 28 to 40, or which couple a baby is recorded under.
 - **The chronicle and the news.** The entry for a choice or a lesson is proved right as it's written. That it stays in the chronicle isn't proved, and nor is the record of what the years bring.
-- **The page:** which move a button makes, the rest of saving and opening a story, Undo, two tabs at once, the advice, and all that the screens show. That includes an instruction's card, a piece's last decade for redeeming, which thread is traced, the names in a lesson's offer and report, and the order in which a scene names its speakers. The artwork was checked by eye.
+- **The page:** which move a button makes, the rest of saving and opening a story, Undo, two tabs at once, the advice, and all that the screens show. That includes an instruction's card, a piece's last decade for redeeming, which thread is traced, the names in a lesson's offer, in its report and in the line for those left out, and the order in which a scene names its speakers. The artwork was checked by eye.
 - **That old saves tell the same story,** and that a game with no lesson goes as it did. The fingerprints below test those.
 - **The tables of names and trades,** which the claims share with the code: the titles in a report, the instructions' words and the trade that each house teaches.
 - **That no move panics.** A claim says nothing about one that does.

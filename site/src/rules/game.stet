@@ -16,8 +16,8 @@ import ./omens { Omen, omen_for }
 import ./pawnshop { sell_unredeemed }
 import ./people { House, Person }
 import ./promises {
-  has_a_pupil, is_carried_out, is_fair, is_lesson_on, is_reported, is_taught, may_learn,
-  says_the_same, tells_of_carrying, tells_of_lesson,
+  has_a_pupil, is_carried_out, is_fair, is_lesson_on, is_pupil, is_reported, is_taught, may_learn,
+  misses_words, says_the_same, tells_of_carrying, tells_of_lesson,
 }
 import ./valley { Entry, Topic, Valley, goes_on }
 import ./wear { wear_on }
@@ -301,8 +301,23 @@ pub fn Game.has_offer(self) -> Bool { Instruction.all.any(it => not @offer(it).i
 
 // The children who would have had a lesson, at a return where nobody at home can teach any of them.
 pub fn Game.left_out(self) -> List<Person> {
+  spec family = @valley.family
+  spec has_no_lesson = @stage == :gathering
+    and @lesson.is_empty()
+    and every instruction: Instruction { not is_on_offer(self, instruction) }
+  claim if has_no_lesson {
+    result == family.people.filter(it => misses_words(family, gather(family).verdicts, it))
+  } else {
+    result.is_empty()
+  }
+
+  // What the scene says of them is true.
+  claim every child in result {
+    every instruction: Instruction { not is_pupil(family, verdict_on(family, instruction), child) }
+  }
+
   if @stage != :gathering or not @lesson.is_empty() or @has_offer() { return [] }
-  lacking_words(@gatherings[@gatherings.size - 1])
+  lacking_words(@valley.family, @gatherings[@gatherings.size - 1].verdicts)
 }
 
 pub fn Game.omen(self) -> Omen {

@@ -1,10 +1,11 @@
 // The lesson at a return, in which the children get the agreed words of one instruction by heart.
 import ./choices { listening_age, refusal }
 import ./family { Family }
-import ./gathering { Gathering, Verdict }
+import ./gathering { Verdict }
 import ./links { Link }
+import ./lookups { knowledge }
 import ./people { Person }
-import ./promises { is_first_teller, is_lesson_on, is_pupil }
+import ./promises { is_first_teller, is_lesson_on, is_pupil, misses_words }
 
 // One child's part in a lesson. `source` is the id of the teller's link.
 pub data Talk { source: Int, child: Int }
@@ -34,16 +35,19 @@ fn teller_for(family: Family, verdict: Verdict, child: Person) -> Link? {
     .min_by(it => family.people[it.person].born)
 }
 
-// The children at a gathering who are old enough for a lesson, and lack some words that it agreed.
-pub fn lacking_words(gathering: Gathering) -> List<Person> {
-  gathering.guests.filter(
-    guest => guest.is_child(gathering.year)
-      and guest.age(gathering.year) >= listening_age
-      and gathering.verdicts.any(verdict => lacks(verdict, guest))
+// The children in the valley who are old enough for a lesson, and lack some of the agreed words.
+pub fn lacking_words(family: Family, verdicts: [Verdict]) -> List<Person> {
+  claim result == family.people.filter(it => misses_words(family, verdicts, it))
+
+  family.people.filter(
+    child => child.house() is not none
+      and child.is_child(family.year)
+      and child.age(family.year) >= listening_age
+      and verdicts.any(verdict => lacks(family, child, verdict))
   )
 }
 
-fn lacks(verdict: Verdict, guest: Person) -> Bool {
+fn lacks(family: Family, child: Person, verdict: Verdict) -> Bool {
   agreed = verdict.agreed else return false
-  not verdict.voices.any(voice => voice.person == guest.id and voice.wording == agreed)
+  knowledge(family, child.id, verdict.instruction)?.wording != agreed
 }

@@ -94,6 +94,19 @@ pub spec fn has_a_pupil(family: Family, verdict: Verdict) -> Bool {
   any child in family.people { is_pupil(family, verdict, child) }
 }
 
+// Whether this is a child of 5 to 17 in the valley, who doesn't have some words that were agreed.
+pub spec fn misses_words(family: Family, verdicts: [Verdict], child: Person) -> Bool {
+  child.whereabouts is :home(_)
+    and 5 <= family.year - child.born <= 17
+    and any verdict in verdicts {
+      verdict.agreed is some(words) and not any link in family.links {
+        is_in_mind(link, child.id)
+          and link.instruction == verdict.instruction
+          and link.wording == words
+      }
+    }
+}
+
 // Whether `talks` has each child who could be taught just once, and nobody else.
 pub spec fn is_lesson_on(family: Family, verdict: Verdict, talks: [Talk]) -> Bool {
   (every child in family.people {
