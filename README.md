@@ -90,10 +90,9 @@ Pick a keepsake for its panel, which gives its words, its maker and everywhere i
 
 ## The lesson at a return
 
-**A question for the owner: should a child be able to learn on the hill from someone of another house?** The ticket for the lesson doesn't mention houses, but the brief says that a person learns only within their household. The brief's rule is kept, and all of the ticket's cases agree with it. So a child isn't named in an offer if nobody at home can teach them, and an older teller from another house is passed over. With families 1 to 300 played by the advice, that leaves some child out of an offer at about two returns in three.
-
 - In 1835, 1910 and 1985, the scene offers a lesson beside each instruction that the family has settled on. The player may take one, or none. It uses no choice, and there's none in 2060.
 - It's for the children of 5 to 17 who don't have the agreed words. They learn them exactly, right or wrong, as a memory, in place of any other words of theirs.
+- A child learns on the hill only from their own house. So a child isn't named in an offer if nobody at home can teach them, and an older teller from another house is passed over.
 - Each child's teller is someone of 10 or over, from the child's own house, who said or sang those words. Of several it's the eldest, and of two the same age, the one whom the scene names first.
 - An offer names the children who would learn, and there's no offer where none would.
 - If one of those three returns has no offer at all, though some child of 5 to 17 there lacks words that were agreed, one line names each such child, and says that nobody of their own house can teach them. A return that has any offer has no such line, even once its lesson is taken.
@@ -103,14 +102,17 @@ Pick a keepsake for its panel, which gives its words, its maker and everywhere i
 
 ## Saved stories
 
-A saved story opens exactly as it was left, or the page says that it can't.
+A saved story opens exactly as it was left, or the page says that it can't. The one exception is for ties, below.
 
 - A save records which edition of the rules it was played under. One from another edition, earlier or later, isn't replayed.
 - Carrying, the pawnshop, giving away and the lesson at a return changed no saved story, so they're part of edition 2. Brass that an older save lost to pawn is at the pawnshop, if its 30 years aren't up.
 - A save with no edition opens and plays on, unless a move in it left behind a child who would now come along. That counts as another edition. One that opens is given its edition at the next move or Undo. Its events are the same, but a couple's move is now reported under both their names.
+- A save with no edition opens under today's rule for ties, so one from the very first page may show another verdict.
+- A tab that's still on a page from before lessons can't read a save that has one. Reloading it is the cure.
 - The page says whether a save couldn't be read or was played under other rules. The save stays untouched, across reloads and in every tab, until the player presses "Begin again".
 - That leads to the opening screen, with the same family for another edition's save, and a new family for an unreadable one.
 - The browser keeps the unreadable text under "story.unread". If there's no room for it, the page says so and asks, and the save is untouched until the player agrees. They can then play on, and if there's no room for the new story either, the page says that it isn't being saved.
+- Only the latest unreadable save is kept, since it takes the place of any earlier one. One that's given up for lack of room leaves the earlier one there.
 - An impossible move in a save is skipped.
 
 ## The code
