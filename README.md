@@ -102,7 +102,7 @@ Pick a keepsake for its panel, which gives its words, its maker and everywhere i
 
 ## Saved stories
 
-A saved story opens exactly as it was left, or the page says that it can't. The one exception is for ties, below.
+A saved story opens exactly as it was left, within the limits below, or the page says that it can't.
 
 - A save records which edition of the rules it was played under. One from another edition, earlier or later, isn't replayed.
 - Carrying, the pawnshop, giving away and the lesson at a return changed no saved story, so they're part of edition 2. Brass that an older save lost to pawn is at the pawnshop, if its 30 years aren't up.

@@ -18,7 +18,7 @@ claim before session.save(seen, _) {
     or dialog.confirm returned true
 }
 
-claim never uses Storage.set except [session.save, session.begin_again]
+claim never uses Storage.set except [session.save, session.keep_unread]
 
 view Page() {
   if session.current is some(game) { <Stage game={game}/> } else { <Notice/> }

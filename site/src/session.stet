@@ -56,6 +56,9 @@ pub action start_over() {
   }
 }
 
+// Someone may yet mend it by hand. Returns false if there's no room.
+fn keep_unread(text: Str) -> Bool { Storage.set(:local, "story.unread", text) }
+
 // Gives up a save that can't be opened.
 pub action begin_again() {
   skip if running
@@ -68,8 +71,8 @@ pub action begin_again() {
   match read_save(seen) {
     :other_rules(seed) => save(seen, Story { seed })
     :unreadable => {
-      // Someone may yet mend it by hand, but a full browser shouldn't keep the player from playing.
-      if Storage.set(:local, "story.unread", seen)
+      // A full browser shouldn't keep the player from playing.
+      if keep_unread(seen)
           or await dialog.confirm(
             "The old text can’t be kept.",
             detail: "This browser has no room for a copy of your saved story. Give it up for good, and begin again?",
