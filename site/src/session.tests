@@ -255,6 +255,16 @@ test "an unreadable save that there's no room to keep is given up only if the pl
   expect tab.is_visible("Bury the box") and tab.stored(:local, "story.unread") is none
 }
 
+test "a save that's given up for lack of room leaves an earlier unreadable one where it is" {
+  set_time_limit(120s)
+  tab = open_save("x".repeat(3000))
+  tab.store(:local, "story.unread", "old")
+  leave_room(tab, 500)
+  tab.click("Begin again")
+  tab.click("Give it up")
+  expect tab.is_visible("Bury the box") and tab.stored(:local, "story.unread") == "old"
+}
+
 test "with room to spare it's kept with no question, in place of an earlier one" {
   text = "x".repeat(3000)
   tab = open_save(text)

@@ -6,6 +6,16 @@ test "any story is saved with its edition, and reads back as it was" (story: Sto
   expect read_save(text) == :story(story)
 }
 
+test "every kind of move is saved under the name that it has always had" {
+  moves: List<Move> = [
+    :go_on, :choose(:learn(0, 3)), :choose(:make(1)), :choose(:apprentice(3, :forge)),
+    :choose(:marry(2, :mill)), :choose(:move_in(0, :inn)), :choose(:carry([5, 6], :inn)),
+    :choose(:redeem(6, :farm)), :choose(:give_away(5)), :wait, :teach(:dial),
+  ]
+  expect json.encode(moves)
+    == `["go_on",{"choose":{"learn":[0,3]}},{"choose":{"make":1}},{"choose":{"apprentice":[3,"forge"]}},{"choose":{"marry":[2,"mill"]}},{"choose":{"move_in":[0,"inn"]}},{"choose":{"carry":[[5,6],"inn"]}},{"choose":{"redeem":[6,"farm"]}},{"choose":{"give_away":5}},"wait",{"teach":"dial"}]`
+}
+
 fn opens_with_no_edition(moves: [Move], seed: Seed = 8) -> Bool {
   found = read_save("\{\"seed\":{seed},\"moves\":{json.encode(moves)}}")
   expect found == :story(Story { seed, moves }) or found == :other_rules(seed)

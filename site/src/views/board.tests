@@ -16,6 +16,15 @@ test "each house shows its own people, eldest first" {
   expect tab.count(css("#person-0 .token")) == 5 and tab.count(css(".houses .token")) == 5
 }
 
+test "someone who has left is named under the houses, and the cards count what she knows" {
+  tab = open_game(18, moves_until(18, 1780))
+  expect tab.has_text(css(".away"), "Far from home:")
+    and tab.texts(css(".away > span")) == ["Mercy"]
+  expect tab.count(css(".away .token")) == 3
+  (alone, with_mercy) = ("Only Jethro, 28", "Only Jethro, 28 · 1 away")
+  expect tab.texts(css(".ledger p")) == [with_mercy, with_mercy, with_mercy, alone, alone]
+}
+
 test "the advice does what it says, and Undo takes it back" {
   tab = open_game(8)
   expect tab.is_disabled("Turn back time")
@@ -119,4 +128,12 @@ test "on a phone the first house is on the first screen, and the news unfolds ab
   expect tab.is_visible(css(".news"))
   tab.click("Let ten years pass")
   expect tab.has_text(css("#unfold"), "of news") and not tab.is_visible(css(".news"))
+}
+
+test "a decade with no news says so, and so does its fold on a phone" {
+  tab = open_game(3)
+  tab.click("Let ten years pass")
+  expect tab.texts(css(".news p")) == ["Ten quiet years."]
+  tab.resize(390, 800)
+  expect tab.is_visible(css("#unfold")) and tab.texts(css("#unfold small")) == ["0 pieces of news"]
 }

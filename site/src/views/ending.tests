@@ -31,6 +31,15 @@ test "a family that has all five follows them in order, and opens the box" with 
   expect tab.is_visible("Bury the box")
 }
 
+test "the letter names the gift, and under it are the carriers and the portraits" with test_tabs {
+  tab = open_screen(:ending)
+  expect tab.has_text(css("blockquote"), "You will find only a twist of apple pips.")
+  expect tab.texts(css("blockquote + p")) == ["Her words reached the hill through 20 people."]
+  tab.click("Portraits")
+  expect tab.texts(css("figcaption > b:first-child"))
+    == ["Oil on canvas, 1835.", "Silver print, 1910.", "Instant film, 1985.", "Light field, 2060."]
+}
+
 test "a search stops at the first instruction that nobody has" with test_tabs {
   moves = moves_until(2, 2060)
   family = replay(2, moves).valley.family

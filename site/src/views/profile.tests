@@ -9,6 +9,7 @@ const tabitha = "#person-0"
 const amos = "#person-1"
 const prudence = "#person-2"
 const ezra = "#person-3"
+const gideon = "#person-4"
 
 fn offers(tab: BrowserTab, instruction: Str) -> List<Text> {
   unfold(tab, instruction)
@@ -18,6 +19,17 @@ fn offers(tab: BrowserTab, instruction: Str) -> List<Text> {
 fn choose(tab: BrowserTab, instruction: Str, label: Str) {
   unfold(tab, instruction)
   tab.click(css("#lore-{instruction} button", text: label))
+}
+
+test "a child's panel gives his nature, then any trade, and then what he's too young for" {
+  nature = "He is restless, and is apt to leave unless married."
+  youth = "He can listen, but is too young to tell."
+  tab = open_game(8)
+  tab.click(css(gideon))
+  expect tab.texts(css(".character")) == ["{nature} {youth}"]
+  tab.click(css("#apprentice-forge"))
+  expect tab.texts(css(".character"))
+    == ["{nature} As a smith, he can engrave brass from 18. {youth}"]
 }
 
 test "a teller is offered only their own household, and each listener once" {
@@ -47,6 +59,25 @@ test "an apprentice carries an instruction to the fiddler, who makes a song of i
   tab.click(css(tabitha))
   unfold(tab, "dial")
   expect tab.is_disabled(css("#lore-dial button", text: "Tell Gideon"))
+}
+
+test "words are marked as the founder's own, as someone's telling, or as set to music" {
+  tab = open_game(8)
+  tab.click(css(tabitha))
+  expect tab.texts(css("#lore-landmark p small")) == ["her own words"]
+  tab.click(css(ezra))
+  choose(tab, "paces", "Ask Tabitha")
+  tab.click(css("#apprentice-inn"))
+  choose(tab, "paces", "Tell Amos")
+  tab.click(css(amos))
+  expect tab.texts(css("#lore-paces p small")) == ["from Ezra, 1760"]
+  choose(tab, "paces", "Make a song")
+  expect tab.texts(css("#lore-paces p small")) == ["set to music in 1760"]
+
+  tab.click("Threads")
+  tab.click("The Paces")
+  expect tab.texts(css(".chain li"))
+    == ["Tabitha Farm, 1760", "Ezra Farm, 1760", "Amos Inn, 1760", "Amos ♪ Inn, 1760"]
 }
 
 test "a sampler stays behind when its maker moves, and can be studied there" {

@@ -42,6 +42,16 @@ test "a broken thread ends where its last carrier did" {
   expect tab.attribute(css("#strand-0 line"), "x2") == "{24 + 10 * (year - 1760)}"
 }
 
+test "a thread that ends with a sampler says whether moths or fire took it" {
+  (seed, decades, ending) = each(
+    (37, 3, "1790, when Agnes’s sampler was eaten by moths"),
+    (17, 5, "1805, when Dorcas’s sampler burned"),
+  )
+  tab = open_game(seed, [Move.go_on, :choose(:make(0))] + List.filled(decades, Move.wait))
+  tab.click("Threads")
+  expect tab.texts(css(".survivors")) == ["The thread broke in {ending}."]
+}
+
 test "a thread ends with someone who forgot it after its other carrier died in that year" {
   tab = open_save(
     `{"edition":2,"seed":9,"moves":["go_on",{"choose":{"learn":[0,2]}},"wait","wait","wait"]}`
