@@ -5,7 +5,7 @@ import ./links { Form, Link }
 import ./lookups { household, keepsakes, knowledge }
 import ./newcomers { suitor }
 import ./people { House, Person, Trade }
-import ./promises { are_hung, goes_with, is_carried_out, is_fair, may_carry, may_take_in }
+import ./promises/choosing { are_hung, goes_with, is_carried_out, is_fair, may_carry, may_take_in }
 
 pub const beds = 6
 pub const shelf_size = 3

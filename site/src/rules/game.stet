@@ -2,22 +2,23 @@
 import json { Json }
 import random
 import ./choices { Choice, carry_out, companions }
-import ./family { Family, continues, first_year, is_in_mind }
+import ./family { Family, continues, first_year }
 import ./gathering { Gathering, Verdict, gather, last_year, orbit_years }
-import ./heirlooms { keeps_pawn_terms, only_pawns }
 import ./instructions { Instruction }
-import ./kin { has_settled_parents, parts_no_child }
 import ./lesson { Talk, lacking_words, talks_on }
-import ./links { Link, hangs_in }
-import ./lives { call_home, keeps_households, live_on, nobody_moves_in }
+import ./lives { call_home, live_on, nobody_moves_in }
 import ./lookups { residents }
 import ./newcomers { founding_family }
 import ./omens { Omen, omen_for }
 import ./pawnshop { sell_unredeemed }
 import ./people { House, Person }
-import ./promises {
-  has_a_pupil, is_carried_out, is_fair, is_lesson_on, is_pupil, is_reported, is_taught, may_learn,
-  misses_words, says_the_same, tells_of_carrying, tells_of_lesson,
+import ./promises/choosing { is_fair, is_reported, may_learn, says_the_same, tells_of_carrying }
+import ./promises/kin { has_settled_parents, parts_no_child }
+import ./promises/pawning { keeps_pawn_terms, only_pawns }
+import ./promises/playing { arranges_nothing, is_arranged, is_inhabited, teaches_within_households }
+import ./promises/teaching {
+  has_had_lesson, is_chronicled, is_lesson_on, is_on_offer, is_pupil, is_taught, misses_words,
+  only_corrects_children, verdict_on,
 }
 import ./valley { Entry, Topic, Valley, goes_on }
 import ./wear { wear_on }
@@ -68,10 +69,6 @@ pub type Game {
   claim every method {
     @valley.seed == old @valley.seed and continues(old @valley.family, @valley.family)
   }
-
-spec fn is_inhabited(family: Family) -> Bool {
-  any person in family.people { person.whereabouts is :home(_) }
-}
 
 pub fn Game.new(seed: Int) -> Game {
   claim result.valley.seed == seed and result.stage == :prologue and result.arranged.is_empty()
@@ -161,120 +158,6 @@ pub fn Game.play(edit self, move: Move) -> ignorable Bool {
   }
 
   true
-}
-
-// The choice has been carried out and reported, in the turn's list and in the chronicle.
-spec fn is_arranged(before: Game, choice: Choice, after: Game) -> Bool {
-  entry = after.valley.chronicle.last() else return false
-  is_carried_out(before.valley.family, choice, after.valley.family)
-    and is_reported(before.valley.family, choice, after.valley.family, entry.text)
-    and entry.year == before.valley.family.year
-    and after.valley.chronicle == before.valley.chronicle + [entry]
-    and after.arranged == before.arranged + [entry.text]
-    and after.spent == before.spent + Int(choice is not :give_away(_))
-    and after.news == before.news
-    and after.stage == :choosing
-}
-
-// A return has one lesson at most, and none in which nobody would learn.
-spec fn is_on_offer(game: Game, instruction: Instruction) -> Bool {
-  family = game.valley.family
-  game.stage == :gathering
-    and game.lesson.is_empty()
-    and has_a_pupil(family, verdict_on(family, instruction))
-}
-
-spec fn verdict_on(family: Family, instruction: Instruction) -> Verdict {
-  gather(family).verdicts[Int(instruction)]
-}
-
-// The children have been taught, the chronicle says so, and no choice has been used.
-spec fn has_had_lesson(before: Game, instruction: Instruction, after: Game) -> Bool {
-  family = before.valley.family
-  not after.lesson.is_empty()
-    and is_lesson_on(family, verdict_on(family, instruction), after.lesson)
-    and is_taught(family, after.lesson, after.valley.family)
-    and is_chronicled(before.valley, after.lesson, after.valley)
-    and after.spent == before.spent
-    and after.arranged == before.arranged
-    and after.news == before.news
-    and after.stage == :gathering
-}
-
-// A lesson touches just the instruction that was picked. It takes nothing from a grown-up or a
-// shelf, and a child who loses some words has been given others.
-spec fn only_corrects_children(before: Family, instruction: Instruction, after: Family) -> Bool {
-  before.links.size <= after.links.size and every id, now in after.links {
-    if before.links.get(id) != now {
-      now.instruction == instruction
-        and now.form is :memory | :song
-        and after.year - after.people[now.person].born < 18
-        and any kept in after.links {
-          is_in_mind(kept, now.person) and kept.instruction == instruction
-        }
-    }
-  }
-}
-
-spec fn is_chronicled(before: Valley, talks: [Talk], after: Valley) -> Bool {
-  after.chronicle.size == before.chronicle.size + talks.size
-    and after.chronicle.starts_with(before.chronicle)
-    and every i, talk in talks {
-      entry = after.chronicle[before.chronicle.size + i]
-      entry.year == before.family.year
-        and tells_of_lesson(before.family, talk.source, talk.child, entry.text)
-    }
-}
-
-// Left to themselves, people give no talks, make nothing and take up no trade. Children only pick
-// up the songs and keepsakes that there are.
-spec fn arranges_nothing(before: Family, after: Family) -> Bool {
-  continues(before, after)
-    and keeps_households(before, after)
-    and (every id, was in before.people { after.people[id].trade == was.trade })
-    and (every id in before.people.size..after.people.size {
-      after.people[id].parent is none or after.people[id].trade is none
-    })
-    and every id in before.links.size..after.links.size {
-      link = after.links[id]
-      link.form is :memory | :song
-        and link.source is some(source)
-        and after.links[source].form != :memory
-        and 5 <= link.year - after.people[link.person].born <= 17
-    }
-}
-
-// Each new link was made in a house that held both its learner and its teller or keepsake. This
-// goes by where people lived, so it holds whichever code made the link, and whatever that wrote in
-// it.
-spec fn teaches_within_households(before: Family, after: Family) -> Bool {
-  every id in before.links.size..after.links.size {
-    link = after.links[id]
-    link.source is some(source)
-      and (link.year == after.year or link.year == before.year + 5)
-      and was_there(before, link.person, link, after)
-      and if after.links[source].form is :sampler | :brass {
-        hung_there(before, source, link, after)
-      } else {
-        was_there(before, after.links[source].person, link, after)
-      }
-  }
-}
-
-// They lived in the link's house at the start, and still do unless years have passed since. Someone
-// who joined the family meanwhile lives there at the end.
-spec fn was_there(before: Family, person: Int, link: Link, after: Family) -> Bool {
-  is_there = after.people.get(person)?.whereabouts == :home(link.house)
-  was = before.people.get(person) else return is_there
-  was.whereabouts == :home(link.house) and (is_there or link.year < after.year)
-}
-
-// The keepsake hung in the link's house at the start, and still does unless years have passed
-// since.
-spec fn hung_there(before: Family, keepsake: Int, link: Link, after: Family) -> Bool {
-  was = before.links.get(keepsake) else return false
-  hangs_in(was, link.house)
-    and (hangs_in(after.links[keepsake], link.house) or link.year < after.year)
 }
 
 pub fn Game.year(self) -> Int { @valley.family.year }

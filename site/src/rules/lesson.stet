@@ -5,7 +5,7 @@ import ./gathering { Verdict }
 import ./links { Link }
 import ./lookups { knowledge }
 import ./people { Person }
-import ./promises { is_first_teller, is_lesson_on, is_pupil, misses_words }
+import ./promises/teaching { is_first_teller, is_lesson_on, is_pupil, misses_words }
 
 // One child's part in a lesson. `source` is the id of the teller's link.
 pub data Talk { source: Int, child: Int }

@@ -2,12 +2,12 @@
 import random { Rng }
 import ./choices { carry_out, free_beds, last_wedding_age, refusal }
 import ./family { Family }
-import ./kin { has_settled_parents }
 import ./links { founder }
 import ./lookups { emigrants, known_by, residents }
 import ./newcomers { baby }
 import ./omens { Omen }
 import ./people { House, Person }
+import ./promises/kin { has_settled_parents }
 import ./valley { Valley, goes_on }
 import ./words { in_a_list }
 

@@ -1,10 +1,10 @@
 // Everyone who joins the story is made here: the first household, babies and suitors.
 import random { Rng }
 import ./family { Family, first_year }
-import ./kin { has_settled_parents }
 import ./links { founder }
 import ./names { first_name }
 import ./people { House, Looks, Nature, Person, Sex, Shade, adult_age }
+import ./promises/kin { has_settled_parents }
 
 // A widowed weaver and her four children. The eldest has already gone to fiddle at the inn.
 pub fn founding_family(seed: Int) -> Family {

@@ -1,7 +1,7 @@
 // A family, together with the record of what has happened to it.
 import ./family { Family, continues }
 import ./links { Link }
-import ./promises { name_of_keepsake }
+import ./promises/choosing { name_of_keepsake }
 
 pub type Topic = birth | wedding | journey | death | learning | mishap
 pub data Entry { year: Int, topic: Topic, text: Text }

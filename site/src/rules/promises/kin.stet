@@ -1,6 +1,6 @@
 // What's claimed of couples, parents and children, whichever move is made.
-import ./family { Family }
-import ./people { Person }
+import ../family { Family }
+import ../people { Person }
 
 // A child records only the parent on the founder's side. The other is whoever that one married.
 pub spec fn is_parent_of(adult: Person, child: Person) -> Bool {

@@ -1,13 +1,11 @@
-// When each choice or lesson is allowed, and what it does. choices.stet and lesson.stet are proved
-// against this file, which is written from README.md and the guide. It shares none of that code's
-// constants or helpers, so that a slip there isn't made here too.
-import ./choices { Choice }
-import ./family { Family, ended, has_room, is_handed_on, is_in_mind, is_taken, shelved, sleepers }
-import ./gathering { Verdict }
+// When each choice is allowed, what it does and how it's reported. The rules are proved against the
+// files in this folder, which are written from README.md and the guide. Keep them apart from the
+// code that they check, so that a slip there isn't made here too.
+import ../choices { Choice }
+import ../family { Family, ended, has_room, is_handed_on, is_in_mind, is_taken, shelved, sleepers }
+import ../links { Ending, Form, Link, hangs_in }
+import ../people { House, Person }
 import ./kin { is_parent_of }
-import ./lesson { Talk }
-import ./links { Ending, Form, Link, hangs_in }
-import ./people { House, Person }
 
 pub spec fn is_fair(family: Family, choice: Choice) -> Bool {
   match choice {
@@ -76,97 +74,6 @@ pub spec fn may_learn(family: Family, source: Int, person: Int) -> Bool {
     and family.year - learner.born >= 5
     and is_at_hand
     and not knows_it
-}
-
-// Whether this voice at a gathering could teach this person in its lesson.
-pub spec fn may_teach(family: Family, verdict: Verdict, voice: Link, child: Person) -> Bool {
-  family.links.get(voice.id) == voice
-    and verdict.agreed == voice.wording
-    and family.year - child.born <= 17
-    and may_learn(family, voice.id, child.id)
-}
-
-pub spec fn is_pupil(family: Family, verdict: Verdict, child: Person) -> Bool {
-  any voice in verdict.voices { may_teach(family, verdict, voice, child) }
-}
-
-pub spec fn has_a_pupil(family: Family, verdict: Verdict) -> Bool {
-  any child in family.people { is_pupil(family, verdict, child) }
-}
-
-// Whether this is a child of 5 to 17 in the valley, who doesn't have some words that were agreed.
-pub spec fn misses_words(family: Family, verdicts: [Verdict], child: Person) -> Bool {
-  child.whereabouts is :home(_)
-    and 5 <= family.year - child.born <= 17
-    and any verdict in verdicts {
-      verdict.agreed is some(words) and not any link in family.links {
-        is_in_mind(link, child.id)
-          and link.instruction == verdict.instruction
-          and link.wording == words
-      }
-    }
-}
-
-// Whether `talks` has each child who could be taught just once, and nobody else.
-pub spec fn is_lesson_on(family: Family, verdict: Verdict, talks: [Talk]) -> Bool {
-  (every child in family.people {
-    if is_pupil(family, verdict, child) {
-      any talk in talks { talk.child == child.id }
-    }
-  })
-    and (every i, talk in talks {
-      every j in 0..i { talks[j].child < talk.child }
-    })
-    and every talk in talks {
-      family.people.get(talk.child) is some(child)
-        and is_first_teller(family, verdict, talk.source, child)
-    }
-}
-
-// Of those who could teach a child, it's the eldest, and of two the same age, the first to be
-// named.
-pub spec fn is_first_teller(family: Family, verdict: Verdict, source: Int, child: Person) -> Bool {
-  any i, voice in verdict.voices {
-    voice.id == source
-      and may_teach(family, verdict, voice, child)
-      and every j, rival in verdict.voices {
-        if may_teach(family, verdict, rival, child) {
-          (born, rival_born) = (family.people[voice.person].born, family.people[rival.person].born)
-          born < rival_born or (born == rival_born and i <= j)
-        }
-      }
-  }
-}
-
-// Whether each of these children now has their teller's words as a memory, in place of any others
-// for that instruction, and nothing else has changed.
-pub spec fn is_taught(before: Family, talks: [Talk], after: Family) -> Bool {
-  after.people == before.people
-    and after.year == before.year
-    and after.links.size == before.links.size + talks.size
-    and (every i, talk in talks {
-      is_got_by_heart(before, talk, after.links[before.links.size + i])
-    })
-    and every id, was in before.links {
-      is_replaced = any talk in talks {
-        is_in_mind(was, talk.child)
-          and before.links.get(talk.source)?.instruction == was.instruction
-      }
-
-      after.links[id] == if is_replaced { ended(was, before.year, :replaced) } else { was }
-    }
-}
-
-spec fn is_got_by_heart(before: Family, talk: Talk, link: Link) -> Bool {
-  from = before.links.get(talk.source) else return false
-  link.source == talk.source
-    and link.person == talk.child
-    and says_the_same(link, from)
-    and link.form == :memory
-    and link.ending is none
-    and link.travels.is_empty()
-    and link.year == before.year
-    and before.people.get(talk.child)?.whereabouts == :home(link.house)
 }
 
 spec fn may_make(family: Family, source: Int) -> Bool {

@@ -1,6 +1,6 @@
-// What's claimed of keepsakes as the years pass.
-import ./family { Family }
-import ./links { Link }
+// What's claimed of pawning as the years pass.
+import ../family { Family }
+import ../links { Link }
 
 // Brass stays in pawn to the end of its thirtieth year there, and is sold neither sooner nor later.
 pub spec fn keeps_pawn_terms(family: Family) -> Bool {
