@@ -32,6 +32,18 @@ pub fn Choice.cost(self) -> Int {
   if self is :give_away(_) { 0 } else { 1 }
 }
 
+// What came of a choice. It keeps what the family no longer shows afterward, such as who came along
+// on a move, or which shelf a keepsake left.
+pub type Deed =
+  | learned(source: Int, person: Int)
+  | made(link: Int)
+  | apprenticed(person: Int, house: House)
+  | married(person: Int, spouse: Int, house: House)
+  | moved(person: Int, along: List<Person>, house: House)
+  | carried(keepsakes: List<Int>, from: House, to: House)
+  | redeemed(keepsake: Int, house: House)
+  | gave_away(keepsake: Int, from: House)
+
 pub table Refusal | reason: Str {
   gone            | "not in the valley"
   apart           | "lives in another house"
@@ -79,7 +91,7 @@ pub fn refusal(family: Family, choice: Choice) -> Refusal? {
   none
 }
 
-pub fn carry_out(edit family: Family, seed: Int, choice: Choice) {
+pub fn carry_out(edit family: Family, seed: Int, choice: Choice) -> ignorable Deed {
   claim succeeds == is_fair(old family, choice)
   claim if fails { identical(family, old family) }
   claim if succeeds { is_carried_out(old family, choice, family) }
@@ -88,21 +100,39 @@ pub fn carry_out(edit family: Family, seed: Int, choice: Choice) {
   if refusal(family, choice) is some(why) { fail why }
 
   match choice {
-    :learn(source, person) => family.hand_on(source, person, :memory)
+    :learn(source, person) => {
+      family.hand_on(source, person, :memory)
+      :learned(source, person)
+    }
     :make(source) => {
       maker = family.people[family.links[source].person]
       family.hand_on(source, maker.id, craft_of(maker) else fail Refusal.no_craft)
+      :made(family.links.size - 1)
     }
     :apprentice(person, house) => {
       family.move(person, house)
       family.train(person, house.trade)
+      :apprenticed(person, house)
     }
-    :move_in(person, house) => move_house(edit family, person, house)
-    :marry(person, house) =>
+    :marry(person, house) => {
       family.marry(person, suitor(family, seed, family.people[person], house))
-    :carry(ids, house) => hang(edit family, ids, house)
-    :redeem(piece, house) => family.take_to(piece, :shelf(house))
-    :give_away(keepsake) => family.lose(keepsake, :given_away)
+      :married(person, family.people.size - 1, house)
+    }
+    :move_in(person, house) => :moved(person, move_house(edit family, person, house), house)
+    :carry(ids, house) => {
+      from = shelf_of(family, ids[0])
+      hang(edit family, ids, house)
+      :carried(ids, from, house)
+    }
+    :redeem(piece, house) => {
+      family.take_to(piece, :shelf(house))
+      :redeemed(piece, house)
+    }
+    :give_away(keepsake) => {
+      from = shelf_of(family, keepsake)
+      family.lose(keepsake, :given_away)
+      :gave_away(keepsake, from)
+    }
   }
 }
 
@@ -119,7 +149,8 @@ fn hang(edit family: Family, ids: [Int], house: House) {
   }
 }
 
-fn move_house(edit family: Family, person: Int, house: House) {
+// Returns those who went along.
+fn move_house(edit family: Family, person: Int, house: House) -> List<Person> {
   proved require is_fair(family, :move_in(person, house))
 
   claim is_carried_out(old family, :move_in(person, house), family)
@@ -135,6 +166,8 @@ fn move_house(edit family: Family, person: Int, house: House) {
 
     family.move(companion.id, house)
   }
+
+  along
 }
 
 pub fn craft_of(person: Person) -> Form? { craft(try person.trade) }

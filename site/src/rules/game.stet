@@ -1,7 +1,7 @@
 // A whole game. It follows from a seed and the player's moves, which is all that has to be saved.
 import json { Json }
 import random
-import ./choices { Choice, carry_out, companions }
+import ./choices { Choice, carry_out }
 import ./family { Family, continues, first_year }
 import ./gathering { Gathering, Verdict, gather, last_year, orbit_years }
 import ./instructions { Instruction }
@@ -11,8 +11,8 @@ import ./lookups { residents }
 import ./newcomers { founding_family }
 import ./omens { Omen, omen_for }
 import ./pawnshop { sell_unredeemed }
-import ./people { House, Person }
-import ./promises/choosing { is_fair, is_reported, may_learn, says_the_same, tells_of_carrying }
+import ./people { Person }
+import ./promises/choosing { is_fair, is_reported, may_learn, says_the_same }
 import ./promises/kin { has_settled_parents, parts_no_child }
 import ./promises/pawning { keeps_pawn_terms, only_pawns }
 import ./promises/playing { arranges_nothing, is_arranged, is_inhabited, teaches_within_households }
@@ -20,9 +20,9 @@ import ./promises/teaching {
   has_had_lesson, is_chronicled, is_lesson_on, is_on_offer, is_pupil, is_taught, misses_words,
   only_corrects_children, verdict_on,
 }
-import ./valley { Entry, Topic, Valley, goes_on }
+import ./reports { report, report_learning }
+import ./valley { Entry, Valley, goes_on }
 import ./wear { wear_on }
-import ./words { in_a_list }
 
 pub const choices_a_decade = 4
 
@@ -213,14 +213,8 @@ fn Game.choose(edit self, choice: Choice) {
   claim succeeds == is_fair(old @valley.family, choice)
   claim if fails { identical(self, old self) } else { is_arranged(old self, choice, self) }
 
-  // After a move, a child who came along can't be told from one who was there already.
-  along = if choice is :move_in(person, _) { companions(@valley.family, person) } else { [] }
-  carry_out(edit @valley.family, @valley.seed, choice)
-  (topic, text) = recount(@valley, choice, along)
-  prove if choice is :carry(ids, _) {
-    @valley.family.links[ids[0]].previous_place() == (old @valley.family).links[ids[0]].stay().place
-  }
-
+  deed = carry_out(edit @valley.family, @valley.seed, choice)
+  (topic, text) = report(@valley, deed)
   prove is_reported(old @valley.family, choice, @valley.family, text) by { cases choice }
   @valley.note(topic, text)
   @arranged.push(text)
@@ -261,8 +255,7 @@ fn give_lesson(edit valley: Valley, talks: [Talk]) {
     invariant is_chronicled(old valley, talks[..done], valley)
 
     valley.family.hand_on(talk.source, talk.child, :memory)
-    (topic, text) = recount(valley, :learn(talk.source, talk.child), [])
-    valley.note(topic, text)
+    valley.note(:learning, report_learning(valley, talk.source, talk.child))
   }
 }
 
@@ -325,50 +318,4 @@ fn stage_of(family: Family) -> Stage {
   if residents(family).is_empty() { return :deserted }
   if family.year == last_year { return :finale }
   if is_comet_year(family.year) { :gathering } else { :choosing }
-}
-
-// Says what came of a choice that has just been carried out.
-fn recount(valley: Valley, choice: Choice, along: [Person]) -> (Topic, Text) {
-  (people, links) = (valley.family.people, valley.family.links)
-  newest = links[links.size - 1]
-  title = newest.instruction.title
-
-  match choice {
-    :learn(source, person) if links[source].form.is_keepsake =>
-      (:learning, "{valley.name(person)} learned the {title} from {valley.carrier(links[source])}.")
-    :learn(source, person) =>
-      (:learning, "{valley.carrier(links[source])} told {valley.name(person)} the {title}.")
-    :make(_) =>
-      (:learning, "{valley.name(newest.person)} made a {newest.form.name} of the {title}.")
-    :apprentice(person, house) =>
-      (:journey, "{valley.name(person)} was apprenticed at the {house.title}.")
-    :move_in(person, house) => {
-      names = [valley.name(person)] + along.map(it => it.name)
-      (:journey, "{in_a_list(names)} moved to the {house.title}.")
-    }
-    :marry(person, house) => (
-      :wedding,
-      "{valley.name(person)} married {valley.name(people.size - 1)} at the {house.title}.",
-    )
-    :carry(ids, house) => {
-      :shelf(from) = links[ids[0]].previous_place() else panic("it was carried from a shelf")
-      (:journey, recount_carrying(valley, ids, from, house))
-    }
-    :redeem(piece, house) =>
-      (:journey, "{valley.keepsake(piece)} was redeemed from the pawnshop to the {house.title}.")
-    :give_away(id) => {
-      :shelf(from) = links[id].stay().place else panic("it was given from a shelf")
-      (:journey, "{valley.keepsake(id)} was given away from the {from.title}.")
-    }
-  }
-}
-
-fn recount_carrying(valley: Valley, ids: [Int], from: House, to: House) -> Text {
-  require ids.size > 0 and every id in ids { 0 <= id < valley.family.links.size }
-
-  claim tells_of_carrying(valley.family, ids, from, to, result)
-
-  names = ids.map(id => valley.keepsake(id))
-  verb = if ids.size == 1 { "was" } else { "were" }
-  "{in_a_list(names)} {verb} carried from the {from.title} to the {to.title}."
 }

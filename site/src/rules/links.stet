@@ -50,11 +50,6 @@ pub fn Link.stay(self) -> Stay {
   @travels.last() else Stay { year: @year, place: :shelf(@house) }
 }
 
-// Where a keepsake was before it was last taken anywhere.
-pub fn Link.previous_place(self) -> Place {
-  @travels.get(@travels.size - 2)?.place else :shelf(@house)
-}
-
 // The house on whose shelf it hangs today, if it's a keepsake that does.
 pub fn Link.shelf(self) -> House? {
   claim every house: House { (result == house) == hangs_in(self, house) }
