@@ -1,28 +1,25 @@
 // A whole game. It follows from a seed and the player's moves, which is all that has to be saved.
 import json { Json }
-import random
 import ./choices { Choice, carry_out }
-import ./family { Family, continues, first_year }
-import ./gathering { Gathering, Verdict, gather, last_year, orbit_years }
+import ./family { Family, continues }
+import ./gathering { Gathering, gather, last_year }
 import ./instructions { Instruction }
-import ./lesson { Talk, lacking_words, talks_on }
-import ./lives { call_home, live_on, nobody_moves_in }
+import ./lesson { Talk, give_lesson, lacking_words, talks_on }
 import ./lookups { residents }
 import ./newcomers { founding_family }
 import ./omens { Omen, omen_for }
-import ./pawnshop { sell_unredeemed }
 import ./people { Person }
-import ./promises/choosing { is_fair, is_reported, may_learn, says_the_same }
+import ./promises/choosing { is_fair, is_reported }
 import ./promises/kin { has_settled_parents, parts_no_child }
 import ./promises/pawning { keeps_pawn_terms, only_pawns }
 import ./promises/playing { arranges_nothing, is_arranged, is_inhabited, teaches_within_households }
 import ./promises/teaching {
-  has_had_lesson, is_chronicled, is_lesson_on, is_on_offer, is_pupil, is_taught, misses_words,
-  only_corrects_children, verdict_on,
+  has_had_lesson, is_lesson_on, is_on_offer, is_pupil, misses_words, only_corrects_children,
+  verdict_on,
 }
-import ./reports { report, report_learning }
-import ./valley { Entry, Valley, goes_on }
-import ./wear { wear_on }
+import ./reports { report }
+import ./valley { Entry, Valley }
+import ./years { is_comet_year, pass_five_years }
 
 pub const choices_a_decade = 4
 
@@ -170,14 +167,19 @@ pub fn Game.choices_left(self) -> Int {
 
 pub fn Game.can_afford(self, choice: Choice) -> Bool { choice.cost() <= @choices_left() }
 
+// The gathering that's on show, if it's at one of the first three returns and has had no lesson.
+fn Game.gathering_before_lesson(self) -> read Gathering? {
+  if @stage == :gathering and @lesson.is_empty() { @gatherings.last() } else { none }
+}
+
 // Who would learn this instruction from whom, if a lesson can be taken now.
 pub fn Game.offer(self, instruction: Instruction) -> List<Talk> {
   claim result.is_empty() != is_on_offer(self, instruction)
   claim result.is_empty()
     or is_lesson_on(@valley.family, verdict_on(@valley.family, instruction), result)
 
-  if @stage != :gathering or not @lesson.is_empty() { return [] }
-  talks_on(@valley.family, @gatherings[@gatherings.size - 1].verdicts[Int(instruction)])
+  gathering = @gathering_before_lesson() else return []
+  talks_on(@valley.family, gathering.verdicts[Int(instruction)])
 }
 
 pub fn Game.has_offer(self) -> Bool { Instruction.all.any(it => not @offer(it).is_empty()) }
@@ -199,8 +201,8 @@ pub fn Game.left_out(self) -> List<Person> {
     every instruction: Instruction { not is_pupil(family, verdict_on(family, instruction), child) }
   }
 
-  if @stage != :gathering or not @lesson.is_empty() or @has_offer() { return [] }
-  lacking_words(@valley.family, @gatherings[@gatherings.size - 1].verdicts)
+  gathering = @gathering_before_lesson() else return []
+  if @has_offer() { [] } else { lacking_words(@valley.family, gathering.verdicts) }
 }
 
 pub fn Game.omen(self) -> Omen {
@@ -235,30 +237,6 @@ fn Game.teach(edit self, instruction: Instruction) -> Bool {
   true
 }
 
-fn give_lesson(edit valley: Valley, talks: [Talk]) {
-  proved require every talk in talks { may_learn(valley.family, talk.source, talk.child) }
-
-  // Every teller has the same words, so none of them is a pupil too.
-  proved require every i, talk in talks {
-    every earlier in talks[..i] {
-      earlier.child != talk.child
-        and says_the_same(valley.family.links[earlier.source], valley.family.links[talk.source])
-    }
-  }
-
-  claim goes_on(old valley, valley) and is_taught(old valley.family, talks, valley.family)
-  claim is_chronicled(old valley, talks, valley)
-
-  for done, talk in talks {
-    invariant goes_on(old valley, valley)
-      and is_taught(old valley.family, talks[..done], valley.family)
-    invariant is_chronicled(old valley, talks[..done], valley)
-
-    valley.family.hand_on(talk.source, talk.child, :memory)
-    valley.note(:learning, report_learning(valley, talk.source, talk.child))
-  }
-}
-
 // Time moves five years at once, because two of the comet's returns fall in the middle of a decade.
 // It stops short for one of those, or if the valley empties.
 fn Game.finish_decade(edit self) {
@@ -276,40 +254,6 @@ fn Game.finish_decade(edit self) {
   @stage = stage_of(@valley.family)
   if @stage is :gathering | :finale { @gatherings.push(gather(@valley.family)) }
 }
-
-fn pass_five_years(edit valley: Valley, omen: Omen) {
-  claim valley.family.year == old valley.family.year + 5
-  claim valley.seed == old valley.seed and continues(old valley.family, valley.family)
-  claim arranges_nothing(old valley.family, valley.family)
-  claim if has_settled_parents(old valley.family) { has_settled_parents(valley.family) }
-  claim teaches_within_households(old valley.family, valley.family)
-
-  // These carry that rule over both halves of a decade. Nobody changes house between them, and
-  // nobody learns anything in the half in which they join the family.
-  claim is_comet_year(valley.family.year) or nobody_moves_in(old valley.family, valley.family)
-  claim every link in valley.family.links { link.person < old valley.family.people.size }
-
-  claim only_pawns(old valley.family, valley.family)
-  spec was_on_time = old valley.family.year % 5 == 0 and keeps_pawn_terms(old valley.family)
-  claim if was_on_time { keeps_pawn_terms(valley.family) }
-
-  var rng = random.stream(valley.seed, valley.family.year)
-  sell_unredeemed(edit valley.family)
-  valley.family.grow_older(5)
-  prove only_pawns(old valley.family, valley.family)
-  prove if was_on_time { keeps_pawn_terms(valley.family) }
-  live_on(edit valley, omen, edit rng)
-  prove only_pawns(old valley.family, valley.family)
-  prove if was_on_time { keeps_pawn_terms(valley.family) }
-  wear_on(edit valley, omen, edit rng)
-  prove only_pawns(old valley.family, valley.family)
-  prove if was_on_time { keeps_pawn_terms(valley.family) }
-  prove every link in valley.family.links { link.person < old valley.family.people.size }
-  prove teaches_within_households(old valley.family, valley.family)
-  if is_comet_year(valley.family.year) { call_home(edit valley, edit rng) }
-}
-
-fn is_comet_year(year: Int) -> Bool { (year - first_year) % orbit_years == 0 }
 
 // Where the game stands when some years have just passed.
 fn stage_of(family: Family) -> Stage {

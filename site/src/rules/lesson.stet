@@ -5,7 +5,12 @@ import ./gathering { Verdict }
 import ./links { Link }
 import ./lookups { knowledge }
 import ./people { Person }
-import ./promises/teaching { is_first_teller, is_lesson_on, is_pupil, misses_words }
+import ./promises/choosing { may_learn, says_the_same }
+import ./promises/teaching {
+  is_chronicled, is_first_teller, is_lesson_on, is_pupil, is_taught, misses_words,
+}
+import ./reports { report_learning }
+import ./valley { Valley, goes_on }
 
 // One child's part in a lesson. `source` is the id of the teller's link.
 pub data Talk { source: Int, child: Int }
@@ -33,6 +38,31 @@ fn teller_for(family: Family, verdict: Verdict, child: Person) -> Link? {
   verdict.voices
     .filter(it => it.wording == verdict.agreed and refusal(family, :learn(it.id, child.id)) is none)
     .min_by(it => family.people[it.person].born)
+}
+
+// Each child gets their teller's words, and the chronicle has each of those as a talk.
+pub fn give_lesson(edit valley: Valley, talks: [Talk]) {
+  proved require every talk in talks { may_learn(valley.family, talk.source, talk.child) }
+
+  // Every teller has the same words, so none of them is a pupil too.
+  proved require every i, talk in talks {
+    every earlier in talks[..i] {
+      earlier.child != talk.child
+        and says_the_same(valley.family.links[earlier.source], valley.family.links[talk.source])
+    }
+  }
+
+  claim goes_on(old valley, valley) and is_taught(old valley.family, talks, valley.family)
+  claim is_chronicled(old valley, talks, valley)
+
+  for done, talk in talks {
+    invariant goes_on(old valley, valley)
+      and is_taught(old valley.family, talks[..done], valley.family)
+    invariant is_chronicled(old valley, talks[..done], valley)
+
+    valley.family.hand_on(talk.source, talk.child, :memory)
+    valley.note(:learning, report_learning(valley, talk.source, talk.child))
+  }
 }
 
 // The children in the valley who are old enough for a lesson, and lack some of the agreed words.
