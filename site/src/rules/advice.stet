@@ -4,7 +4,7 @@ import ./choices { Choice, companions, free_beds, refusal }
 import ./family { Family }
 import ./instructions { Instruction }
 import ./links { Link }
-import ./lookups { household, known_by, residents, true_copies }
+import ./lookups { household, known_by, known_in_valley, residents, true_copies }
 import ./people { House }
 import ./valley { Valley }
 import ./words { in_a_list }
@@ -33,8 +33,8 @@ pub fn advise(valley: Valley) -> Advice? {
 // Roughly how many years of life are left in those in the valley who have the right words.
 // Nobody counts for more than 40, since one carrier is never enough.
 fn years_in_hand(family: Family, instruction: Instruction) -> Int {
-  true_copies(family, instruction)
-    .filter(link => link.is_known() and family.house_of(link) is not none)
+  known_in_valley(family, instruction)
+    .filter(link => link.wording == :original)
     .sum(link => (70 - family.people[link.person].age(family.year)).clamp(0, 40))
 }
 

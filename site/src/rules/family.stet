@@ -215,8 +215,7 @@ pub fn Family.hand_on(
   if not form.is_keepsake {
     for edit link in @links {
       if link.is_known() and link.person == person and link.instruction == instruction {
-        link.ending = Ending { year: @year, loss: :replaced }
-        @losses.push(link.id)
+        end_link(edit link, edit @losses, @year, :replaced)
       }
     }
   }
@@ -287,10 +286,13 @@ pub fn Family.lose(edit self, link: Int, loss: Loss) {
   claim @links == (old @links).with_item_at(link, ended(old @links[link], @year, loss))
   claim @people == old @people and @year == old @year
 
-  if @links[link].survives() {
-    @links[link].ending = Ending { year: @year, loss }
-    @losses.push(link)
-  }
+  if @links[link].survives() { end_link(edit @links[link], edit @losses, @year, loss) }
+}
+
+// This is the only way that a link ends, so every loss is recorded.
+fn end_link(edit link: Link, edit losses: List<Int>, year: Int, loss: Loss) {
+  link.ending = Ending { year, loss }
+  losses.push(link.id)
 }
 
 // Takes a keepsake somewhere else.
@@ -329,10 +331,7 @@ pub fn Family.bury(edit self, person: Int) {
   claim @people == placed(old @people, person, :dead(@year)) and @year == old @year
 
   for edit link in @links {
-    if link.is_known() and link.person == person {
-      link.ending = Ending { year: @year, loss: :died }
-      @losses.push(link.id)
-    }
+    if link.is_known() and link.person == person { end_link(edit link, edit @losses, @year, :died) }
   }
 
   @people[person].whereabouts = :dead(@year)

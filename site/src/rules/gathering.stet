@@ -2,7 +2,7 @@
 import ./family { Family, first_year }
 import ./instructions { Instruction, Wording }
 import ./links { Link }
-import ./lookups { residents }
+import ./lookups { known_in_valley, residents }
 import ./people { Person }
 
 pub const orbit_years = 75
@@ -92,11 +92,7 @@ fn pool(family: Family, instruction: Instruction) -> Verdict {
     == family.links.filter(link => link.instruction == instruction and is_present(family, link))
   claim result.agreed == settle(family, result.voices)
 
-  voices = family.links.filter(
-    link => link.instruction == instruction
-      and link.is_known()
-      and family.house_of(link) is not none
-  )
+  voices = known_in_valley(family, instruction)
   Verdict { instruction, voices, agreed: settle(family, voices) }
 }
 

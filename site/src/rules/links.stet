@@ -38,6 +38,9 @@ pub data Link {
 // Brass that's in pawn survives, though nobody can see it.
 pub fn Link.survives(self) -> Bool { @ending is none }
 
+// A keepsake starts on the shelf of the house in which it was made.
+pub fn Link.first_stay(self) -> Stay { Stay { year: @year, place: :shelf(@house) } }
+
 // Where a keepsake is today, or where it was when it was lost.
 pub fn Link.stay(self) -> Stay {
   claim result
@@ -47,7 +50,7 @@ pub fn Link.stay(self) -> Stay {
       @travels[@travels.size - 1]
     }
 
-  @travels.last() else Stay { year: @year, place: :shelf(@house) }
+  @travels.last() else @first_stay()
 }
 
 // The house on whose shelf it hangs today, if it's a keepsake that does.

@@ -32,6 +32,15 @@ pub fn known_by(family: Family, person: Int) -> List<Link> {
   Instruction.all.filter_map(instruction => knowledge(family, person, instruction))
 }
 
+// The memories and songs of an instruction that those in the valley have, right or wrong.
+pub fn known_in_valley(family: Family, instruction: Instruction) -> List<Link> {
+  family.links.filter(
+    link => link.instruction == instruction
+      and link.is_known()
+      and family.house_of(link) is not none
+  )
+}
+
 pub fn keepsakes(family: Family, house: House) -> List<Link> {
   claim result.size == shelved(family.links, house)
 

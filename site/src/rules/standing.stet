@@ -3,18 +3,14 @@
 import ./family { Family }
 import ./instructions { Instruction }
 import ./links { Link }
-import ./lookups { true_copies }
+import ./lookups { known_in_valley, true_copies }
 
 // Each of the first four has the right words, and the mistaken are those in the valley who don't.
 pub data Standing { knowers: List<Link>, keepsakes: Int, pawned: Int, away: Int, mistaken: Int }
 
 pub fn standing_of(family: Family, instruction: Instruction) -> Standing {
   copies = true_copies(family, instruction)
-  heard = family.links.filter(
-    link => link.instruction == instruction
-      and link.is_known()
-      and family.house_of(link) is not none
-  )
+  heard = known_in_valley(family, instruction)
 
   Standing {
     knowers: heard.filter(link => link.wording == :original),

@@ -136,12 +136,11 @@ fn forgetfulness(person: Person, link: Link, year: Int) -> F64 {
 }
 
 fn lament(valley: Valley, link: Link, mishap: Mishap) -> Text {
-  (carrier, title) = (valley.carrier(link), link.instruction.title)
   match mishap {
-    :burned => "Fire took {carrier} of the {title}."
-    :rotted => "Moths ate {carrier} of the {title}."
-    :pawned => "{carrier} of the {title} was pawned."
-    :forgotten => "{carrier} forgot the {title}."
+    :burned => "Fire took {valley.keepsake(link.id)}."
+    :rotted => "Moths ate {valley.keepsake(link.id)}."
+    :pawned => "{valley.keepsake(link.id)} was pawned."
+    :forgotten => "{valley.carrier(link)} forgot the {link.instruction.title}."
   }
 }
 

@@ -35,13 +35,17 @@ pub fn kinship(valley: Valley, person: Person) -> Text {
 // What a token stands for, as in "the Dial as a song (wrong)".
 pub fn holding(link: Link) -> Text {
   sung = if link.form == :song { " as a song" } else { "" }
-  wrong = if link.wording == :original { "" } else { " (wrong)" }
-  "the {link.instruction.title}{sung}{wrong}"
+  "the {link.instruction.title}{sung}{wrong_mark(link)}"
 }
 
 // What a keepsake is, as in "Ada’s brass of the Dial (wrong)".
 pub fn keepsake_label(valley: Valley, link: Link) -> Text {
-  "{valley.carrier(link)} of {holding(link)}"
+  "{valley.keepsake(link.id)}{wrong_mark(link)}"
+}
+
+// What follows a link's name, if its words aren't the founder's.
+pub fn wrong_mark(link: Link) -> Text {
+  if link.wording == :original { "" } else { " (wrong)" }
 }
 
 // Where a link came from, as in "from Ada, 1770".

@@ -6,9 +6,9 @@ import ../rules/instructions { Instruction }
 import ../rules/links { Form, Link }
 import ../rules/lookups { knowledge, known_by, residents }
 import ../rules/people { Person }
+import ../rules/words { origin, wrong_mark }
 import ./offer { Offer, is_allowed }
 import ./token { LinkToken, Token }
-import ../rules/words { origin }
 
 // Someone who knows more than this would have a wall of buttons, so their offers are unfolded one
 // instruction at a time.
@@ -80,7 +80,7 @@ view Sources(game: Game, person: Person, instruction: Instruction) {
     if is_allowed(game, :learn(source.id, person.id)) {
       verb = if source.form.is_keepsake { "Study" } else { "Ask" }
       <Offer game={game} choice={:learn(source.id, person.id)}>
-        "{verb} {game.valley.carrier(source)}{if source.wording == :original { "" } else { " (wrong)" }}"
+        "{verb} {game.valley.carrier(source)}{wrong_mark(source)}"
       </Offer>
     }
   }

@@ -2,7 +2,7 @@
 import icons { Icon }
 import ../art/buildings { Keepsake }
 import ../rules/game { Game }
-import ../rules/links { Link, Stay }
+import ../rules/links { Link }
 import ../rules/lookups { keepsakes, residents }
 import ../rules/pawnshop { last_decade }
 import ../rules/people { House }
@@ -70,7 +70,7 @@ pub view Heirloom(game: Game, link: Link, on.close) {
 
 // Everywhere that a keepsake has been. It was only "in" a place that it left in the same year.
 fn travels(link: Link) -> List<Text> {
-  stays = [Stay { year: link.year, place: :shelf(link.house) }] + link.travels
+  stays = [link.first_stay()] + link.travels
   List.filled_by(stays.size, i => {
     place = if stays[i].place is :shelf(house) { house.title } else { "pawnshop" }
     is_brief = stays.get(i + 1)?.year == stays[i].year
