@@ -22,10 +22,12 @@ pub fn advise(valley: Valley) -> Advice? {
 
   // The ideas are listed from the most pressing to the least.
   var ideas = rescues(valley)
-  ideas.extend(in_danger.flat_map(it => lessons(valley, it) + reunions(valley, it)))
+  ideas.extend(in_danger.flat_map(it => ways_to_learn(valley, it) + ways_to_be_near(valley, it)))
   if newlyweds == 0 { ideas.extend(weddings(family)) }
-  ideas.extend(instructions[..2].flat_map(it => lessons(valley, it) + reunions(valley, it)))
-  ideas.extend(instructions[2..].flat_map(it => lessons(valley, it)))
+  ideas.extend(
+    instructions[..2].flat_map(it => ways_to_learn(valley, it) + ways_to_be_near(valley, it))
+  )
+  ideas.extend(instructions[2..].flat_map(it => ways_to_learn(valley, it)))
   ideas.extend(weddings(family))
   ideas.first_where(idea => refusal(family, idea.choice) is none)
 }
@@ -76,8 +78,8 @@ fn is_stranded(family: Family, link: Link) -> Bool {
   link.is_in_pawn() or (link.shelf() is some(house) and household(family, house).is_empty())
 }
 
-// The youngest learners come first.
-fn lessons(valley: Valley, instruction: Instruction) -> List<Advice> {
+// These are talks and studies of the right words. The youngest learners come first.
+fn ways_to_learn(valley: Valley, instruction: Instruction) -> List<Advice> {
   sources = true_copies(valley.family, instruction)
   learners = residents(valley.family).filter(it => it.age(valley.family.year) < 45)
   var ideas = List<Advice>()
@@ -92,7 +94,7 @@ fn lessons(valley: Valley, instruction: Instruction) -> List<Advice> {
 }
 
 // These put a child who lacks an instruction under the same roof as one of its carriers.
-fn reunions(valley: Valley, instruction: Instruction) -> List<Advice> {
+fn ways_to_be_near(valley: Valley, instruction: Instruction) -> List<Advice> {
   family = valley.family
   sources = true_copies(family, instruction)
   var ideas = List<Advice>()

@@ -12,20 +12,20 @@ import ./valley { Entry, Topic }
 
 type Watcher {
   // Whose words for an instruction have changed, in the order in which that was seen.
-  lessons: List<(Int, Instruction)> = [],
+  learnings: List<(Int, Instruction)> = [],
   // What has come up so far, since a check that never applied would pass too.
   seen: Set<Text> = Set(),
 }
 
 fn watch(seed: Int, moves: [Move]) -> Set<Text> {
-  var game = Game(seed), watcher = Watcher { lessons: Instruction.all.map(it => (0, it)) }
+  var game = Game(seed), watcher = Watcher { learnings: Instruction.all.map(it => (0, it)) }
   var news = List<Entry>()
   for move in moves {
     before = copy game
     expect game.play(move)
     (was, family) = (before.valley.family, game.valley.family)
     watcher.seen.add(kind_of(move))
-    watcher.note_lessons(was, move, family)
+    watcher.note_learning(was, move, family)
     audit_links(was, family)
     watcher.audit_keepsakes(was, move, family)
     watcher.audit_houses(family)
@@ -253,10 +253,10 @@ fn words_of(family: Family, person: Int, instruction: Instruction) -> Wording? {
   )?.wording
 }
 
-fn Watcher.note_lessons(edit self, before: Family, move: Move, after: Family) {
+fn Watcher.note_learning(edit self, before: Family, move: Move, after: Family) {
   // Someone who makes a song or a keepsake had the words already.
   if move is :choose(:make(_)) { return }
-  @lessons.extend(after.links[before.links.size..].map(it => (it.person, it.instruction)))
+  @learnings.extend(after.links[before.links.size..].map(it => (it.person, it.instruction)))
 }
 
 // Works out each verdict afresh, by asking everyone in the valley.
@@ -270,7 +270,7 @@ fn Watcher.audit_gathering(edit self, family: Family, gathering: Gathering) {
     answers = guests
       .filter_map(it => (it.id, try words_of(family, it.id, verdict.instruction)))
       .sorted_by(
-        ((id, _)) => @lessons.find_last_where(it => it == (id, verdict.instruction))
+        ((id, _)) => @learnings.find_last_where(it => it == (id, verdict.instruction))
           else panic("they were never seen to learn it")
       )
     expect verdict.voices.size == answers.size

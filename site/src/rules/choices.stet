@@ -22,7 +22,7 @@ pub type Choice =
   | marry(person: Int, house: House)
   | move_in(person: Int, house: House)
   | carry(keepsakes: List<Int>, house: House)
-  | redeem(piece: Int, house: House)
+  | redeem(keepsake: Int, house: House)
   | give_away(keepsake: Int)
 
 pub Choice is Json
@@ -76,13 +76,13 @@ pub fn refusal(family: Family, choice: Choice) -> Refusal? {
   claim (result is none) == is_fair(family, choice)
 
   match choice {
-    :learn(source, person) => check_lesson(family, source, person)
+    :learn(source, person) => check_learning(family, source, person)
     :make(source) => check_craft(family, source)
     :apprentice(person, house) => check_apprenticeship(family, person, house)
     :marry(person, house) => check_wedding(family, person, house)
     :move_in(person, house) => check_move(family, person, house)
     :carry(ids, house) => check_carrying(family, ids, house)
-    :redeem(piece, house) => check_redeeming(family, piece, house)
+    :redeem(keepsake, house) => check_redeeming(family, keepsake, house)
     :give_away(keepsake) => _ = shelf_of(family, keepsake)
   } catch why {
     return why
@@ -124,9 +124,9 @@ pub fn carry_out(edit family: Family, seed: Int, choice: Choice) -> ignorable De
       hang(edit family, ids, house)
       :carried(ids, from, house)
     }
-    :redeem(piece, house) => {
-      family.take_to(piece, :shelf(house))
-      :redeemed(piece, house)
+    :redeem(keepsake, house) => {
+      family.take_to(keepsake, :shelf(house))
+      :redeemed(keepsake, house)
     }
     :give_away(keepsake) => {
       from = shelf_of(family, keepsake)
@@ -174,7 +174,7 @@ pub fn craft_of(person: Person) -> Form? { craft(try person.trade) }
 
 pub fn free_beds(family: Family, house: House) -> Int { beds - household(family, house).size }
 
-fn check_lesson(family: Family, source: Int, person: Int) {
+fn check_learning(family: Family, source: Int, person: Int) {
   link = link_in_valley(family, source)
   learner = resident(family, person)
   if not family.can_reach(person, source) { fail Refusal.apart }
@@ -237,9 +237,9 @@ fn check_carrying(family: Family, ids: [Int], house: House) {
   check_new_home(family, ids, house)
 }
 
-fn check_redeeming(family: Family, piece: Int, house: House) {
-  if family.links.get(piece)?.is_in_pawn() != true { fail Refusal.not_in_pawn }
-  check_new_home(family, [piece], house)
+fn check_redeeming(family: Family, keepsake: Int, house: House) {
+  if family.links.get(keepsake)?.is_in_pawn() != true { fail Refusal.not_in_pawn }
+  check_new_home(family, [keepsake], house)
 }
 
 // A house has to be able to take in all of these keepsakes.

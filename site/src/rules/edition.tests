@@ -20,7 +20,7 @@ const fingerprints: List<Text> = ["bff38af5bfa5edad", "56b3783391917206"]
 
 // The same for games in which keepsakes are carried, redeemed and given away. That came partway
 // through edition 2, and changed none of its stories, so these start there.
-const heirloom_fingerprints: List<Text> = ["5277ea2a68eed457"]
+const keepsake_fingerprints: List<Text> = ["5277ea2a68eed457"]
 
 // The same for games in which the children have lessons at the returns, which came later still.
 const lesson_fingerprints: List<Text> = ["8702d3d5700aed5a"]
@@ -41,25 +41,26 @@ fn any_attempt(family: Family, edit rng: Rng) -> Choice {
 }
 
 // This one also tries things with keepsakes, including those that are elsewhere or lost.
-fn any_heirloom_attempt(family: Family, edit rng: Rng) -> Choice {
+fn any_keepsake_attempt(family: Family, edit rng: Rng) -> Choice {
   // Full shelves are rare unless it makes things eagerly.
   if rng.chance(0.4) and rng.choice(family.links.filter(it => it.is_known())) is some(known) {
     return :make(known.id)
   }
 
   made = family.links.filter(it => it.form.is_keepsake)
-  piece = rng.choice(made.last_items(8)) else return any_attempt(family, edit rng)
+  keepsake = rng.choice(made.last_items(8)) else return any_attempt(family, edit rng)
   house = House.all[rng.below(House.all.size)]
-  others = made.filter(it => it.id != piece.id and it.stay().place == piece.stay().place)
+  others = made.filter(it => it.id != keepsake.id and it.stay().place == keepsake.stay().place)
   match rng.below(40) {
-    0 => :give_away(piece.id)
-    1..=2 => :redeem(piece.id, house)
-    3..=4 => :carry([piece.id], house)
-    5..=6 => :carry([piece.id] + others.last_items(1 + rng.below(2)).map(it => it.id), house)
-    7..=9 => :learn(piece.id, rng.choice(residents(family))?.id else panic("someone is choosing"))
+    0 => :give_away(keepsake.id)
+    1..=2 => :redeem(keepsake.id, house)
+    3..=4 => :carry([keepsake.id], house)
+    5..=6 => :carry([keepsake.id] + others.last_items(1 + rng.below(2)).map(it => it.id), house)
+    7..=9 =>
+      :learn(keepsake.id, rng.choice(residents(family))?.id else panic("someone is choosing"))
     10..=12 => {
       fullest = House.all.max_by(it => keepsakes(family, it).size) else house
-      :redeem(rng.choice(in_pawn(family))?.id else piece.id, fullest)
+      :redeem(rng.choice(in_pawn(family))?.id else keepsake.id, fullest)
     }
     else => any_attempt(family, edit rng)
   }
@@ -142,7 +143,7 @@ test "so are the stories in which keepsakes are carried, redeemed and given away
       // It goes on trying when no choice is left, since a gift needs none.
       for _ in 0..30 {
         if game.stage != :choosing { break }
-        choice = any_heirloom_attempt(game.valley.family, edit rng)
+        choice = any_keepsake_attempt(game.valley.family, edit rng)
         (kind, why_not) = (kind_of(:choose(choice)), refusal(game.valley.family, choice))
         if game.play(:choose(choice)) {
           seen.add(if game.choices_left() == 0 { "last {kind}" } else { kind })
@@ -180,7 +181,7 @@ test "so are the stories in which keepsakes are carried, redeemed and given away
     "traveled, burned", "traveled, rotted", "traveled, given_away",
   ]
   expect needed.filter(it => not seen.has(it)) == []
-  expect heirloom_fingerprints[edition - 2..] == [codec.hex(hash.digest()[..8])]
+  expect keepsake_fingerprints[edition - 2..] == [codec.hex(hash.digest()[..8])]
 }
 
 // This one has the young learn and sing, so that there's something to teach at the returns.

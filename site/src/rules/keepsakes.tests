@@ -122,9 +122,9 @@ test "giving away uses no choice, and those who learned from the keepsake keep w
   expect game.choices_left() == 0 and shelf(game, :inn) == [] and shelf(game, :farm) == [7]
   expect game.valley.chronicle.last()?.text
     == "Tabitha’s sampler of the Landmark was given away from the Inn."
-  lesson = knowledge(game.valley.family, 4, :landmark) else panic("Gideon studied it")
-  expect (lesson.house, lesson.year) == (:farm, 1760)
-  expect chain(game.valley.family, lesson.id).map(it => it.id) == [0, 5, 6]
+  memory = knowledge(game.valley.family, 4, :landmark) else panic("Gideon studied it")
+  expect (memory.house, memory.year) == (:farm, 1760)
+  expect chain(game.valley.family, memory.id).map(it => it.id) == [0, 5, 6]
 }
 
 test "what's given away makes room, and never comes back" {

@@ -7,12 +7,12 @@ pub const pawn_years = 30
 
 pub fn in_pawn(family: Family) -> List<Link> { family.links.filter(link => link.is_in_pawn()) }
 
-// The last year with choices in which a piece that's in pawn can be redeemed.
-pub fn last_decade(piece: Link) -> Int {
-  min(piece.stay().year + pawn_years, last_year - 1) / 10 * 10
+// The last year with choices in which a keepsake in pawn can be redeemed.
+pub fn last_decade(keepsake: Link) -> Int {
+  min(keepsake.stay().year + pawn_years, last_year - 1) / 10 * 10
 }
 
-// This is done as a year ends, since a piece can still be redeemed in the year of its sale.
+// This is done as a year ends, since brass can still be redeemed in the year of its sale.
 pub fn sell_unredeemed(edit family: Family) {
   claim family.people == old family.people and family.year == old family.year
   claim family.links.size == old family.links.size
@@ -23,8 +23,8 @@ pub fn sell_unredeemed(edit family: Family) {
       family.links[at] == if at < id { sold_if_due(was, family.year) } else { was }
     }
 
-    piece = family.links[id]
-    if piece.is_in_pawn() and family.year - piece.stay().year >= pawn_years {
+    keepsake = family.links[id]
+    if keepsake.is_in_pawn() and family.year - keepsake.stay().year >= pawn_years {
       family.lose(id, :sold)
     }
   }

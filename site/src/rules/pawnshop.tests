@@ -34,7 +34,7 @@ test last_decade_if_pawned_in {
   2050 => 2050
 }
 
-test "a piece is sold as its thirtieth year in pawn ends" {
+test "a keepsake is sold as its thirtieth year in pawn ends" {
   var family = pawned_in(1765)
   family.grow_older(25)
   sell_unredeemed(edit family)
@@ -57,7 +57,7 @@ test "brass in pawn has no voice at a gathering, and its sale makes no news" {
   expect not game.valley.chronicle.any(it => it.year > 1820 and it.text.contains("brass"))
 }
 
-test "one choice redeems a piece, which is the same brass and teaches in its new house" {
+test "one choice redeems a keepsake, which is the same brass and teaches in its new house" {
   var game = replay(36, brass_in_pawn)
   edmund =
     residents(game.valley.family).first_where(it => it.name == "Edmund")?.id else panic("he's 11")
@@ -71,7 +71,7 @@ test "one choice redeems a piece, which is the same brass and teaches in its new
     == ["Tabitha", "Ezra", "Ezra’s brass", "Edmund"]
 }
 
-test "a piece is redeemed on the same terms as it's carried, and only from pawn" {
+test "a keepsake is redeemed on the same terms as it's carried, and only from pawn" {
   var family = pawned_in(1765)
   family.hand_on(landmark, ada, :brass)
   expect refusal(family, :redeem(5, :farm)) == :one_like_it
@@ -81,7 +81,7 @@ test "a piece is redeemed on the same terms as it's carried, and only from pawn"
   expect refusal(family, :redeem(each(-1, 0, 6, 99), :inn)) == :not_in_pawn
 }
 
-test "a piece can be redeemed in the year of its sale, and never after" {
+test "a keepsake can be redeemed in the year of its sale, and never after" {
   var game = replay(36, brass_in_pawn + [:wait, :wait, :go_on, :wait])
   expect game.year() == 1850
     and House.all.any(it => refusal(game.valley.family, :redeem(6, it)) is none)
@@ -89,7 +89,7 @@ test "a piece can be redeemed in the year of its sale, and never after" {
   expect House.all.all(it => refusal(game.valley.family, :redeem(6, it)) == :not_in_pawn)
 }
 
-test "being pawned again starts a piece's time afresh" {
+test "being pawned again starts a keepsake's time afresh" {
   var family = pawned_in(1765)
   family.grow_older(25)
   carry_out(edit family, 0, :redeem(5, :inn))

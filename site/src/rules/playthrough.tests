@@ -44,7 +44,7 @@ fn keepsake_choices(family: Family) -> List<Choice> {
       choices.extend(House.all.map(house => Choice.carry(load, house)))
     }
 
-    choices.extend(in_pawn(family).map(piece => Choice.redeem(piece.id, from)))
+    choices.extend(in_pawn(family).map(keepsake => Choice.redeem(keepsake.id, from)))
   }
 
   choices

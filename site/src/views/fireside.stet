@@ -6,8 +6,8 @@ import ../rules/instructions { Instruction }
 import ../rules/links { Form, Link }
 import ../rules/lookups { knowledge, known_by, residents }
 import ../rules/people { Person }
-import ../rules/words { origin, wrong_mark }
 import ./offer { Offer, is_allowed }
+import ./phrases { origin, wrong_mark }
 import ./token { LinkToken, Token }
 
 // Someone who knows more than this would have a wall of buttons, so their offers are unfolded one

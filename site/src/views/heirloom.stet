@@ -7,9 +7,9 @@ import ../rules/lookups { keepsakes, residents }
 import ../rules/pawnshop { last_decade }
 import ../rules/people { House }
 import ../rules/valley { Valley }
-import ../rules/words { keepsake_label }
 import ./offer { Offer, is_allowed }
 import ./panel { Panel }
+import ./phrases { keepsake_label }
 import ./token { LinkToken }
 
 // A keepsake as it's seen in the valley, where it can be picked.

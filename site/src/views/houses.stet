@@ -8,9 +8,10 @@ import ../rules/omens { Omen }
 import ../rules/pawnshop { in_pawn, last_decade }
 import ../rules/people { House, Person, Trade }
 import ../rules/valley { Valley }
+import ../rules/words { in_a_list }
 import ./heirloom { Piece }
+import ./phrases { holding, keepsake_label }
 import ./token { LinkToken }
-import ../rules/words { holding, in_a_list, keepsake_label }
 
 // Whoever or whatever has its panel open.
 pub type Pick = person(Int) | keepsake(Int)

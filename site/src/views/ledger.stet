@@ -2,8 +2,8 @@
 import ../rules/instructions { Instruction }
 import ../rules/standing { Standing, standing_of }
 import ../rules/valley { Valley }
-import ./token { Token }
 import ../rules/words { in_a_list }
+import ./token { Token }
 
 pub view Ledger(valley: Valley) {
   lost = Instruction.all.filter(it => standing_of(valley.family, it).is_lost())

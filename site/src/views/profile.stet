@@ -5,10 +5,11 @@ import ../rules/game { Game }
 import ../rules/newcomers { suitor }
 import ../rules/people { House, Person, adult_age }
 import ../rules/valley { Valley }
+import ../rules/words { in_a_list }
 import ./fireside { Fireside }
 import ./offer { Offer }
 import ./panel { Panel }
-import ../rules/words { in_a_list, kinship }
+import ./phrases { kinship }
 
 pub view Profile(game: Game, person: Person, on.close) {
   age = person.age(game.year())

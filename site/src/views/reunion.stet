@@ -6,9 +6,9 @@ import ../rules/gathering { Gathering, Verdict }
 import ../rules/instructions { Wording }
 import ../rules/links { Link, founder }
 import ../rules/valley { Valley }
+import ../rules/words { in_a_list }
 import ./lesson { Lesson }
 import ./token { Token }
-import ../rules/words { in_a_list }
 
 const ordinals = ["first", "second", "third", "fourth"]
 

@@ -30,9 +30,9 @@ pub spec fn is_fair(family: Family, choice: Choice) -> Bool {
           + family.people.count(it => goes_with(family, elder, it))
         <= 6
     :carry(ids, house) => may_carry(family, ids, house)
-    :redeem(id, house) => family.links.get(id) is some(piece)
-      and piece.ending is none
-      and piece.stay().place == :pawnshop
+    :redeem(id, house) => family.links.get(id) is some(keepsake)
+      and keepsake.ending is none
+      and keepsake.stay().place == :pawnshop
       and may_take_in(family, [id], house)
     :give_away(id) => family.links.get(id) is some(it) and any house: House { hangs_in(it, house) }
   }
@@ -53,8 +53,8 @@ pub spec fn may_take_in(family: Family, ids: [Int], house: House) -> Bool {
   })
     and shelved(family.links, house) + ids.size <= 3
     and every id in ids {
-      family.links.get(id) is some(piece) and not any link in family.links {
-        hangs_in(link, house) and link.form == piece.form and says_the_same(link, piece)
+      family.links.get(id) is some(keepsake) and not any link in family.links {
+        hangs_in(link, house) and link.form == keepsake.form and says_the_same(link, keepsake)
       }
     }
 }
@@ -136,8 +136,8 @@ spec fn is_given_away(before: Family, id: Int, after: Family) -> Bool {
     and after.year == before.year
 }
 
-// These keepsakes each have one more stay. Their words, their makers and every lesson are as they
-// were.
+// These keepsakes each have one more stay. Their words, their makers and all that anyone has
+// learned are as they were.
 pub spec fn are_hung(before: Family, ids: [Int], house: House, after: Family) -> Bool {
   after.people == before.people
     and after.year == before.year
@@ -180,7 +180,7 @@ spec fn has_moved(before: Family, person: Int, house: House, after: Family) -> B
 // out.
 pub spec fn is_reported(before: Family, choice: Choice, family: Family, text: Str) -> Bool {
   match choice {
-    :learn(source, id) => tells_of_lesson(family, source, id, text)
+    :learn(source, id) => tells_of_learning(family, source, id, text)
     :make(source) => family.links.get(source) is some(from)
       and family.people.get(from.person) is some(maker)
       and handiwork(maker) is some(form)
@@ -230,7 +230,7 @@ spec fn tells_of_move(before: Family, id: Int, house: House, text: Str) -> Bool 
   text == "{movers} moved to the {house.title}."
 }
 
-pub spec fn tells_of_lesson(family: Family, source: Int, id: Int, text: Str) -> Bool {
+pub spec fn tells_of_learning(family: Family, source: Int, id: Int, text: Str) -> Bool {
   from = family.links.get(source) else return false
   learner = family.people.get(id) else return false
   (holder, title) = (family.people[from.person].name, from.instruction.title)

@@ -7,7 +7,7 @@ import ../lesson { Talk }
 import ../links { Link }
 import ../people { Person }
 import ../valley { Valley }
-import ./choosing { may_learn, says_the_same, tells_of_lesson }
+import ./choosing { may_learn, says_the_same, tells_of_learning }
 
 // A return has one lesson at most, and none in which nobody would learn.
 pub spec fn is_on_offer(game: Game, instruction: Instruction) -> Bool {
@@ -59,7 +59,7 @@ pub spec fn is_chronicled(before: Valley, talks: [Talk], after: Valley) -> Bool 
     and every i, talk in talks {
       entry = after.chronicle[before.chronicle.size + i]
       entry.year == before.family.year
-        and tells_of_lesson(before.family, talk.source, talk.child, entry.text)
+        and tells_of_learning(before.family, talk.source, talk.child, entry.text)
     }
 }
 
