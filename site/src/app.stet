@@ -7,9 +7,9 @@ import ./session
 import ./story { read_save }
 import ./views/board { Board }
 import ./views/ending { Deserted, Finale }
+import ./views/gathering_scene { GatheringScene }
 import ./views/notice { Notice }
 import ./views/prologue { Prologue }
-import ./views/reunion { Reunion }
 
 // A save that can't be read is replaced only once it has been kept, or the player has agreed.
 claim before session.save(seen, _) {
@@ -34,9 +34,9 @@ view Stage(game: Game) {
     (:prologue, _) => <Prologue valley={game.valley}/>
     (:choosing, _) => <Board key={game.valley.seed} game={game}/>
     (:gathering, some(gathering)) => {
-      <Reunion game={game} gathering={gathering}>
+      <GatheringScene game={game} gathering={gathering}>
         <button class="primary" on.click={session.play(:go_on)}>"Go down the hill"</button>
-      </Reunion>
+      </GatheringScene>
     }
     (:finale, some(gathering)) => <Finale key={gathering} game={game} gathering={gathering}/>
     else => <Deserted key={game.valley.seed} game={game}/>

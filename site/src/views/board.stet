@@ -7,8 +7,8 @@ import ../session
 import ./archive { Archive }
 import ./decade { News, Outlook, Turn }
 import ./guide { Guide, StartOver }
-import ./heirloom { Heirloom }
 import ./houses { Houses, Pick }
+import ./keepsake { KeepsakePanel }
 import ./ledger { Ledger }
 import ./profile { Profile }
 
@@ -23,14 +23,14 @@ pub view Board(game: Game) {
   var selected: Pick? = none
 
   // Undo, a gift or a move in another tab may take away whoever or whatever was picked.
-  live chosen = residents(game.valley.family).first_where(it => @selected == :person(it.id))
-  live piece = game.valley.family.links.first_where(
+  live chosen_person = residents(game.valley.family).first_where(it => @selected == :person(it.id))
+  live chosen_keepsake = game.valley.family.links.first_where(
     it => @selected == :keepsake(it.id) and it.form.is_keepsake and it.survives()
   )
 
   // After an Undo, that id will be given to the next newcomer or link.
   task forget_selection {
-    run while @selected is not none and @chosen is none and @piece is none
+    run while @selected is not none and @chosen_person is none and @chosen_keepsake is none
 
     @selected = none
   }
@@ -40,7 +40,7 @@ pub view Board(game: Game) {
     Window.scroll_into_view(element_of(pick))
   }
 
-  fn close_profile() {
+  fn close_panel() {
     if @selected is some(pick) { Window.focus(element_of(pick)) }
     @selected = none
   }
@@ -81,13 +81,13 @@ pub view Board(game: Game) {
       <div class="middle"><News key={game.year()} game={game}/></div>
       // This takes the focus when a button in it goes away.
       <div class="dock" tabindex="-1">
-        if @chosen is some(person) {
+        if @chosen_person is some(person) {
           <div class="sheet" key={person.id}>
-            <Profile game={game} person={person} on.close={close_profile()}/>
+            <Profile game={game} person={person} on.close={close_panel()}/>
           </div>
-        } else if @piece is some(link) {
+        } else if @chosen_keepsake is some(link) {
           <div class="sheet" key={link.id}>
-            <Heirloom game={game} link={link} on.close={close_profile()}/>
+            <KeepsakePanel game={game} link={link} on.close={close_panel()}/>
           </div>
         }
         <Turn game={game} on.wait={wait()} on.undo={session.undo()}/>

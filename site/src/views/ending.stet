@@ -10,7 +10,7 @@ import ../rules/names { surname }
 import ../rules/valley { Valley }
 import ../session
 import ./archive { Archive }
-import ./reunion { Reunion }
+import ./gathering_scene { GatheringScene }
 
 table consequence(instruction: Instruction, is_right: Bool) -> Str {
   :landmark | true  => "It’s still there, under the ivy."
@@ -44,9 +44,9 @@ pub view Finale(game: Game, gathering: Gathering) {
       on.next={@step = step + 1}
     />
   } else {
-    <Reunion game={game} gathering={gathering}>
+    <GatheringScene game={game} gathering={gathering}>
       <button class="primary" on.click={@step = 0}>"Take up the spade"</button>
-    </Reunion>
+    </GatheringScene>
   }
 }
 

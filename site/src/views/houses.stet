@@ -9,7 +9,7 @@ import ../rules/pawnshop { in_pawn, last_decade }
 import ../rules/people { House, Person, Trade }
 import ../rules/valley { Valley }
 import ../rules/words { in_a_list }
-import ./heirloom { Piece }
+import ./keepsake { KeepsakeButton }
 import ./phrases { holding, keepsake_label }
 import ./token { LinkToken }
 
@@ -45,16 +45,16 @@ pub view Houses(valley: Valley, omen: Omen, selected: Pick?, on.select: Pick) {
 }
 
 view Pawnshop(valley: Valley, selected: Pick?, on.select: Pick) {
-  pieces = in_pawn(valley.family).sorted_by(last_decade)
+  pawned = in_pawn(valley.family).sorted_by(last_decade)
 
-  if pieces.is_empty() { return }
+  if pawned.is_empty() { return }
 
   <section id="pawnshop" aria-label="The pawnshop">
     <h2><Icon name={icons.store}/>"The pawnshop"</h2>
     <ul>
-      for link in pieces {
+      for link in pawned {
         <li>
-          <Piece
+          <KeepsakeButton
             valley={valley}
             link={link}
             is_selected={selected == :keepsake(link.id)}
@@ -83,7 +83,7 @@ view Household(valley: Valley, house: House, omen: Omen, selected: Pick?, on.sel
     <div class="room" class.unlit={people.is_empty()}>
       <div class="shelf">
         for link in keepsakes(valley.family, house) {
-          <Piece
+          <KeepsakeButton
             valley={valley}
             link={link}
             is_selected={selected == :keepsake(link.id)}

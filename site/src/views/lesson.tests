@@ -184,7 +184,7 @@ test "in whole games, the children who lack agreed words are named just where no
       moves.push(move)
       if game.stage is not :gathering | :finale { continue }
       tab.store(:local, "story", saved_text(seed, moves))
-      expect tab.texts(css(".reunion .eyebrow")) == ["{game.year()}"]
+      expect tab.texts(css(".gathering .eyebrow")) == ["{game.year()}"]
       lacking = children_lacking_words(game)
       scene_is = if game.stage == :finale {
         "last"

@@ -3,7 +3,7 @@ import icons { Icon }
 
 pub view Panel(label: Str, heading: view(), children: view(), on.close) {
   <section
-    class="profile"
+    class="side-panel"
     aria-label={label}
     tabindex="-1"
     autofocus

@@ -101,18 +101,18 @@ test "the suitor who's shown is the one who's married, and Undo closes their pan
   expect tab.has_text(css(".character"), "Married to {shown.cut(',').0}.")
   expect tab.attribute(css("#person-5 .trade"), "data-tip") == "A smith"
   tab.click(css("#person-5"))
-  expect shown.starts_with(tab.texts(css(".profile h3"))[0])
+  expect shown.starts_with(tab.texts(css(".side-panel h3"))[0])
     and tab.is_visible("Prudence’s husband")
   tab.click("Undo")
-  expect tab.count(css(".profile")) == 0 and tab.count(css("#house-forge .name")) == 0
+  expect tab.count(css(".side-panel")) == 0 and tab.count(css("#house-forge .name")) == 0
 }
 
 test "Escape closes the panel, and puts the focus back on the person" {
   tab = open_game(8)
   tab.click(css(ezra))
-  expect tab.is_focused(css(".profile"))
+  expect tab.is_focused(css(".side-panel"))
   tab.press("escape")
-  expect tab.count(css(".profile")) == 0 and tab.is_focused(css(ezra))
+  expect tab.count(css(".side-panel")) == 0 and tab.is_focused(css(ezra))
 }
 
 test "a double click on an offer spends one choice" {
@@ -138,7 +138,7 @@ test "a panel that Undo has closed doesn't open again for the next newcomer" {
   tab.click(css("#person-5"))
   tab.click("Undo")
   tab.store(:local, "story", saved_text(8, [:go_on, :choose(:marry(1, :inn))]))
-  expect tab.count(css("#person-5")) == 1 and tab.count(css(".profile")) == 0
+  expect tab.count(css("#person-5")) == 1 and tab.count(css(".side-panel")) == 0
 }
 
 test "closing the panel keeps the focus on the page when the person isn't on show" {
@@ -146,7 +146,7 @@ test "closing the panel keeps the focus on the page when the person isn't on sho
   tab.click(css(ezra))
   tab.click("Threads")
   tab.press_in("Close", "enter")
-  expect tab.count(css(".profile")) == 0 and tab.count(css(":focus")) == 1
+  expect tab.count(css(".side-panel")) == 0 and tab.count(css(":focus")) == 1
 }
 
 fn names_at(tab: BrowserTab, house: Str) -> List<Text> { tab.texts(css("#house-{house} .name")) }

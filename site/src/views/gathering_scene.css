@@ -1,4 +1,4 @@
-.reunion {
+.gathering {
   display: grid;
   grid-template-columns: 1.1fr 1fr;
   gap: 1.5rem 3rem;
@@ -10,7 +10,7 @@
 }
 
 /* The list gets shorter when the offers go, which would move a portrait that was centered. */
-.reunion:has(:global(.lesson)) { align-content: start }
+.gathering:has(:global(.lesson)) { align-content: start }
 
 header { grid-column: 1 / -1; text-align: center }
 h1 { font-size: 2.6rem; font-style: italic }
@@ -53,5 +53,5 @@ footer {
 @keyframes speak { from { opacity: 0; translate: 0 .6rem } }
 
 @media (max-width: 860px) {
-  .reunion { grid-template-columns: 1fr; padding-inline: 1rem }
+  .gathering { grid-template-columns: 1fr; padding-inline: 1rem }
 }

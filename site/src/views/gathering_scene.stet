@@ -13,13 +13,13 @@ import ./token { Token }
 const ordinals = ["first", "second", "third", "fourth"]
 
 // The children are the way on from the scene.
-pub view Reunion(game: Game, gathering: Gathering, children: view()) {
+pub view GatheringScene(game: Game, gathering: Gathering, children: view()) {
   valley = game.valley
   right = gathering.verdicts.count(verdict => verdict.is_right())
   eldest = gathering.guests.min_by(guest => guest.born) else return
   left_out: List<Text> = game.left_out().map(child => child.name)
 
-  <main class="reunion">
+  <main class="gathering">
     <header tabindex="-1" autofocus>
       <p class="eyebrow">"{gathering.year}"</p>
       <h1>"The {ordinals[gathering.number() - 1]} return"</h1>

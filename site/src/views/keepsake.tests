@@ -23,17 +23,17 @@ fn shelf(tab: BrowserTab, house: Str) -> List<Int> {
 
 const landmark = "Tabitha’s sampler of the Landmark"
 
-test "a keepsake's panel gives its words, maker and travels, and offers each possible lesson" {
+test "a keepsake's panel gives its words, maker and travels, and is offered to each who could study it" {
   tab = family_8([:make(0), :learn(0, 3)])
   tab.press_in(landmark, "enter")
-  expect tab.is_focused(css(".profile")) and tab.texts(css(".profile h3")) == [landmark]
+  expect tab.is_focused(css(".side-panel")) and tab.texts(css(".side-panel h3")) == [landmark]
   expect tab.texts(css("#words, #maker, #travels li"))
     == ["Made by Tabitha in 1760", "“Begin at the old wall.”", "The Farm from 1760"]
-  expect tab.texts(css("#lessons button")) == ["Teach Gideon", "Teach Prudence"]
+  expect tab.texts(css("#study button")) == ["Teach Gideon", "Teach Prudence"]
   tab.click("Teach Prudence")
   expect tab.is_visible("Prudence learned the Landmark from Tabitha’s sampler.")
-  tab.press_in(css(".profile"), "escape")
-  expect tab.count(css(".profile")) == 0 and tab.is_focused(css("#keepsake-5"))
+  tab.press_in(css(".side-panel"), "escape")
+  expect tab.count(css(".side-panel")) == 0 and tab.is_focused(css("#keepsake-5"))
 }
 
 test "two samplers are carried together, studied in their new house, and put back by Undo" {
@@ -45,7 +45,7 @@ test "two samplers are carried together, studied in their new house, and put bac
   expect tab.texts(css("#latest"))
     == ["{landmark} and Tabitha’s sampler of the Paces were carried from the Farm to the Inn."]
   expect tab.texts(css("#travels li")) == ["The Farm in 1760", "The Inn from 1760"]
-  expect tab.texts(css("#lessons button")) == ["Teach Amos"] and not tab.is_checked(css("#along-6"))
+  expect tab.texts(css("#study button")) == ["Teach Amos"] and not tab.is_checked(css("#along-6"))
   tab.click(css("#person-4"))
   expect tab.texts(css("#lore-landmark button, #lore-paces button"))
     == ["Ask Tabitha", "Ask Tabitha"]
@@ -69,7 +69,7 @@ test "a keepsake is given away with no choice left, and one Undo puts it back" {
   tab.click(css("#keepsake-5"))
   expect tab.is_disabled("Teach Amos") and tab.is_visible("No choices are left in this decade.")
   tab.click("Give it away")
-  expect tab.count(css(".profile")) == 0
+  expect tab.count(css(".side-panel")) == 0
   tab.reload()
   expect shelf(tab, "inn") == [] and tab.is_visible("Gideon, 8, restless, knows the Landmark")
   expect tab.texts(css("#latest")) == ["{landmark} was given away from the Inn."]
@@ -126,7 +126,7 @@ test "a tick or a panel that Undo has taken away doesn't come back for the next 
   if is_ticked { tab.click(css("#along-6")) }
   tab.click("Undo")
   tab.store(:local, "story", saved_text(8, [:go_on, :choose(:make(0)), :choose(:make(2))]))
-  expect shelf(tab, "farm") == [5, 6] and tab.count(css(".profile")) == Int(is_ticked)
+  expect shelf(tab, "farm") == [5, 6] and tab.count(css(".side-panel")) == Int(is_ticked)
   if is_ticked { expect not tab.is_checked(css("#along-6")) }
 }
 
@@ -160,7 +160,7 @@ test "a save from before the pawnshop opens, and its brass is redeemed and studi
   tab.click(css(".name", text: "Edmund"))
   expect tab.texts(css("#lore-landmark button")) == []
   tab.click(css("#keepsake-6"))
-  expect tab.count(css("#lessons, #give-away")) == 0 and tab.has_text(css("#deadline"), "is 1850.")
+  expect tab.count(css("#study, #give-away")) == 0 and tab.has_text(css("#deadline"), "is 1850.")
   expect tab.is_disabled(css("#redeem-mill")) and tab.has_text(css("#redeem-mill"), "nobody of 18")
   tab.click("To the Farm")
   expect tab.texts(css("#latest")) == ["{brass} was redeemed from the pawnshop to the Farm."]
@@ -178,7 +178,7 @@ test "a save from before the pawnshop opens, and its brass is redeemed and studi
   expect tab.count(css("#pawnshop li")) == 1 and tab.is_visible("4 choices left")
 }
 
-test "the pawnshop warns of a piece's last decade, and goes from the page once it's sold" {
+test "the pawnshop warns of a keepsake's last decade, and goes from the page once it's sold" {
   tab = open_game(36, brass_in_pawn + [:wait, :wait, :go_on])
   expect tab.count(css("#pawnshop li")) == 1 and tab.count(css(".urgent")) == 0
   last = open_game(36, brass_in_pawn + [:wait, :wait, :go_on, :wait])
@@ -186,5 +186,6 @@ test "the pawnshop warns of a piece's last decade, and goes from the page once i
   last.click(css("#keepsake-6"))
   expect last.is_enabled(css("#redeem-farm"))
   last.click("Let ten years pass")
-  expect last.texts(css(".outlook h2")) == ["1860"] and last.count(css("#pawnshop, .profile")) == 0
+  expect last.texts(css(".outlook h2")) == ["1860"]
+    and last.count(css("#pawnshop, .side-panel")) == 0
 }

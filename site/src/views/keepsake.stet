@@ -13,7 +13,7 @@ import ./phrases { keepsake_label }
 import ./token { LinkToken }
 
 // A keepsake as it's seen in the valley, where it can be picked.
-pub view Piece(valley: Valley, link: Link, is_selected: Bool, on.select) {
+pub view KeepsakeButton(valley: Valley, link: Link, is_selected: Bool, on.select) {
   label = keepsake_label(valley, link)
 
   <button
@@ -28,7 +28,7 @@ pub view Piece(valley: Valley, link: Link, is_selected: Bool, on.select) {
   </button>
 }
 
-pub view Heirloom(game: Game, link: Link, on.close) {
+pub view KeepsakePanel(game: Game, link: Link, on.close) {
   valley = game.valley
 
   <Panel label={valley.keepsake(link.id)} on.close={on.close()}>
@@ -48,7 +48,7 @@ pub view Heirloom(game: Game, link: Link, on.close) {
     </ol>
     if game.choices_left() == 0 { <p id="no-choices">"No choices are left in this decade."</p> }
     if link.shelf() is some(house) {
-      <Lessons game={game} link={link}/>
+      <Study game={game} link={link}/>
       // The ticks start afresh whenever the shelf changes.
       <Carrying
         key={(house, keepsakes(valley.family, house))}
@@ -78,11 +78,11 @@ fn travels(link: Link) -> List<Text> {
   })
 }
 
-view Lessons(game: Game, link: Link) {
+view Study(game: Game, link: Link) {
   students = residents(game.valley.family).filter(it => is_allowed(game, :learn(link.id, it.id)))
 
   <h4 class="eyebrow">"Study it"</h4>
-  <div id="lessons" class="offers">
+  <div id="study" class="offers">
     for student in students.sorted_by(it => -it.born) {
       <Offer game={game} choice={:learn(link.id, student.id)}>"Teach {student.name}"</Offer>
     }
