@@ -6,6 +6,7 @@ import ../rules/names { surname }
 import ../session
 import ./archive { Archive }
 import ./decade { News, Outlook, Turn }
+import ./double_click { pause_after_waiting, play_and_pause }
 import ./guide { Guide, StartOver }
 import ./houses { Houses, Pick }
 import ./keepsake { KeepsakePanel }
@@ -49,11 +50,8 @@ pub view Board(game: Game) {
     skip if running
 
     @selected = none
-    session.play(:wait)
     Window.scroll_into_view("outlook")
-
-    // The pause keeps a double click from spending twenty years.
-    await sleep(400ms)
+    await play_and_pause(:wait, pause_after_waiting)
   }
 
   <div class="board">

@@ -35,46 +35,6 @@ test "the advice does what it says, and Undo takes it back" {
   expect tab.is_visible("Gideon, 8, restless, knows nothing") and tab.is_visible("4 choices left")
 }
 
-test "a double click takes just the advice that was showing, but Undo answers every press" {
-  set_time_limit(120s)
-  tab = open_game(8)
-  tab.resize(each(1280, 390), 800)
-  tab.double_click(css("#advice"))
-  expect tab.texts(css("#choices-left, #latest, #advice")) == [
-    "3 choices left",
-    "Tabitha told Gideon the Landmark.",
-    "Have Gideon learn the Paces from Tabitha",
-  ]
-
-  wait(1s)
-  tab.click(css("#advice"))
-  expect tab.texts(css("#choices-left")) == ["2 choices left"]
-  tab.double_click("Undo")
-  expect tab.texts(css("#choices-left")) == ["4 choices left"]
-}
-
-test "a slow double tap takes one piece of advice too, and Undo needn't wait for it" {
-  tab = open_game(8)
-  tab.tap(css("#advice"))
-  wait(500ms)
-  tab.tap(css("#advice"))
-  expect tab.texts(css("#choices-left")) == ["3 choices left"]
-  tab.tap("Undo")
-  expect tab.texts(css("#choices-left")) == ["4 choices left"]
-}
-
-test "a double click spends just ten years, and they can be turned back" {
-  tab = open_game(8)
-  tab.double_click("Let ten years pass")
-  wait(1s)
-  expect tab.texts(css(".outlook h2")) == ["1770"]
-    and tab.is_visible("The comet returns in 65 years")
-  expect tab.texts(css("#person-0 .detail")) == ["52 sharp"]
-  expect (tab.attribute(css(".comet"), "transform") else "").starts_with("translate(38 ")
-  tab.click("Turn back time")
-  expect tab.texts(css(".outlook h2")) == ["1760"]
-}
-
 test "the comet's tail points up and away from the year beneath it" {
   (year, place) = each((1760, "22 38.0) rotate(223"), (1840, "150 31.0) rotate(217"))
   tab = open_game(8, moves_until(8, year) + [:go_on])

@@ -5,8 +5,8 @@ import ../rules/choices { Choice }
 import ../rules/family { first_year }
 import ../rules/game { Game, choices_a_decade }
 import ../rules/gathering { orbit_years }
-import ../session
 import ./chronicle { Entries }
+import ./double_click { pause_after_advice, play_and_pause }
 
 pub view Outlook(game: Game) {
   omen = game.omen()
@@ -64,10 +64,7 @@ pub view Turn(game: Game, on.wait, on.undo) {
   action take_advice(choice: Choice) {
     skip if running
 
-    session.play(:choose(choice))
-
-    // The pause keeps a double click from taking the next advice unseen.
-    await sleep(600ms)
+    await play_and_pause(:choose(choice), pause_after_advice)
   }
 
   left = game.choices_left()

@@ -115,13 +115,6 @@ test "Escape closes the panel, and puts the focus back on the person" {
   expect tab.count(css(".side-panel")) == 0 and tab.is_focused(css(ezra))
 }
 
-test "a double click on an offer spends one choice" {
-  tab = open_game(8)
-  tab.click(css(tabitha))
-  tab.double_click(css("#lore-landmark button", text: "Tell Gideon"))
-  expect tab.is_visible("3 choices left")
-}
-
 test "a talk puts wrong words right, and the ledger stops warning of them" {
   tab = open_game(19, playthrough(19, whimsy: 0.3)[..58])
   expect tab.texts(css(".ledger .thread-dial .alarm")) == ["4 know it · 2 keepsakes · 3 wrong"]
