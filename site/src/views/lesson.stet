@@ -6,6 +6,7 @@ import ../rules/lesson { Talk }
 import ../rules/valley { Valley }
 import ../rules/words { in_a_list }
 import ../session
+import ./offer { OfferButton }
 
 pub view Lesson(game: Game, instruction: Instruction) {
   offered = game.offer(instruction)
@@ -17,9 +18,9 @@ pub view Lesson(game: Game, instruction: Instruction) {
   <div class="lesson" tabindex="-1">
     <p role="status">{who_taught_whom(game.valley, taught)}</p>
     if taught.is_empty() {
-      <button class="offer" on.click={session.play(:teach(instruction))}>
+      <OfferButton class="offer" on.click={session.play(:teach(instruction))}>
         <Icon name={icons.sparkles}/>"Teach {pupils(game.valley, offered)} the {instruction.title}"
-      </button>
+      </OfferButton>
     } else {
       <button class="ghost small" on.click={session.undo()}>
         <Icon name={icons.undo_2}/>"Undo"
