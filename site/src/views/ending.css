@@ -1,18 +1,4 @@
-.words {
-  position: relative;
-  display: grid;
-  grid-template-columns: minmax(0, 1fr);
-  gap: 1.1rem;
-  justify-items: center;
-  max-width: 62rem;
-  margin-inline: auto;
-  padding: 0 1rem 3rem;
-  text-align: center;
-}
-
 .step { display: grid; gap: .5rem }
-h1 { font-size: clamp(1.8rem, 4vw, 2.6rem); font-style: italic; line-height: 1.1 }
-.lead { max-width: 40rem; color: var(--dim); font-size: 1.2rem }
 .row { align-items: center; justify-content: center }
 
 blockquote {

@@ -1,6 +1,5 @@
 // How the story ends: with a search for the box, or with nobody left to look.
 import ../art/dig { Dig }
-import ../art/night { Night }
 import ../rules/game { Game }
 import ../rules/gathering { Gathering, Verdict }
 import ../rules/instructions { Instruction }
@@ -11,6 +10,7 @@ import ../rules/valley { Valley }
 import ../session
 import ./archive { Archive }
 import ./gathering_scene { GatheringScene }
+import ./hillside { EmptyHillside, Hillside }
 
 table consequence(instruction: Instruction, is_right: Bool) -> Str {
   :landmark | true  => "It’s still there, under the ivy."
@@ -53,23 +53,23 @@ pub view Finale(game: Game, gathering: Gathering) {
 view Search(game: Game, gathering: Gathering, verdict: Verdict, on.next) {
   is_open = verdict.instruction == :knock and gathering.opens_box()
 
-  <main tabindex="-1" autofocus>
-    <Dig gathering={gathering} seed={game.valley.seed} latest={verdict.instruction}/>
-    <div class="words">
-      <div class="step" aria-live="polite"><Step valley={game.valley} verdict={verdict}/></div>
-      if is_open {
-        <Letter valley={game.valley} gathering={gathering}/>
-        <Afterword game={game}/>
-      } else if verdict.is_right() {
-        <button class="primary" on.click={on.next()}>"And then?"</button>
-      } else {
-        <p class="lead">
-          "The box stays shut. But they all came, and they stay on the hill together until the comet sets."
-        </p>
-        <Afterword game={game}/>
-      }
-    </div>
-  </main>
+  <Hillside>
+    view picture() {
+      <Dig gathering={gathering} seed={game.valley.seed} latest={verdict.instruction}/>
+    }
+    <div class="step" aria-live="polite"><Step valley={game.valley} verdict={verdict}/></div>
+    if is_open {
+      <Letter valley={game.valley} gathering={gathering}/>
+      <Afterword game={game}/>
+    } else if verdict.is_right() {
+      <button class="primary" on.click={on.next()}>"And then?"</button>
+    } else {
+      <p class="lead">
+        "The box stays shut. But they all came, and they stay on the hill together until the comet sets."
+      </p>
+      <Afterword game={game}/>
+    }
+  </Hillside>
 }
 
 view Step(valley: Valley, verdict: Verdict) {
@@ -107,17 +107,14 @@ fn carrier_count(valley: Valley, gathering: Gathering) -> Int {
 }
 
 pub view Deserted(game: Game) {
-  <main tabindex="-1" autofocus>
-    <Night label="An empty hillside, and four dark houses." has_comet={false}/>
-    <div class="words">
-      <p class="eyebrow">"{game.year()}"</p>
-      <h1>"The last fire goes out."</h1>
-      <p class="lead">
-        "None of the family is left in the valley. The comet will come back all the same."
-      </p>
-      <Afterword game={game}/>
-    </div>
-  </main>
+  <EmptyHillside>
+    <p class="eyebrow">"{game.year()}"</p>
+    <h1>"The last fire goes out."</h1>
+    <p class="lead">
+      "None of the family is left in the valley. The comet will come back all the same."
+    </p>
+    <Afterword game={game}/>
+  </EmptyHillside>
 }
 
 view Afterword(game: Game) {

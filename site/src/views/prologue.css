@@ -1,15 +1,11 @@
-.words {
-  display: grid;
-  gap: 1.1rem;
-  justify-items: center;
-  position: relative;
+.words.prologue {
+  --title-size: clamp(2rem, 5vw, 3.4rem);
+  --lead-width: 44rem;
+  max-width: none;
   margin-top: -1.5rem;
-  padding: 0 1rem 2rem;
-  text-align: center;
+  padding-bottom: 2rem;
 }
 
-h1 { font-size: clamp(2rem, 5vw, 3.4rem); font-style: italic; line-height: 1.1 }
-.lead { max-width: 44rem; font-size: 1.2rem; color: var(--dim) }
 ol { display: flex; flex-wrap: wrap; gap: .5rem; justify-content: center }
 
 li {
