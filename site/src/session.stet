@@ -56,9 +56,6 @@ pub action start_over() {
   }
 }
 
-// Someone may yet mend it by hand. Returns false if there's no room.
-fn keep_unread(text: Str) -> Bool { Storage.set(:local, "story.unread", text) }
-
 // Gives up a save that can't be opened.
 pub action begin_again() {
   skip if running
@@ -70,21 +67,29 @@ pub action begin_again() {
 
   match read_save(seen) {
     :other_rules(seed) => save(seen, Story { seed })
-    :unreadable => {
-      // A full browser shouldn't keep the player from playing.
-      if keep_unread(seen)
-          or await dialog.confirm(
-            "The old text can’t be kept.",
-            detail: "This browser has no room for a copy of your saved story. Give it up for good, and begin again?",
-            accept: "Give it up",
-            is_destructive: true,
-          ) {
-        save(seen, Story { seed: any_seed() })
-      }
-    }
+    :unreadable => await replace_unreadable(seen)
     :story(_) => {}
   }
 }
+
+fn replace_unreadable(text: Str) {
+  is_kept = keep_unread(text)
+  if not is_kept {
+    // A full browser shouldn't keep the player from playing.
+    is_agreed = await dialog.confirm(
+      "The old text can’t be kept.",
+      detail: "This browser has no room for a copy of your saved story. Give it up for good, and begin again?",
+      accept: "Give it up",
+      is_destructive: true,
+    )
+    if not is_agreed { return }
+  }
+
+  save(text, Story { seed: any_seed() })
+}
+
+// Someone may yet mend it by hand. Returns false if there's no room.
+fn keep_unread(text: Str) -> Bool { Storage.set(:local, "story.unread", text) }
 
 pub fn play(move: Move) {
   :story(story) = @found else return
