@@ -154,6 +154,7 @@ fn move_house(edit family: Family, person: Int, house: House) -> List<Person> {
   proved require is_fair(family, :move_in(person, house))
 
   claim is_carried_out(old family, :move_in(person, house), family)
+  claim result == companions(old family, person)
 
   along = companions(family, person)
   family.move(person, house)

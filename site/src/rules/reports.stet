@@ -1,7 +1,7 @@
 // The words in which the player's doings are reported, beside the turn and in the chronicle.
 import ./choices { Deed }
 import ./people { House }
-import ./promises/choosing { tells_of_carrying }
+import ./promises/choosing { tells_of_carrying, tells_of_learning }
 import ./valley { Topic, Valley }
 import ./words { in_a_list }
 
@@ -32,6 +32,10 @@ pub fn report(valley: Valley, deed: Deed) -> (Topic, Text) {
 }
 
 pub fn report_learning(valley: Valley, source: Int, person: Int) -> Text {
+  require 0 <= source < valley.family.links.size and 0 <= person < valley.family.people.size
+
+  claim tells_of_learning(valley.family, source, person, result)
+
   link = valley.family.links[source]
   (learner, carrier, title) = (valley.name(person), valley.carrier(link), link.instruction.title)
   if link.form.is_keepsake { return "{learner} learned the {title} from {carrier}." }
