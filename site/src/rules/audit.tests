@@ -7,7 +7,7 @@ import ./instructions { Instruction, Wording }
 import ./links { Ending, Link, Loss, Place, Stay }
 import ./lookups { chain, last_lost, residents }
 import ./people { House, Person }
-import ./playthrough { kind_of, playthrough }
+import ./playthrough { kind_of, playthrough, wild_playthrough }
 import ./valley { Entry, Topic }
 
 type Watcher {
@@ -372,9 +372,7 @@ test "they hold for a player who tries anything, in games that reach every limit
   var seen = Set<Text>()
   for seed in List.filled_by(30, i => i + 1) + [35, 79, 91] {
     whimsy = [0.2, 0.5, 1.0][seed % 3]
-    for event in watch(seed, playthrough(seed, whimsy: whimsy, tries_anything: true)) {
-      seen.add(event)
-    }
+    for event in watch(seed, wild_playthrough(seed, whimsy)) { seen.add(event) }
   }
 
   // Ties are rare. If a change to the odds loses one of these, add a seed that reaches it.
@@ -390,5 +388,5 @@ type Percent = Int where 0 <= it <= 100
 
 test "they hold for any family" (seed: Seed, whimsy: Percent) {
   set_time_limit(120s)
-  _ = watch(seed, playthrough(seed, whimsy: F64(whimsy) / 100.0, tries_anything: true))
+  _ = watch(seed, wild_playthrough(seed, F64(whimsy) / 100.0))
 }

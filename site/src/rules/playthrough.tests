@@ -1,4 +1,5 @@
-// A player for the tests that need whole games.
+// The players for the tests that need whole games. Other tests rely on particular stories of
+// theirs, so don't change the order in which they list their choices or roll their dice.
 import random { Rng }
 import ./advice { advise }
 import ./choices { Choice, refusal }
@@ -9,28 +10,87 @@ import ./lookups { keepsakes, residents }
 import ./pawnshop { in_pawn }
 import ./people { House }
 
-fn allowed_choices(family: Family, tries_anything: Bool) -> List<Choice> {
+// The moves of a player who follows the advice and takes no lesson. A share of the choices are
+// apprenticeships, weddings and crafts that are made on a whim.
+pub fn playthrough(seed: Int, whimsy: F64 = 0.0) -> List<Move> {
+  var rng = random.new(seed)
+  moves_to_the_end(Game(seed), game => advised_move(game, whimsy, plain_whim, edit rng))
+}
+
+// The moves of a player whose whims are of every kind, and who takes most of the lessons.
+pub fn wild_playthrough(seed: Int, whimsy: F64) -> List<Move> {
+  var rng = random.new(seed)
+  moves_to_the_end(Game(seed), game => {
+    move = advised_move(game, whimsy, wild_whim, edit rng)
+    offered = Instruction.all.filter(it => not game.offer(it).is_empty())
+    if rng.choice(offered) is some(picked) and rng.chance(0.8) { :teach(picked) } else { move }
+  })
+}
+
+fn moves_to_the_end(take game: Game, next_move: fn(Game) -> Move) -> List<Move> {
+  var moves = List<Move>()
+  while game.stage is not :finale | :deserted {
+    move = next_move(game)
+    expect game.play(move)
+    moves.push(move)
+  }
+
+  moves
+}
+
+fn idle_move(game: Game) -> Move {
+  if game.stage == :choosing { :wait } else { :go_on }
+}
+
+fn advised_move(
+  game: Game,
+  whimsy: F64,
+  whim: fn(Family, edit Rng) -> Choice?,
+  edit rng: Rng,
+) -> Move {
+  if game.stage != :choosing or game.choices_left() == 0 { return idle_move(game) }
+  fancied = if rng.chance(whimsy) { whim(game.valley.family, edit rng) } else { none }
+  :choose(fancied else advise(game.valley)?.choice else return :wait)
+}
+
+fn plain_whim(family: Family, edit rng: Rng) -> Choice? {
+  rng.choice(allowed(family, plain_choices(family)))
+}
+
+// There are far more talks to choose from than anything else, so this draws a kind first.
+fn wild_whim(family: Family, edit rng: Rng) -> Choice? {
+  choices =
+    allowed(family, plain_choices(family) + moves_and_talks(family) + keepsake_choices(family))
+  kinds = ["talk", "craft", "apprenticeship", "wedding", "move", "carrying", "redeeming", "gift"]
+    .map(kind => choices.filter(it => kind_of(:choose(it)) == kind))
+    .filter(it => not it.is_empty())
+  rng.choice(try rng.choice(kinds))
+}
+
+fn allowed(family: Family, choices: [Choice]) -> List<Choice> {
+  choices.filter(choice => refusal(family, choice) is none)
+}
+
+// Every apprenticeship, wedding and craft that could be asked for.
+fn plain_choices(family: Family) -> List<Choice> {
   var choices = List<Choice>()
   for person in residents(family) {
     for house in House.all {
       choices.extend([:apprentice(person.id, house), :marry(person.id, house)])
-      if tries_anything { choices.push(:move_in(person.id, house)) }
     }
   }
 
-  for link in family.links {
-    if not link.survives() { continue }
-    choices.push(:make(link.id))
-    if tries_anything {
-      choices.extend(residents(family).map(it => Choice.learn(link.id, it.id)))
-    }
-  }
-
-  if tries_anything { choices.extend(keepsake_choices(family)) }
-  choices.filter(choice => refusal(family, choice) is none)
+  choices + family.links.filter(it => it.survives()).map(it => Choice.make(it.id))
 }
 
-// Every way of carrying, redeeming or giving away what there is, whether or not it's allowed.
+fn moves_and_talks(family: Family) -> List<Choice> {
+  people = residents(family)
+  moves = people.flat_map(person => House.all.map(house => Choice.move_in(person.id, house)))
+  sources = family.links.filter(it => it.survives())
+  moves + sources.flat_map(source => people.map(person => Choice.learn(source.id, person.id)))
+}
+
+// Every way of carrying, redeeming or giving away what there is.
 fn keepsake_choices(family: Family) -> List<Choice> {
   var choices = List<Choice>()
   for from in House.all {
@@ -63,47 +123,8 @@ pub table kind_of(move: Move) -> Str {
   else                       => "time"
 }
 
-// There are far more talks to choose from than anything else, so with those it draws a kind first.
-fn any_choice(family: Family, tries_anything: Bool, edit rng: Rng) -> Choice? {
-  choices = allowed_choices(family, tries_anything)
-  if not tries_anything { return rng.choice(choices) }
-  kinds = ["talk", "craft", "apprenticeship", "wedding", "move", "carrying", "redeeming", "gift"]
-    .map(kind => choices.filter(it => kind_of(:choose(it)) == kind))
-    .filter(it => not it.is_empty())
-  rng.choice(try rng.choice(kinds))
-}
-
-// The moves of a player who follows the advice, except for a share of choices made on a whim.
-// Those include talks, moves and what's done with keepsakes only with `tries_anything`, which also
-// takes most of the lessons. The page tests rely on particular stories that were found without it.
-pub fn playthrough(seed: Int, whimsy: F64 = 0.0, tries_anything: Bool = false) -> List<Move> {
-  var game = Game(seed), moves = List<Move>(), rng = random.new(seed)
-  while game.stage is not :finale | :deserted {
-    var move: Move = if game.stage == :choosing { :wait } else { :go_on }
-    if game.stage == :choosing and game.choices_left() > 0 {
-      whim = if rng.chance(whimsy) {
-        any_choice(game.valley.family, tries_anything, edit rng)
-      } else {
-        none
-      }
-
-      if (whim else advise(game.valley)?.choice) is some(choice) { move = :choose(choice) }
-    }
-
-    offered = Instruction.all.filter(it => not game.offer(it).is_empty())
-    if tries_anything and rng.choice(offered) is some(instruction) and rng.chance(0.8) {
-      move = :teach(instruction)
-    }
-
-    expect game.play(move)
-    moves.push(move)
-  }
-
-  moves
-}
-
 test "a player who acts only on whims makes every kind of choice, and takes a lesson" {
-  expect Set.of(playthrough(1, whimsy: 1.0, tries_anything: true).map(kind_of)).size == 10
+  expect Set.of(wild_playthrough(1, 1.0).map(kind_of)).size == 10
 }
 
 test "following the advice blindly wins some games, but not most" {

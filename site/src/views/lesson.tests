@@ -4,7 +4,7 @@ import ../fixtures { moves_until, open_game, open_save, saved_text }
 import ../rules/game { Move }
 import ../rules/gathering { gather }
 import ../rules/lesson { talks_on }
-import ../rules/playthrough { playthrough }
+import ../rules/playthrough { wild_playthrough }
 import ../rules/samples { ben, landmark, small_family, someone }
 
 with test_tabs
@@ -179,7 +179,7 @@ test "in whole games, the children who lack agreed words are named just where no
   var seen = Set<Text>()
   for seed in 1..=12 {
     var game = Game(seed), moves = List<Move>()
-    for move in playthrough(seed, whimsy: 0.3, tries_anything: true) {
+    for move in wild_playthrough(seed, 0.3) {
       game.play(move)
       moves.push(move)
       if game.stage is not :gathering | :finale { continue }
