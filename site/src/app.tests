@@ -1,5 +1,6 @@
 import test_tabs { css, open_tab, wait }
-import ./fixtures { Screen, buttons_on, moves_until, open_game, open_screen, saved_text }
+import ./fixtures { Screen, buttons_on, open_game, open_screen, saved_text }
+import ./rules/playthrough { moves_until }
 
 with test_tabs
 

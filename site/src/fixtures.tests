@@ -1,8 +1,8 @@
 // Ways for page tests to open a game that's under way.
 import test_tabs { BrowserTab, css, open_tab }
-import ./rules/game { Game, Move }
-import ./rules/playthrough { playthrough }
-import ./rules/samples { brass_in_pawn, song_until_1835 }
+import ./rules/game { Move }
+import ./rules/playthrough { idle_playthrough, moves_until, playthrough }
+import ./rules/samples { brass_in_pawn, family_8, song_until_1835 }
 import ./story { Story, write_save }
 
 pub fn saved_text(seed: Int, moves: [Move]) -> Text { write_save(Story { seed, moves }) }
@@ -24,28 +24,6 @@ pub fn unfold(tab: BrowserTab, instruction: Str) {
   if tab.count(fold) > 0 { tab.click(fold) }
 }
 
-// The moves of a player who follows the advice until a year has come.
-pub fn moves_until(seed: Int, year: Int) -> List<Move> {
-  var game = Game(seed), moves = List<Move>()
-  for move in playthrough(seed) {
-    if game.year() >= year { break }
-    game.play(move)
-    moves.push(move)
-  }
-
-  moves
-}
-
-// The moves of a player who arranges nothing.
-fn idle_moves(seed: Int) -> List<Move> {
-  var game = Game(seed), moves = List<Move>()
-  loop {
-    move: Move = if game.stage == :choosing { :wait } else { :go_on }
-    if not game.play(move) { return moves }
-    moves.push(move)
-  }
-}
-
 pub type Screen =
   | prologue
   | board
@@ -63,31 +41,39 @@ pub type Screen =
   | other_rules
 
 pub fn open_screen(screen: Screen) -> BrowserTab {
-  tab = match screen {
+  match screen {
     :prologue => open_game(8, [])
-    :board | :profile | :threads =>
-      open_game(8, [:go_on, :choose(:learn(1, 3)), :choose(:make(2)), :choose(:marry(2, :mill))])
-    :keepsake => open_game(8, [:go_on, :choose(:make(0)), :choose(:make(1))])
-    :pawnshop => open_game(36, brass_in_pawn)
+    :board => open_busy_board()
+    :profile => after_clicking(open_busy_board(), [css("#person-3")])
+    :threads => after_clicking(open_busy_board(), [css("#person-3"), "Threads"])
+    :keepsake => after_clicking(open_game(8, family_8([:make(0), :make(1)])), [css("#keepsake-5")])
+    :pawnshop => after_clicking(open_game(36, brass_in_pawn), [css("#keepsake-6")])
     :gathering => open_game(8, moves_until(8, 1835))
     :offer => open_game(614, song_until_1835)
     :lesson => open_game(614, song_until_1835 + [:teach(:landmark)])
-    :search | :ending => open_game(8, playthrough(8))
-    :deserted => open_game(8, idle_moves(8))
+    :search => open_search()
+    :ending => after_clicking(open_search(), List.filled(4, "And then?"))
+    :deserted => {
+      tab = open_game(8, idle_playthrough(8))
+      expect tab.is_visible("The last fire goes out.")
+      tab
+    }
     :unreadable => open_save("not a story")
     :other_rules => open_save(`{"edition":0,"seed":8}`)
   }
+}
 
-  if screen is :profile | :threads { tab.click(css("#person-3")) }
-  if screen == :keepsake { tab.click(css("#keepsake-5")) }
-  if screen == :pawnshop { tab.click(css("#keepsake-6")) }
-  if screen == :threads { tab.click("Threads") }
-  if screen is :search | :ending { tab.click("Take up the spade") }
-  if screen == :ending {
-    for _ in 0..4 { tab.click("And then?") }
-  }
+// There has been a talk, a craft and a wedding, and one choice is left.
+fn open_busy_board() -> BrowserTab {
+  open_game(8, family_8([:learn(1, 3), :make(2), :marry(2, :mill)]))
+}
 
-  if screen == :deserted { expect tab.is_visible("The last fire goes out.") }
+fn open_search() -> BrowserTab {
+  after_clicking(open_game(8, playthrough(8)), ["Take up the spade"])
+}
+
+fn after_clicking(tab: BrowserTab, targets: [Text]) -> BrowserTab {
+  for target in targets { tab.click(target) }
   tab
 }
 

@@ -1,9 +1,8 @@
 import test_tabs { BrowserTab, css, open_tab, role, wait }
-import ./fixtures {
-  Screen, buttons_on, moves_until, open_game, open_save, open_screen, saved_text, unfold,
-}
+import ./fixtures { Screen, buttons_on, open_game, open_save, open_screen, saved_text, unfold }
 import ./rules/edition { edition }
 import ./rules/instructions { Instruction }
+import ./rules/playthrough { moves_until }
 import ./rules/samples { song_until_1835 }
 
 with test_tabs

@@ -1,4 +1,5 @@
 import ./lookups { household, known_by }
+import ./playthrough { idle_playthrough }
 import ./samples { song_at_the_inn }
 
 test "a decade has four choices, and a refused one isn't counted" {
@@ -13,8 +14,8 @@ test "a decade has four choices, and a refused one isn't counted" {
 }
 
 test "a family that's told nothing never opens the box" {
-  var game = Game(each(0..10))
-  while game.play(:wait) or game.play(:go_on) {}
+  seed = each(0..10)
+  game = replay(seed, idle_playthrough(seed))
   expect game.stage is :deserted | :finale
   expect not game.gatherings.any(gathering => gathering.opens_box())
 }

@@ -1,21 +1,16 @@
-// Carrying, redeeming and giving away, as the ticket's cases give them. In family 8, Tabitha (0)
-// lives at the Farm with Prudence (2), Ezra (3) and Gideon (4), and Amos (1) is at the Inn. Her
-// memories are links 0 to 4, so the first thing that she makes is link 5.
+// The rules for carrying keepsakes and giving them away. Redeeming is in pawnshop.tests.
 import ./choices { Choice, Refusal, carry_out, refusal }
-import ./game { Game, Move, replay }
+import ./game { Game, replay }
 import ./links { Form }
 import ./lookups { chain, keepsakes, knowledge }
 import ./people { House }
-import ./samples { ada, brass_in_pawn, landmark, paces, small_family, someone }
+import ./playthrough { idle_until }
+import ./samples {
+  ada, brass_in_pawn, brass_in_pawn_until, family_8, landmark, paces, small_family, someone,
+}
 
 fn arrange(edit game: Game, choices: [Choice]) {
   for choice in choices { expect game.play(:choose(choice)) }
-}
-
-fn family_8(choices: [Choice]) -> Game {
-  var game = replay(8, [:go_on])
-  arrange(edit game, choices)
-  game
 }
 
 fn shelf(game: Game, house: House) -> List<Int> {
@@ -30,7 +25,7 @@ fn refused(game: Game, choice: Choice) -> Refusal? {
 }
 
 test "one choice carries two samplers, which then teach in their new house alone" {
-  var game = family_8([:make(0), :make(1), :carry([5, 6], :inn)])
+  var game = replay(8, family_8([:make(0), :make(1), :carry([5, 6], :inn)]))
   expect game.choices_left() == 1 and shelf(game, :farm) == [] and shelf(game, :inn) == [5, 6]
   expect game.arranged.last()
     == "Tabitha’s sampler of the Landmark and Tabitha’s sampler of the Paces were carried from the Farm to the Inn."
@@ -41,12 +36,13 @@ test "one choice carries two samplers, which then teach in their new house alone
 }
 
 test "a keepsake is fetched from an empty house, but goes only where someone grown lives" {
-  var game = family_8([:make(0), :marry(2, :mill), :move_in(0, :inn)])
+  var game = replay(8, family_8([:make(0), :marry(2, :mill), :move_in(0, :inn)]))
   expect shelf(game, :farm) == [5] and refused(game, :carry([5], :forge)) == :no_grown_up
   house = each(House.mill, House.inn)
   arrange(edit game, [:carry([5], house)])
   expect shelf(game, house) == [5]
-  expect refused(family_8([:make(0), :apprentice(4, :forge)]), :carry([5], :forge)) == :no_grown_up
+  expect refused(replay(8, family_8([:make(0), :apprentice(4, :forge)])), :carry([5], :forge))
+    == :no_grown_up
 }
 
 test "someone is grown enough to take in a keepsake at 18" {
@@ -59,7 +55,7 @@ test "someone is grown enough to take in a keepsake at 18" {
 }
 
 test "a keepsake isn't carried to one like it" {
-  game = family_8([:make(0), :carry([5], :inn), :make(0)])
+  game = replay(8, family_8([:make(0), :carry([5], :inn), :make(0)]))
   expect refused(game, :carry([6], :inn)) == :one_like_it and game.choices_left() == 1
 }
 
@@ -79,7 +75,7 @@ test "another form, instruction or wording makes a keepsake unlike" {
 }
 
 test "a shelf needs room for them all, or none moves" {
-  var game = family_8([:make(0), :make(1), :make(2)])
+  var game = replay(8, family_8([:make(0), :make(1), :make(2)]))
   game.play(:wait)
   expect refused(game, :carry([5], :inn)) == :not_on_shelf
   arrange(edit game, [:carry([6, 7], :inn), :make(3), :make(4)])
@@ -90,7 +86,7 @@ test "a shelf needs room for them all, or none moves" {
 }
 
 test "a load is some of one shelf's keepsakes, each named once, for another house" {
-  var game = family_8([:make(0), :make(1), :carry([6], :inn)])
+  var game = replay(8, family_8([:make(0), :make(1), :carry([6], :inn)]))
   loads: List<List<Int>> = [[], [0], [5, 5], [5, 6], [6, 5], [5, 99], [-1]]
   for ids in loads { expect refused(game, :carry(ids, :inn)) == :not_on_shelf }
   expect refused(game, :carry([5], :farm)) == :hangs_here
@@ -107,7 +103,7 @@ fn burnings(game: Game) -> List<Int> {
 }
 
 test "samplers that are carried out of a fire's way don't burn" {
-  var left = replay(3, [:go_on, :choose(:make(0)), :choose(:make(1)), :wait, :wait, :wait, :wait])
+  var left = replay(3, idle_until(3, 1800, opening: [:go_on, :choose(:make(0)), :choose(:make(1))]))
   expect left.year() == 1800 and left.omen().strikes(:fire, House.farm)
   var carried = copy left
   arrange(edit carried, [:carry([5, 6], :inn)])
@@ -116,7 +112,7 @@ test "samplers that are carried out of a fire's way don't burn" {
 }
 
 test "giving away uses no choice, and those who learned from the keepsake keep what they know" {
-  var game = family_8([:make(0), :learn(5, 4), :carry([5], :inn), :make(0)])
+  var game = replay(8, family_8([:make(0), :learn(5, 4), :carry([5], :inn), :make(0)]))
   expect game.choices_left() == 0 and not game.play(:choose(:carry([5], :farm)))
   arrange(edit game, [:give_away(5)])
   expect game.choices_left() == 0 and shelf(game, :inn) == [] and shelf(game, :farm) == [7]
@@ -128,7 +124,7 @@ test "giving away uses no choice, and those who learned from the keepsake keep w
 }
 
 test "what's given away makes room, and never comes back" {
-  var game = family_8([:make(0), :give_away(5)])
+  var game = replay(8, family_8([:make(0), :give_away(5)]))
   expect game.choices_left() == 3
   for choice in [Choice.give_away(5), :carry([5], :inn), :redeem(5, :farm), :learn(5, 4)] {
     expect refused(game, choice) is not none
@@ -140,7 +136,7 @@ test "what's given away makes room, and never comes back" {
 
 test "only a keepsake on a shelf can be given away, and only while choosing" {
   expect refused(replay(36, brass_in_pawn), :give_away(each(-1, 0, 6, 99))) == :not_on_shelf
-  var game = replay(36, brass_in_pawn + [:wait, :choose(:redeem(6, :farm)), :wait])
+  var game = replay(36, brass_in_pawn_until(1830) + [:choose(:redeem(6, :farm)), :wait])
   expect game.stage == :gathering and shelf(game, :farm) == [6]
   expect not game.play(:choose(:give_away(6)))
 }

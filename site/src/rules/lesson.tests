@@ -1,8 +1,8 @@
-import ../fixtures { moves_until }
 import ./game { Game, replay }
 import ./gathering { gather }
 import ./instructions { Instruction }
 import ./lookups { knowledge }
+import ./playthrough { moves_until }
 import ./samples { ada, ben, cora, dan, landmark, small_family, someone, song_until_1835 }
 
 // Each teller and child, if the family gathered now and had a lesson on the Landmark.

@@ -3,7 +3,7 @@ import ./game { replay }
 import ./links { Ending, Stay }
 import ./lookups { chain, keepsakes, residents }
 import ./people { House }
-import ./samples { ada, brass_in_pawn, cora, landmark, small_family }
+import ./samples { ada, brass_in_pawn, brass_in_pawn_until, cora, landmark, small_family }
 
 // Ada's brass of the Landmark (link 5) has just been pawned.
 fn pawned_in(year: Int) -> Family {
@@ -82,7 +82,7 @@ test "a keepsake is redeemed on the same terms as it's carried, and only from pa
 }
 
 test "a keepsake can be redeemed in the year of its sale, and never after" {
-  var game = replay(36, brass_in_pawn + [:wait, :wait, :go_on, :wait])
+  var game = replay(36, brass_in_pawn_until(1850))
   expect game.year() == 1850
     and House.all.any(it => refusal(game.valley.family, :redeem(6, it)) is none)
   expect game.play(:wait)

@@ -27,6 +27,29 @@ pub fn wild_playthrough(seed: Int, whimsy: F64) -> List<Move> {
   })
 }
 
+// The moves of a player who arranges nothing, after any in `opening`.
+pub fn idle_playthrough(seed: Int, opening: [Move] = []) -> List<Move> {
+  opening + moves_to_the_end(replay(seed, opening), idle_move)
+}
+
+// The moves of a player who follows the advice until a year has come.
+pub fn moves_until(seed: Int, year: Int) -> List<Move> { cut_off(seed, playthrough(seed), year) }
+
+pub fn idle_until(seed: Int, year: Int, opening: [Move] = []) -> List<Move> {
+  cut_off(seed, idle_playthrough(seed, opening: opening), year)
+}
+
+// The moves that it takes to reach a year.
+fn cut_off(seed: Int, moves: [Move], year: Int) -> List<Move> {
+  var game = Game(seed), made = 0
+  while game.year() < year {
+    game.play(moves.get(made) else panic("the valley empties before {year}"))
+    made += 1
+  }
+
+  moves[..made]
+}
+
 fn moves_to_the_end(take game: Game, next_move: fn(Game) -> Move) -> List<Move> {
   var moves = List<Move>()
   while game.stage is not :finale | :deserted {

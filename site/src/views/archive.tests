@@ -1,5 +1,6 @@
 import test_tabs { css }
-import ../fixtures { moves_until, open_game }
+import ../fixtures { open_game }
+import ../rules/playthrough { moves_until }
 
 with test_tabs
 

@@ -1,7 +1,7 @@
 import test_tabs { css, open_tab, wait }
-import ../fixtures { moves_until, open_game }
+import ../fixtures { open_game }
 import ../rules/game { replay }
-import ../rules/playthrough { playthrough }
+import ../rules/playthrough { moves_until, playthrough }
 
 with test_tabs
 

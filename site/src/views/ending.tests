@@ -1,8 +1,8 @@
 import test_tabs { css }
-import ../fixtures { moves_until, open_game, open_screen, saved_text }
-import ../rules/game { Move, replay }
+import ../fixtures { open_game, open_screen, saved_text }
+import ../rules/game { replay }
 import ../rules/gathering { gather }
-import ../rules/playthrough { playthrough }
+import ../rules/playthrough { idle_playthrough, moves_until, playthrough }
 import ../rules/samples { ben, cora, dan, landmark, paces, small_family }
 
 test "a family that has all five follows them in order, and opens the box" with test_tabs {
@@ -57,10 +57,11 @@ test "a search stops at the first instruction that nobody has" with test_tabs {
 }
 
 test "a family can die out" with test_tabs {
-  idle = List.filled_by(60, i => if i % 2 == 0 { Move.go_on } else { Move.wait })
-  seed = List.filled_by(50, i => i + 1).first_where(it => replay(it, idle).stage == :deserted)
-  tab = open_game(seed else panic("some idle family dies out"), idle)
-  expect tab.is_visible("The last fire goes out.")
+  seed = List
+      .filled_by(50, i => i + 1)
+      .first_where(it => replay(it, idle_playthrough(it)).stage == :deserted)
+    else panic("some idle family dies out")
+  expect open_game(seed, idle_playthrough(seed)).is_visible("The last fire goes out.")
 }
 
 test "the carriers who are counted are those whose words arrived" {

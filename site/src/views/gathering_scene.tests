@@ -1,8 +1,9 @@
 import test_tabs { css }
-import ../fixtures { moves_until, open_game }
+import ../fixtures { open_game }
 import ../rules/game { replay }
 import ../rules/gathering { gather }
 import ../rules/instructions { Instruction }
+import ../rules/playthrough { moves_until }
 import ../rules/samples { ada, ben, cora, landmark, small_family }
 
 test "the portrait has everyone in the valley, and each says just what they know" with test_tabs {

@@ -1,16 +1,10 @@
 import test_tabs { BrowserTab, css }
 import ../fixtures { open_game, open_save, saved_text }
-import ../rules/choices { Choice }
 import ../rules/game { Game, Move }
 import ../rules/playthrough { playthrough }
-import ../rules/samples { brass_in_pawn }
+import ../rules/samples { brass_in_pawn_until, family_8 }
 
 with test_tabs
-
-// In family 8, the first thing that Tabitha makes is link 5.
-fn family_8(choices: [Choice]) -> BrowserTab {
-  open_game(8, [Move.go_on] + choices.map(it => Move.choose(it)))
-}
 
 // The ids of the keepsakes that are drawn in a house.
 fn shelf(tab: BrowserTab, house: Str) -> List<Int> {
@@ -24,7 +18,7 @@ fn shelf(tab: BrowserTab, house: Str) -> List<Int> {
 const landmark = "Tabitha’s sampler of the Landmark"
 
 test "a keepsake's panel gives its words, maker and travels, and is offered to each who could study it" {
-  tab = family_8([:make(0), :learn(0, 3)])
+  tab = open_game(8, family_8([:make(0), :learn(0, 3)]))
   tab.press_in(landmark, "enter")
   expect tab.is_focused(css(".side-panel")) and tab.texts(css(".side-panel h3")) == [landmark]
   expect tab.texts(css("#words, #maker, #travels li"))
@@ -37,7 +31,7 @@ test "a keepsake's panel gives its words, maker and travels, and is offered to e
 }
 
 test "two samplers are carried together, studied in their new house, and put back by Undo" {
-  tab = family_8([:make(0), :make(1)])
+  tab = open_game(8, family_8([:make(0), :make(1)]))
   tab.click(css("#keepsake-5"))
   tab.click("With Tabitha’s sampler of the Paces")
   tab.click("To the Inn")
@@ -65,7 +59,7 @@ test "two samplers are carried together, studied in their new house, and put bac
 }
 
 test "a keepsake is given away with no choice left, and one Undo puts it back" {
-  tab = family_8([:make(0), :learn(5, 4), :carry([5], :inn), :make(0)])
+  tab = open_game(8, family_8([:make(0), :learn(5, 4), :carry([5], :inn), :make(0)]))
   tab.click(css("#keepsake-5"))
   expect tab.is_disabled("Teach Amos") and tab.is_visible("No choices are left in this decade.")
   tab.click("Give it away")
@@ -90,14 +84,14 @@ test "a gift that opens a decade is undone by itself, and not with the ten years
 }
 
 test "a house that can't take a keepsake says why" {
-  tab = family_8([:make(0), :marry(2, :mill), :move_in(0, :inn)])
+  tab = open_game(8, family_8([:make(0), :marry(2, :mill), :move_in(0, :inn)]))
   tab.click(css("#keepsake-5"))
   expect tab.is_enabled("To the Mill") and tab.is_enabled("To the Inn")
   expect tab.is_disabled(css("#carry-forge"))
     and tab.has_text(css("#carry-forge"), "nobody of 18 or over")
   expect tab.is_visible("Nobody here can learn from it.")
 
-  twin = family_8([:make(0), :carry([5], :inn), :make(0)])
+  twin = open_game(8, family_8([:make(0), :carry([5], :inn), :make(0)]))
   twin.click(css("#keepsake-6"))
   expect twin.is_disabled(css("#carry-inn"))
     and twin.has_text(css("#carry-inn"), "one like it is there")
@@ -120,7 +114,7 @@ test "a load that's too big for a shelf is refused, until one is left out" {
 }
 
 test "a tick or a panel that Undo has taken away doesn't come back for the next keepsake" {
-  tab = family_8([:make(0), :make(1)])
+  tab = open_game(8, family_8([:make(0), :make(1)]))
   is_ticked = each(true, false)
   tab.click(css(if is_ticked { "#keepsake-5" } else { "#keepsake-6" }))
   if is_ticked { tab.click(css("#along-6")) }
@@ -179,9 +173,9 @@ test "a save from before the pawnshop opens, and its brass is redeemed and studi
 }
 
 test "the pawnshop warns of a keepsake's last decade, and goes from the page once it's sold" {
-  tab = open_game(36, brass_in_pawn + [:wait, :wait, :go_on])
+  tab = open_game(36, brass_in_pawn_until(1840))
   expect tab.count(css("#pawnshop li")) == 1 and tab.count(css(".urgent")) == 0
-  last = open_game(36, brass_in_pawn + [:wait, :wait, :go_on, :wait])
+  last = open_game(36, brass_in_pawn_until(1850))
   expect last.texts(css(".outlook h2, .urgent")) == ["Redeem by 1850", "1850"]
   last.click(css("#keepsake-6"))
   expect last.is_enabled(css("#redeem-farm"))

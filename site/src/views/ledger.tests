@@ -1,7 +1,8 @@
 import test_tabs { css }
-import ../fixtures { moves_until, open_game }
+import ../fixtures { open_game }
 import ../rules/game { Move }
-import ../rules/samples { ada, ben, brass_in_pawn, cora, paces, small_family }
+import ../rules/playthrough { idle_until, moves_until }
+import ../rules/samples { ada, ben, brass_in_pawn, brass_in_pawn_until, cora, paces, small_family }
 
 test "the ledger counts knowers and keepsakes" with test_tabs {
   tab = open_game(8, [:go_on, :choose(:learn(1, 3)), :choose(:learn(1, 4)), :choose(:make(2))])
@@ -11,7 +12,7 @@ test "the ledger counts knowers and keepsakes" with test_tabs {
 }
 
 test "the page says so when the founder dies with everything untold" with test_tabs {
-  tab = open_game(8, [:go_on, :wait, :wait, :wait, :wait, :wait])
+  tab = open_game(8, idle_until(8, 1810))
   expect tab.texts(css(".ledger p")).all(text => text == "Lost for good")
   expect tab.has_text(css(".elegy"), "the Landmark, the Paces, the Stone, the Dial and the Knock")
 }
@@ -60,7 +61,7 @@ test "an instruction that's in pawn is lost for good only when it's sold" with t
   tab = open_game(36, brass_in_pawn)
   expect tab.texts(css(".ledger p")) == ["Nobody here · 1 at the pawnshop", lost, lost, lost, lost]
   expect tab.has_text(css(".elegy"), "has the Paces, the Stone, the Dial and the Knock right")
-  later = open_game(36, brass_in_pawn + [:wait, :wait, :go_on, :wait, :wait])
+  later = open_game(36, brass_in_pawn_until(1860))
   expect later.texts(css(".outlook h2")) == ["1860"]
   expect later.texts(css(".ledger p")) == [lost, lost, lost, lost, lost]
 }

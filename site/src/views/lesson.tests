@@ -1,10 +1,10 @@
-// The lesson at a return, as the ticket's cases give it.
+// The lesson at a return, as the page offers it, reports it and takes it back.
 import test_tabs { BrowserTab, css, wait }
-import ../fixtures { moves_until, open_game, open_save, saved_text }
+import ../fixtures { open_game, open_save, saved_text }
 import ../rules/game { Move }
 import ../rules/gathering { gather }
 import ../rules/lesson { talks_on }
-import ../rules/playthrough { wild_playthrough }
+import ../rules/playthrough { moves_until, wild_playthrough }
 import ../rules/samples { ben, landmark, small_family, someone }
 
 with test_tabs

@@ -1,8 +1,9 @@
 import test_tabs { css }
-import ../fixtures { moves_until, open_game, open_save }
+import ../fixtures { open_game, open_save }
 import ../rules/game { Move, replay }
 import ../rules/links { Form }
-import ../rules/samples { ada, ben, brass_in_pawn, landmark, small_family }
+import ../rules/playthrough { idle_until, moves_until }
+import ../rules/samples { ada, ben, brass_in_pawn, brass_in_pawn_until, landmark, small_family }
 
 with test_tabs
 
@@ -34,7 +35,7 @@ test "each surviving carrier is traced to the founder by name" {
 }
 
 test "a broken thread ends where its last carrier did" {
-  moves: List<Move> = [:go_on, :wait, :wait, :wait, :wait, :wait]
+  moves = idle_until(8, 1810)
   :dead(year) = replay(8, moves).valley.family.people[0].whereabouts else panic("she'd be 92")
   tab = open_game(8, moves)
   tab.click("Threads")
@@ -43,11 +44,11 @@ test "a broken thread ends where its last carrier did" {
 }
 
 test "a thread that ends with a sampler says whether moths or fire took it" {
-  (seed, decades, ending) = each(
-    (37, 3, "1790, when Agnes’s sampler was eaten by moths"),
-    (17, 5, "1805, when Dorcas’s sampler burned"),
+  (seed, year, ending) = each(
+    (37, 1790, "1790, when Agnes’s sampler was eaten by moths"),
+    (17, 1810, "1805, when Dorcas’s sampler burned"),
   )
-  tab = open_game(seed, [Move.go_on, :choose(:make(0))] + List.filled(decades, Move.wait))
+  tab = open_game(seed, idle_until(seed, year, opening: [:go_on, :choose(:make(0))]))
   tab.click("Threads")
   expect tab.texts(css(".survivors")) == ["The thread broke in {ending}."]
 }
@@ -81,7 +82,7 @@ test "a thread that's in pawn breaks only when its brass is sold" {
   tab = open_game(36, brass_in_pawn)
   tab.click("Threads")
   expect tab.texts(css(".survivors button")) == ["Ezra’s brass"]
-  later = open_game(36, brass_in_pawn + [:wait, :wait, :go_on, :wait, :wait])
+  later = open_game(36, brass_in_pawn_until(1860))
   later.click("Threads")
   expect later.texts(css(".survivors")) == ["The thread broke in 1850, when Ezra’s brass was sold."]
 }
