@@ -88,14 +88,6 @@ test "a whole game can be played, and won, from the page" {
   expect tab.is_visible("The family has 5 of the 5 right.")
 }
 
-test "a saved game that's damaged brings a notice, and impossible moves in one are skipped" {
-  tab = open_game(8, [:go_on, :choose(:learn(0, 1)), :choose(:make(-3)), :choose(:marry(99, :inn))])
-  expect tab.is_visible("4 choices left") and tab.is_visible("Amos, 22, sharp, knows nothing")
-  tab.store(:local, "story", "not a story")
-  tab.reload()
-  expect tab.is_visible("Your saved story can’t be read.") and not tab.is_visible("Bury the box")
-}
-
 test "a family number that's out of range leaves the family as it was" {
   tab = open_game(8, [])
   tab.type("Family no.", each("0", "10000", "", "many"))

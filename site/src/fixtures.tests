@@ -3,9 +3,13 @@ import test_tabs { BrowserTab, css, open_tab }
 import ./rules/game { Move }
 import ./rules/playthrough { idle_playthrough, moves_until, playthrough }
 import ./rules/samples { brass_in_pawn, family_8, song_until_1835 }
-import ./story { Story, write_save }
+import ./story { Story, read_save, write_save }
 
 pub fn saved_text(seed: Int, moves: [Move]) -> Text { write_save(Story { seed, moves }) }
+
+pub fn saved_story(tab: BrowserTab) -> Story? {
+  if read_save(try tab.stored(:local, "story")) is :story(story) { story } else { none }
+}
 
 pub fn open_save(text: Str) -> BrowserTab {
   tab = open_tab("/")

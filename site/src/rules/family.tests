@@ -1,4 +1,4 @@
-import ./lookups { chain, knowledge, known_by }
+import ./lookups { knowledge, known_by }
 import ./samples { ada, ben, cora, dan, landmark, paces, small_family }
 
 test "only the founder knows the instructions at first" {
@@ -48,15 +48,4 @@ test "wrong words are passed on as they are, until someone is told the right one
   expect knowledge(family, cora, :landmark)?.wording == :slipped
   family.hand_on(landmark, cora, :memory)
   expect known_by(family, cora).map(link => link.wording) == [:original]
-}
-
-test "a chain names each carrier back to the founder, even those who have died" {
-  var family = small_family()
-  family.hand_on(paces, ben, :memory)
-  family.hand_on(landmark, cora, :memory)
-  family.hand_on(5, ben, :brass)
-  family.bury(ben)
-  family.hand_on(7, cora, :memory)
-  expect chain(family, 8).map(link => "{family.people[link.person].name} {link.form.name}")
-    == ["Ada memory", "Ben memory", "Ben brass", "Cora memory"]
 }

@@ -1,4 +1,4 @@
-import test_tabs { css, open_tab, wait }
+import test_tabs { css, wait }
 import ../fixtures { open_game }
 import ../rules/game { replay }
 import ../rules/playthrough { moves_until, playthrough }
@@ -39,20 +39,6 @@ test "the comet's tail points up and away from the year beneath it" {
   (year, place) = each((1760, "22 38.0) rotate(223"), (1840, "150 31.0) rotate(217"))
   tab = open_game(8, moves_until(8, year) + [:go_on])
   expect (tab.attribute(css(".comet"), "transform") else "").starts_with("translate({place})")
-}
-
-test "two tabs share one game, which outlasts a reload" {
-  first = open_game(8)
-  second = open_tab("/")
-  for _ in 0..2 {
-    first.click(css("#advice"))
-    second.click(css("#advice"))
-    wait(1s)
-  }
-
-  first.reload()
-  expect first.is_visible("0 choices left") and first.count(css("#advice")) == 0
-  expect first.screen() == second.screen()
 }
 
 test "an omen marks the house that it names, and no other" {

@@ -1,5 +1,5 @@
 import test_tabs { css, wait }
-import ../fixtures { open_game }
+import ../fixtures { Screen, buttons_on, open_game, open_screen, saved_story }
 
 with test_tabs
 
@@ -65,4 +65,23 @@ test "the years pause for 0.4 seconds and the advice for 0.6, and neither holds 
   expect after_second != after_first
   tab.press_in(css(other), "enter")
   expect tab.stored(:local, "story") != after_second
+}
+
+// A second move would be one that the player hadn't seen on offer. This presses by Enter, which
+// needs no layout, and so reaches the same button again whenever it outlasts its first press.
+test "no button on any screen makes two moves when it's pressed twice in a moment" {
+  set_time_limit(120s)
+  screen = each(Screen.all)
+  var doubled_by = List<Text>()
+  for button in buttons_on(screen) {
+    tab = open_screen(screen)
+    before = saved_story(tab)?.moves.size else 0
+    tab.press_in(button, "enter")
+    wait(300ms)
+    tab.press("enter")
+    if (saved_story(tab)?.moves.size else 0) > before + 1 { doubled_by.push(button) }
+    tab.close()
+  }
+
+  expect doubled_by == []
 }

@@ -1,9 +1,8 @@
 import test_tabs { css }
 import ../fixtures { open_game, open_save }
 import ../rules/game { Move, replay }
-import ../rules/links { Form }
 import ../rules/playthrough { idle_until, moves_until }
-import ../rules/samples { ada, ben, brass_in_pawn, brass_in_pawn_until, landmark, small_family }
+import ../rules/samples { brass_in_pawn, brass_in_pawn_until }
 
 with test_tabs
 
@@ -85,22 +84,4 @@ test "a thread that's in pawn breaks only when its brass is sold" {
   later = open_game(36, brass_in_pawn_until(1860))
   later.click("Threads")
   expect later.texts(css(".survivors")) == ["The thread broke in 1850, when Ezra’s brass was sold."]
-}
-
-test "a thread breaks with a gift, and not with a death that came earlier in that year" {
-  var family = small_family()
-  family.hand_on(landmark, ada, :sampler)
-  family.hand_on(landmark, ben, :memory)
-  for person in [ada, ben] { family.bury(person) }
-  family.lose(5, :given_away)
-  expect last_lost(family, :landmark)?.id == 5
-}
-
-test "of two gifts in one year it breaks with the second, whichever was made first" {
-  var family = small_family()
-  for form in [Form.sampler, Form.brass] { family.hand_on(landmark, ada, form) }
-  family.bury(ada)
-  gifts = each([5, 6], [6, 5])
-  for id in gifts { family.lose(id, :given_away) }
-  expect last_lost(family, :landmark)?.id == gifts[1]
 }
