@@ -136,3 +136,27 @@ test "something still has the focus after any button is pressed" {
 
   expect dropped_by == []
 }
+
+test "the first decade of family 8 goes as README.md shows it" {
+  tab = open_tab("/")
+  tab.type("Family no.", "8")
+  tab.press("enter")
+  expect tab.is_visible("Walk thirty paces east.")
+  tab.click("Bury the box")
+  tab.click(css(".name", text: "Ezra"))
+  tab.click(css("#lore-paces button", text: "Ask Tabitha"))
+  expect tab.is_visible("Tabitha told Ezra the Paces.")
+  tab.click(css("#apprentice-inn", showing: "At the Inn"))
+  expect tab.is_visible("Ezra was apprenticed at the Inn.")
+  tab.click("Tell Amos")
+  expect tab.is_visible("Ezra told Amos the Paces.")
+  tab.click(css(".name", text: "Amos"))
+  tab.click("Make a song")
+  expect tab.is_visible("Amos made a song of the Paces.") and tab.is_visible("0 choices left")
+
+  tab.click("Let ten years pass")
+  expect tab.texts(css(".outlook h2")) == ["1770"]
+  expect tab.texts(css(".news li")) == ["Prudence died, aged 24.", "Gideon died, aged 18."]
+  alone = "Only Tabitha, 52"
+  expect tab.texts(css(".ledger p")) == [alone, "3 know it", alone, alone, alone]
+}
